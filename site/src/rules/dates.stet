@@ -1,0 +1,93 @@
+// Easter, and the ways in which an observance names its date.
+import time { Date }
+
+// Easter is reckoned by the Gregorian calendar, whose first whole year was 1583.
+pub type Year = Int where 1583 <= it <= 9999, "must be a year from 1583 to 9999"
+
+// Between these bounds, a date that's counted from Easter always falls in Easter's own year.
+pub type EasterOffset = Int where -80 <= it <= 250, "must be from 80 days before to 250 days after"
+
+pub table Weekday | label: Str {
+  monday          | "Monday"
+  tuesday         | "Tuesday"
+  wednesday       | "Wednesday"
+  thursday        | "Thursday"
+  friday          | "Friday"
+  saturday        | "Saturday"
+  sunday          | "Sunday"
+}
+
+pub type Week = first | second | third | fourth | last
+
+// 2000 was a leap year, so 29 February is allowed.
+pub data MonthDay { month: time.Month, day: time.Day } where day <= time.days_in_month(2000, month)
+
+pub type DateRule =
+  | fixed(MonthDay)
+  | from_easter(EasterOffset)
+  | in_month(week: Week, weekday: Weekday, month: time.Month)
+  | on_or_after(weekday: Weekday, start: MonthDay)
+
+// Returns none if the year has no such date, as with 29 February.
+pub fn DateRule.date_in(self, year: Year) -> Date? {
+  found = try match self {
+    :fixed(day) => Date.of(year, day.month, day.day)
+    :from_easter(offset) => easter(year).plus_days(offset)
+    :in_month(week, weekday, month) => next_weekday(start_of_week(year, month, week), weekday)
+    :on_or_after(weekday, start) => next_weekday(try Date.of(year, start.month, start.day), weekday)
+  }
+
+  if found.year == year { found } else { none }
+}
+
+// This is the "anonymous Gregorian" computus, as Meeus gives it.
+pub fn easter(year: Year) -> Date {
+  (golden, century, rest) = (year % 19, year / 100, year % 100)
+  moon_shift = (century - (century + 8) / 25 + 1) / 3
+  to_full_moon = (19 * golden + century - century / 4 - moon_shift + 15) % 30
+  to_sunday = (32 + 2 * (century % 4) + 2 * (rest / 4) - to_full_moon - rest % 4) % 7
+  weeks_early = (golden + 11 * to_full_moon + 22 * to_sunday) / 451
+  count = to_full_moon + to_sunday - 7 * weeks_early + 114
+  date(year, count / 31, count % 31 + 1)
+}
+
+// For a date that's known to exist.
+pub fn date(year: Int, month: Int, day: Int) -> Date {
+  Date.of(year, month, day) else panic("there is no such date")
+}
+
+pub fn dates_of(year: Year) -> List<Date> { date(year, 1, 1).through(date(year, 12, 31)) }
+
+pub fn weekday_of(day: Date) -> Weekday { Weekday.all[day.weekday() - 1] }
+
+// Returns `start` itself if it's that weekday.
+pub fn next_weekday(start: Date, weekday: Weekday) -> Date? {
+  start.plus_days((Int(weekday) - Int(weekday_of(start))).floor_mod(7))
+}
+
+fn start_of_week(year: Year, month: time.Month, week: Week) -> Date {
+  day = if week == :last { time.days_in_month(year, month) - 6 } else { 7 * Int(week) + 1 }
+  date(year, month, day)
+}
+
+pub fn month_name(month: time.Month) -> Str { time.month_names[month - 1] }
+
+// As in "25 March".
+pub fn day_and_month(day: Date) -> Text { "{day.day} {month_name(day.month)}" }
+
+// As in "Thursday 25 March".
+pub fn long_date(day: Date) -> Text { "{weekday_of(day).label} {day_and_month(day)}" }
+
+// As in "Thu 25 Mar".
+pub fn short_date(day: Date) -> Text {
+  "{weekday_of(day).label.first_bytes(3)} {day.day} {month_name(day.month).first_bytes(3)}"
+}
+
+pub fn DateRule.label(self) -> Text {
+  match self {
+    :fixed(day) => "{day.day} {month_name(day.month)}"
+    :from_easter(offset) => "Easter {if offset < 0 { "-" } else { "+" }} {offset.abs()}"
+    :in_month(week, weekday, month) => "{week.name} {weekday.label} of {month_name(month)}"
+    :on_or_after(weekday, start) => "{weekday.label} on or after {DateRule.fixed(start).label()}"
+  }
+}
