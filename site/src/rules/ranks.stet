@@ -1,0 +1,55 @@
+// The table of ranks. It starts as the Roman Rite's Table of Liturgical Days, and can be edited.
+
+pub type Words = Text where not it.is_blank(), "can't be blank"
+
+// How far a celebration may be carried from its own date.
+pub type Reach = Int where 1 <= it <= 365, "must be from 1 to 365 days"
+
+// What becomes of a celebration that can't have its own day. An optional one is also left out of a
+// day that it could have, unless somebody chooses it.
+pub table Rule | label: Str {
+  optional     | "Optional"
+  omit         | "Omit if impeded"
+  later        | "Move to a later day"
+  earlier      | "Move to an earlier day"
+  nearest      | "Move to the nearest day"
+}
+
+pub fn Rule.transfers(self) -> Bool { self is :later | :earlier | :nearest }
+
+// Whether a feast from another date may land on a day that has something of this rank.
+pub table Landing | label: Str {
+  closed          | "Closed"
+  by_hand         | "By hand only"
+  open            | "Open"
+}
+
+// A rank's precedence is its place in the table, and its id never changes.
+pub data Rank { key id: Int, name: Words, rule: Rule, landing: Landing, reach: Reach = 21 }
+
+pub table Standard | label: Str           | rule: Rule | landing: Landing {
+  triduum          | "Paschal Triduum"    | :omit      | :closed
+  principal_day    | "Privileged day"     | :omit      | :closed
+  solemnity        | "Solemnity"          | :later     | :closed
+  local_solemnity  | "Local solemnity"    | :later     | :closed
+  lords_feast      | "Feast of the Lord"  | :omit      | :closed
+  sunday           | "Sunday"             | :omit      | :by_hand
+  feast            | "Feast"              | :omit      | :closed
+  local_feast      | "Local feast"        | :omit      | :closed
+  major_weekday    | "Privileged weekday" | :omit      | :open
+  memorial         | "Memorial"           | :omit      | :open
+  local_memorial   | "Local memorial"     | :omit      | :open
+  optional         | "Optional memorial"  | :optional  | :open
+  weekday          | "Weekday"            | :omit      | :open
+}
+
+pub fn Standard.id(self) -> Int { Int(self) }
+
+pub fn standard_ranks() -> List<Rank> {
+  Standard.all.map(rank => Rank {
+    id: rank.id(),
+    name: rank.label,
+    rule: rank.rule,
+    landing: rank.landing,
+  })
+}
