@@ -1,0 +1,72 @@
+// An entry is one claimant to a day: a day of the season, or an observance from either calendar.
+import time { Date }
+import ./ranks { Rank, Rule, Words }
+import ./seasons { Color }
+
+pub type EntryId = season(Date) | observance(Int)
+
+pub table Source | label: Str {
+  season         | "Season"
+  diocese        | "Diocese"
+  parish         | "Parish"
+}
+
+// Neither part can be blank, so there is no way to write an override that isn't recorded.
+pub data Approval { by: Words, reason: Words }
+
+// What a person has decided about an entry, for one year.
+pub type Ruling =
+  | chosen  // It's picked from among equals or options, which gives it no power over a higher rank.
+  | overriding(Approval)
+  | moved(to: Date, approval: Approval)
+
+// `level` is the rank's place in the table, where 0 is the highest. `rule` is the rank's, unless
+// the observance has one of its own.
+pub data Entry {
+  id: EntryId,
+  name: Text,
+  source: Source,
+  color: Color,
+  date: Date?,
+  rank: Rank,
+  level: Size,
+  rule: Rule,
+  is_plain_weekday: Bool = false,
+  ruling: Ruling? = none,
+}
+
+pub fn Entry.outranks(self, other: Entry) -> Bool { @level < other.level }
+
+pub fn Entry.is_overriding(self) -> Bool { @ruling is some(:overriding(_)) }
+
+pub fn Entry.is_chosen(self) -> Bool { @ruling is some(:chosen) | some(:overriding(_)) }
+
+pub fn Entry.is_left_unchosen(self) -> Bool { @rule == :optional and not @is_chosen() }
+
+pub fn Entry.requested_date(self) -> Date? {
+  if @ruling is some(:moved(to, _)) { to } else { none }
+}
+
+// Whether this entry lets `feast` be transferred onto its day.
+pub fn Entry.admits(self, feast: Entry, by_hand: Bool) -> Bool {
+  feast.outranks(self) and (@rank.landing == :open or (by_hand and @rank.landing == :by_hand))
+}
+
+// Whether its rule can carry this entry that far, and that way. By hand it may go either way.
+pub fn Entry.can_reach(self, to: Date, by_hand: Bool) -> Bool {
+  days = time.days_between(@date else return false, to)
+  if days == 0 or days.abs() > @rank.reach { return false }
+
+  match @rule {
+    :optional | :omit => false
+    :later => by_hand or days > 0
+    :earlier => by_hand or days < 0
+    :nearest => true
+  }
+}
+
+// A transfer tries the days in this order, so of two that are as near, it takes the later.
+pub fn detour(from: Date, to: Date) -> Int {
+  days = time.days_between(from, to)
+  if days > 0 { 2 * days - 1 } else { -2 * days }
+}

@@ -1,0 +1,67 @@
+// The ordo is the settled year, which says what becomes of every entry.
+//
+// The entries take their turns from the highest rank down. Each has its own day if that's still
+// free, and otherwise follows its rule. A transferred feast only lands among lower ranks, whose
+// turns are still to come, so a chain of displacements needs no second pass.
+import time { Date }
+import ./entries { Entry, detour }
+
+pub type Omission = no_date | not_chosen | impeded | no_day_allowed
+
+pub type Fate = kept | transferred(to: Date) | moved_by_hand(to: Date) | omitted(Omission)
+
+pub data Placement { entry: Entry, fate: Fate }
+
+// The day on which it's the principal celebration, if any.
+pub fn Placement.day(self) -> Date? {
+  match @fate {
+    :kept => @entry.date
+    :transferred(to) | :moved_by_hand(to) => to
+    :omitted(_) => none
+  }
+}
+
+pub type Ordo { pub readonly days: List<Date>, pub readonly placements: List<Placement> }
+
+pub fn settle(days: [Date], take entries: List<Entry>) -> Ordo {
+  entries.sort_by(turn)
+  var placements = List<Placement>()
+  for entry in entries {
+    placements.push(Placement { entry, fate: decide(entry, days, entries, placements) })
+  }
+
+  Ordo { days, placements }
+}
+
+// Overrides go first. Among equals the chosen one does, and the rest keep the order they came in.
+fn turn(entry: Entry) -> Int {
+  if entry.is_overriding() { return -1 }
+  2 * entry.level + if entry.is_chosen() { 0 } else { 1 }
+}
+
+fn decide(entry: Entry, days: [Date], entries: [Entry], earlier: [Placement]) -> Fate {
+  date = entry.date else return :omitted(:no_date)
+  if entry.requested_date() is some(to) and days.has(to) {
+    if can_land(entry, to, true, entries, earlier) { return :moved_by_hand(to) }
+  }
+
+  holder = earlier.first_where(other => other.day() == date)
+  if entry.is_left_unchosen() and not (holder is some(other) and other.entry.outranks(entry)) {
+    return :omitted(:not_chosen)
+  }
+
+  if holder is none { return :kept }
+  if not entry.rule.transfers() { return :omitted(:impeded) }
+  open_days = days.filter(to => can_land(entry, to, false, entries, earlier))
+  :transferred(open_days.min_by(to => detour(date, to)) else return :omitted(:no_day_allowed))
+}
+
+fn can_land(feast: Entry, to: Date, by_hand: Bool, entries: [Entry], earlier: [Placement]) -> Bool {
+  feast.can_reach(to, by_hand)
+    and entries.all(other => other.date != to or other.admits(feast, by_hand))
+    and not earlier.any(other => other.day() == to)
+}
+
+pub fn Ordo.principal(self, day: Date) -> read Placement? {
+  @placements.first_where(placement => placement.day() == day)
+}
