@@ -5,6 +5,7 @@
 // turns are still to come, so a chain of displacements needs no second pass.
 import time { Date }
 import ./entries { Entry, detour }
+import ./promises
 
 pub type Omission = no_date | not_chosen | impeded | no_day_allowed
 
@@ -21,12 +22,28 @@ pub fn Placement.day(self) -> Date? {
   }
 }
 
+// Only `settle` can make an Ordo, so these hold of every year that the page shows.
 pub type Ordo { pub readonly days: List<Date>, pub readonly placements: List<Placement> }
+  claim promises.one_to_a_day(@placements)
+  claim promises.rank_prevails(@placements)
+  claim promises.transfers_are_allowed(@placements, @placements.map(it => it.entry), @days)
+  claim promises.no_nearer_day_is_free(@placements, @placements.map(it => it.entry), @days)
+  claim promises.reasons_are_true(@placements)
 
 pub fn settle(days: [Date], take entries: List<Entry>) -> Ordo {
+  // Every entry gets exactly one fate.
+  claim is_permutation(result.placements.map(it => it.entry), old entries)
+
   entries.sort_by(turn)
   var placements = List<Placement>()
-  for entry in entries {
+  for at, entry in entries {
+    invariant placements.size == at and every i in 0..at { placements[i].entry == entries[i] }
+    invariant promises.one_to_a_day(placements)
+    invariant promises.reasons_are_true(placements)
+    invariant promises.transfers_are_allowed(placements, entries, days)
+    invariant promises.no_nearer_day_is_free(placements, entries, days)
+    invariant promises.rank_prevails(placements)
+
     placements.push(Placement { entry, fate: decide(entry, days, entries, placements) })
   }
 

@@ -1,0 +1,109 @@
+// What a settled year promises. These are written apart from the code that settles it, and don't
+// use its tests of rank, reach or landing, so that one slip can't change both.
+import time { Date }
+import ./entries { Entry }
+import ./ordo { Placement }
+
+// Each day has at most one principal celebration.
+pub spec fn one_to_a_day(all: [Placement]) -> Bool {
+  every i in 0..all.size {
+    every j in 0..i { all[i].day() is none or all[i].day() != all[j].day() }
+  }
+}
+
+// A lower rank has the date of a higher one only by a recorded override, or because the higher one
+// was an option that nobody chose, or was moved away with a recorded approval.
+pub spec fn rank_prevails(all: [Placement]) -> Bool {
+  every lower in all {
+    every higher in all {
+      if lower.day() is some(day)
+          and higher.entry.date == day
+          and higher.entry.level < lower.entry.level {
+        lower.entry.ruling is some(:overriding(_)) or stood_aside(higher)
+      }
+    }
+  }
+}
+
+spec fn stood_aside(placement: Placement) -> Bool {
+  match placement.fate {
+    :moved_by_hand(to) => placement.entry.ruling is some(:moved(approved, _)) and approved == to
+    :omitted(:not_chosen) => is_unchosen_option(placement.entry)
+    else => false
+  }
+}
+
+spec fn is_unchosen_option(entry: Entry) -> Bool {
+  entry.rule == :optional and entry.ruling is not some(:chosen) | some(:overriding(_))
+}
+
+// A transferred feast lands only on a day of the year that the table allows.
+pub spec fn transfers_are_allowed(all: [Placement], entries: [Entry], days: [Date]) -> Bool {
+  every feast in all {
+    match feast.fate {
+      :transferred(to) => days.has(to) and allows(feast.entry, to, false, entries)
+      :moved_by_hand(to) => days.has(to) and allows(feast.entry, to, true, entries)
+      else => true
+    }
+  }
+}
+
+// The feast's rule has to take it there, and everything on that date has to rank below it and be
+// open to transfers.
+pub spec fn allows(feast: Entry, to: Date, by_hand: Bool, entries: [Entry]) -> Bool {
+  from = feast.date else return false
+  days = time.days_between(from, to)
+  goes_that_way = match feast.rule {
+    :later => days > 0 or (by_hand and days < 0)
+    :earlier => days < 0 or (by_hand and days > 0)
+    :nearest => days != 0
+    :optional | :omit => false
+  }
+
+  goes_that_way and -feast.rank.reach <= days <= feast.rank.reach and every other in entries {
+    if other.date == to {
+      feast.level < other.level
+        and other.rank.landing != :closed
+        and (by_hand or other.rank.landing == :open)
+    }
+  }
+}
+
+// A feast is never carried past an allowed day that's free, or dropped while there is one.
+pub spec fn no_nearer_day_is_free(all: [Placement], entries: [Entry], days: [Date]) -> Bool {
+  every feast in all {
+    every day in days {
+      if passed_over(feast, day) and allows(feast.entry, day, false, entries) {
+        any holder in all { holder.day() == day }
+      }
+    }
+  }
+}
+
+spec fn passed_over(feast: Placement, day: Date) -> Bool {
+  from = feast.entry.date else return false
+  match feast.fate {
+    :transferred(to) => time.days_between(from, day).abs() < time.days_between(from, to).abs()
+    :omitted(:no_day_allowed) => true
+    else => false
+  }
+}
+
+// Nothing leaves its own date without a cause, and the cause that's given is the true one.
+pub spec fn reasons_are_true(all: [Placement]) -> Bool {
+  every placement in all {
+    match placement.fate {
+      :kept => placement.entry.date is not none and not is_unchosen_option(placement.entry)
+      :moved_by_hand(_) | :omitted(:not_chosen) => stood_aside(placement)
+      :omitted(:no_date) => placement.entry.date is none
+      :omitted(:impeded) =>
+        is_impeded(placement.entry, all) and placement.entry.rule is :optional | :omit
+      :transferred(_) | :omitted(:no_day_allowed) =>
+        is_impeded(placement.entry, all) and placement.entry.rule is not :optional | :omit
+    }
+  }
+}
+
+spec fn is_impeded(entry: Entry, all: [Placement]) -> Bool {
+  entry.date is not none and any holder in all { holder.day() == entry.date }
+}
