@@ -1,0 +1,96 @@
+// The book holds all that the secretary has entered. Each year's calendar is worked out from it.
+import json { Json }
+import time { Date }
+import ./dates { DateRule }
+import ./entries { EntryId, Ruling, Source }
+import ./ranks { Rank, Rule, Standard, Words }
+import ./seasons { Color }
+
+pub type Calendar = Source where it != :season
+
+// `own_rule` takes the place of its rank's rule.
+pub data Observance {
+  name: Words,
+  calendar: Calendar,
+  when: DateRule,
+  rank_id: Int,
+  color: Color,
+  own_rule: Rule? = none,
+}
+
+// A decision names the entry's own date, so it lapses if that date is edited, and says nothing
+// about another year.
+pub data Decision { entry: EntryId, date: Date, ruling: Ruling }
+
+pub type Book {
+  pub parish: Text = "",
+  pub diocese: Text = "",
+  pub readonly ranks: List<Rank>,
+  pub readonly observances: Map<Int, Observance>,
+  pub readonly decisions: List<Decision>,
+  next_id: Int,
+}
+  // The seasons and every observance have a rank in the table, and no two ranks share an id.
+  claim every standard in Standard.all { has_rank(@ranks, standard.id()) }
+  // allow(slow-guard): The table has about a dozen ranks.
+  claim every _, observance in @observances { has_rank(@ranks, observance.rank_id) }
+  // allow(slow-guard): The table has about a dozen ranks.
+  claim every i in 0..@ranks.size {
+    every j in 0..i { @ranks[i].id != @ranks[j].id }
+  }
+  claim every rank in @ranks { rank.id < @next_id }
+  claim every id, _ in @observances { id < @next_id }
+
+pub Book is Json
+
+pub data UnknownRank {}
+
+fn has_rank(ranks: [Rank], id: Int) -> Bool { ranks.any(rank => rank.id == id) }
+
+pub fn Book.new() -> Book {
+  table = ranks.standard_ranks()
+  Book { ranks: table, observances: Map(), decisions: [], next_id: table.size }
+}
+
+// The rank's place in the table, where 0 is the highest.
+pub fn Book.level_of(self, rank_id: Int) -> Size {
+  claim result < @ranks.size and @ranks[result].id == rank_id
+
+  @ranks.find_where(rank => rank.id == rank_id) else panic("the book has no such rank")
+}
+
+pub fn Book.rank(self, id: Int) -> read Rank { @ranks[@level_of(id)] }
+
+// Replaces the observance that has this id. If there's none, it's added under a new one.
+pub fn Book.save_observance(edit self, id: Int?, observance: Observance) {
+  if not has_rank(@ranks, observance.rank_id) { fail UnknownRank {} }
+  if id is some(known) and @observances.has(known) {
+    @observances[known] = observance
+  } else {
+    @observances[@next_id] = observance
+    @next_id += 1
+  }
+}
+
+pub fn Book.remove_observance(edit self, id: Int) {
+  @observances.retain((other, _) => other != id)
+  @decisions.retain(decision => decision.entry != :observance(id))
+}
+
+// Only one entry can be picked for a day, so a choice or an override replaces the one before it.
+pub fn Book.decide(edit self, decision: Decision) {
+  @withdraw(decision.entry, decision.date)
+  if decision.ruling is not :moved(_, _) {
+    @decisions.retain(other => other.date != decision.date or other.ruling is :moved(_, _))
+  }
+
+  @decisions.push(decision)
+}
+
+pub fn Book.withdraw(edit self, entry: EntryId, date: Date) {
+  @decisions.retain(other => other.entry != entry or other.date != date)
+}
+
+pub fn Book.ruling(self, entry: EntryId, date: Date) -> Ruling? {
+  @decisions.first_where(decision => decision.entry == entry and decision.date == date)?.ruling
+}

@@ -1,0 +1,56 @@
+import ./book { Decision, UnknownRank }
+import ./dates { MonthDay, date }
+import ./entries { Approval }
+import ./ranks { Standard }
+
+fn local(name: Str, month: time.Month, day: time.Day, rank: Standard) -> Observance {
+  Observance {
+    name,
+    calendar: :parish,
+    when: :fixed(MonthDay { month, day }),
+    rank_id: rank.id(),
+    color: :white,
+  }
+}
+
+fn principal(book: Book, year: Year, month: Int, day: Int) -> Text? {
+  settle_year(book, year).principal(date(year, month, day))?.entry.name
+}
+
+test "an empty book has just the seasons" {
+  settled = settle_year(Book(), 2028)
+  expect settled.placements.size == 366 and settled.placements.all(it => it.fate == :kept)
+}
+
+test "a patron replaces a green Sunday, and gives way to a Sunday of Easter" {
+  var book = Book()
+  book.save_observance(none, local("St Mark", 4, 25, :local_solemnity))
+  book.save_observance(none, local("St Luke", 10, 17, :local_solemnity))
+  expect principal(book, 2027, 4, 25) == "5th Sunday of Easter"
+  expect principal(book, 2027, 4, 26) == "St Mark"
+  expect principal(book, 2027, 10, 17) == "St Luke"
+}
+
+test "an override is for one date, and a later choice for that date replaces it" {
+  var book = Book()
+  book.save_observance(none, local("St David", 3, 1, :local_memorial))
+  (david, day) = (book.observances.keys()[0], date(2027, 3, 1))
+  approval = Approval { by: "The bishop", reason: "A jubilee" }
+  book.decide(Decision { entry: :observance(david), date: day, ruling: :overriding(approval) })
+  expect principal(book, 2027, 3, 1) == "St David"
+  expect principal(book, 2029, 3, 1) == "Thursday, week 2 of Lent"
+
+  var edited = copy book
+  edited.save_observance(david, local("St David", 3, 2, :local_memorial))
+  expect principal(edited, 2027, 3, 2) == "Tuesday, week 3 of Lent"
+
+  book.decide(Decision { entry: :season(day), date: day, ruling: :chosen })
+  expect principal(book, 2027, 3, 1) == "Monday, week 3 of Lent"
+  expect book.decisions.size == 1
+}
+
+test "an observance needs a rank that's in the table" {
+  var book = Book()
+  stray = Observance { ..local("St Nobody", 1, 1, :feast), rank_id: 99 }
+  expect book.save_observance(none, stray) fails UnknownRank {}
+}
