@@ -1,0 +1,71 @@
+// A calendar as a CSV file, which is how a diocese can hand one to its parishes.
+import csv
+import unicode
+import ./book { Book, Calendar, Observance }
+import ./ranks { Rule, Words }
+import ./read_date { read_date_rule }
+import ./seasons { Color }
+
+pub data Unreadable { line: Int, problem: Text }
+
+pub fn write_calendar(book: Book, calendar: Calendar) -> Text {
+  var out = csv.Writer.for_people(',')
+  out.write_row(["Name", "Date", "Rank", "Color", "Rule"])
+  for _, it in book.observances {
+    if it.calendar != calendar { continue }
+    rank = book.rank(it.rank_id)
+    out.write_row([it.name, it.when.label(), rank.name, it.color.label, it.own_rule?.name else ""])
+  }
+
+  // Excel needs this mark to read accents.
+  "\u{feff}{out.take_text()}"
+}
+
+// Reads the whole file, or fails at its first mistake. Color and Rule may be left out.
+pub fn read_calendar(book: Book, calendar: Calendar, text: Str) -> List<Observance> {
+  var found = List<Observance>()
+  {
+    var rows = csv.named_reader(text, csv.guess_separator(text))
+    rows.rename_columns(name => name.trim().lower_ascii())
+    while rows.next() {
+      if not rows.row.all(cell => cell.is_blank()) { found.push(read_row(book, calendar, rows)) }
+    }
+  } catch csv.ParseError(error) {
+    fail Unreadable { line: error.line, problem: error.kind.message().text() }
+  }
+
+  if found.is_empty() {
+    fail Unreadable { line: 1, problem: "there are no observances in it" }
+  }
+
+  found
+}
+
+fn read_row(book: Book, calendar: Calendar, row: csv.Reader) -> Observance {
+  (date, rank, color, rule) =
+    (cell(row, "date"), cell(row, "rank"), cell(row, "color"), cell(row, "rule"))
+  Observance {
+    name: Words.of(cell(row, "name")) else fail mistake(row, "there is no Name"),
+    calendar,
+    when: read_date_rule(date) else fail mistake(row, "“{date}” isn't a date that this page knows"),
+    rank_id: book.ranks.first_where(it => unicode.name_key(it.name) == unicode.name_key(rank))?.id
+      else fail mistake(row, "“{rank}” isn't in the table of ranks"),
+    color: if color.is_empty() {
+      :white
+    } else {
+      Color.from_name(color.lower_ascii())
+        else fail mistake(row, "“{color}” isn't a liturgical color")
+    },
+    own_rule: if rule.is_empty() {
+      none
+    } else {
+      Rule.from_name(rule.lower_ascii()) else fail mistake(row, "“{rule}” isn't a rule")
+    },
+  }
+}
+
+fn cell(row: csv.Reader, column: Str) -> Text {
+  csv.unescape_formula((row.get(column) else "").trim())
+}
+
+fn mistake(row: csv.Reader, problem: Str) -> Unreadable { Unreadable { line: row.line, problem } }

@@ -1,0 +1,34 @@
+import ./sample
+
+test "each calendar reads back as it was written" {
+  book = sample.book()
+  for calendar in [Calendar(:diocese), :parish] {
+    expect read_calendar(book, calendar, write_calendar(book, calendar))
+      == book.observances.values().filter(it => it.calendar == calendar)
+  }
+}
+
+test "columns may come in any order and case, between semicolons" {
+  found = read_calendar(Book(), :parish, "RANK; date ;Name\nlocal feast;1 May;St Asaph\n;;\n")
+  expect found.map(it => "{it.name}, {it.when.label()}, {it.color.name}")
+    == ["St Asaph, 1 May, white"]
+}
+
+fn problem_with(rows: Str) -> Text {
+  _ = read_calendar(Book(), :parish, "Name,Date,Rank,Color,Rule\n{rows}") catch error {
+    return "{error.line}: {error.problem}"
+  }
+
+  "none"
+}
+
+test "a mistake is reported with its line" {
+  expect problem_with("") == "1: there are no observances in it"
+  expect problem_with(" ,1 May,Feast,,") == "2: there is no Name"
+  expect problem_with("A,1 May,Feast,,\nB,31 June,Feast,,")
+    == "3: “31 June” isn't a date that this page knows"
+  expect problem_with("A,1 May,Double,,") == "2: “Double” isn't in the table of ranks"
+  expect problem_with("A,1 May,Feast,Blue,") == "2: “Blue” isn't a liturgical color"
+  expect problem_with("A,1 May,Feast,,soon") == "2: “soon” isn't a rule"
+  expect problem_with("\"A,1 May").starts_with("2: ")
+}
