@@ -82,3 +82,8 @@ fn can_land(feast: Entry, to: Date, by_hand: Bool, entries: [Entry], earlier: [P
 pub fn Ordo.principal(self, day: Date) -> read Placement? {
   @placements.first_where(placement => placement.day() == day)
 }
+
+// The entries whose own date this is, in the order of their turns.
+pub fn Ordo.claimants(self, day: Date) -> List<Placement> {
+  @placements.filter(placement => placement.entry.date == day)
+}

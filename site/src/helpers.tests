@@ -1,0 +1,10 @@
+import test_tabs { BrowserTab, open_tab }
+
+// Opens one screen of the sample parish's 2027, when Easter is on 28 March.
+pub fn open_2027(screen: Str = "year") -> BrowserTab {
+  tab = open_tab("/?screen=year")
+  tab.type("Year", "2027")
+  tab.press("enter")
+  tab.visit("/?screen={screen}")
+  tab
+}

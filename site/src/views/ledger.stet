@@ -1,0 +1,96 @@
+// One month, with the diocese's calendar beside the parish's, and what's celebrated as a result.
+import fields
+import time { Date }
+import extra/data_table
+import ../rules/dates { month_name, short_date, weekday_of }
+import ../rules/ordo { Placement }
+import ../state
+import ./parts { Provenance, Swatch }
+
+data Line { date: Date }
+Line is fields.Fields
+
+const columns = [
+  data_table.column("date", "Day", sortable: false, width: 84),
+  data_table.column("diocese", "Diocese", cell_class: "wrap", has_data: false),
+  data_table.column("parish", "Parish", cell_class: "wrap", has_data: false),
+  data_table.column("principal", "Celebrated", cell_class: "wrap", has_data: false),
+]
+
+pub view Ledger() {
+  live lines = state.ordo.days.filter(date => date.month == state.month).map(date => Line { date })
+  live table =
+    data_table.table(@lines, line => "{line.date}", columns, data_table.Query { page_size: 31 })
+
+  <section class="ledger">
+    <header>
+      <h2>"{month_name(state.month)} {state.year}"</h2>
+      <MonthPicker/>
+    </header>
+    <data_table.Table table={@table} label="The days of the month">
+      view cell(line, field) {
+        match field {
+          "date" => <DayLabel date={line.date}/>
+          "principal" => <Principal date={line.date}/>
+          else => <Claimants date={line.date} of_parish={field == "parish"}/>
+        }
+      }
+    </data_table.Table>
+  </section>
+}
+
+view MonthPicker() {
+  <div class="segmented months" role="group" aria-label="Month">
+    for month in 1..=12 {
+      <button
+        aria-label={month_name(month)}
+        aria-pressed={month == state.month}
+        on.click={state.show_month(month)}
+      >
+        {month_name(month).first_bytes(3)}
+      </button>
+    }
+  </div>
+}
+
+view DayLabel(date: Date) {
+  <span class="day-label" class.sunday={weekday_of(date) == :sunday}>
+    <b>{date.day}</b>" "{weekday_of(date).label.first_bytes(3)}
+  </span>
+}
+
+// The seasons are shown with the diocese. A plain weekday is left blank.
+view Claimants(date: Date, of_parish: Bool) {
+  live all = state.ordo.claimants(date)
+
+  for placement in @all key placement.entry.id {
+    if (placement.entry.source == :parish) != of_parish { continue }
+    if placement.entry.is_plain_weekday { continue }
+    <Claimant placement={placement}/>
+  }
+}
+
+view Claimant(placement: Placement) {
+  <div class="claimant">
+    match placement.fate {
+      :kept => "{placement.entry.name}"
+      :transferred(to) | :moved_by_hand(to) => {
+        "{placement.entry.name} "
+        <span class="badge moved">"to {short_date(to)}"</span>
+      }
+      :omitted(:not_chosen) => <i class="muted">"{placement.entry.name} (optional)"</i>
+      :omitted(_) => <del>{placement.entry.name}</del>
+    }
+  </div>
+}
+
+view Principal(date: Date) {
+  principal = state.ordo.principal(date) else return
+
+  <div class="principal" class.plain-day={principal.entry.is_plain_weekday}>
+    <Swatch color={principal.entry.color}/>
+    <span class="name">{principal.entry.name}</span>
+    if not principal.entry.is_plain_weekday { <small>{principal.entry.rank.name}</small> }
+    <Provenance principal={principal}/>
+  </div>
+}

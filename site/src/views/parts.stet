@@ -1,0 +1,53 @@
+// Small pieces that several screens share.
+import icons { Icon }
+import ../rules/dates { Year, short_date }
+import ../rules/ordo { Placement }
+import ../rules/seasons { Color }
+import ../state
+
+pub view Heading(title: Str, intro: Str, children: view()) {
+  <header class="heading">
+    <hgroup><h1>{title}</h1><p>{intro}</p></hgroup>
+    children()
+  </header>
+}
+
+pub view YearPicker() {
+  <div class="year-picker" role="group" aria-label="Year to plan">
+    <button
+      class="ghost icon"
+      aria-label="Previous year"
+      disabled={Year.of(state.year - 1) is none}
+      on.click={state.show_year(state.year - 1)}
+    >
+      <Icon name={icons.chevron_left}/>
+    </button>
+    <input
+      aria-label="Year"
+      inputmode="numeric"
+      value={state.year}
+      on.change={state.show_year(value)}
+    />
+    <button
+      class="ghost icon"
+      aria-label="Next year"
+      disabled={Year.of(state.year + 1) is none}
+      on.click={state.show_year(state.year + 1)}
+    >
+      <Icon name={icons.chevron_right}/>
+    </button>
+  </div>
+}
+
+pub view Swatch(color: Color) {
+  <span class="swatch" data-color={color.name} role="img" aria-label={color.label}></span>
+}
+
+// Says where a celebration came from, or that it's there by an override.
+pub view Provenance(principal: Placement) {
+  if principal.fate != :kept and principal.entry.date is some(from) {
+    <span class="badge moved">"from {short_date(from)}"</span>
+  } else if principal.entry.is_overriding() {
+    <span class="badge danger">"Override"</span>
+  }
+}

@@ -1,0 +1,14 @@
+import ../rules/dates { day_and_month, easter }
+import ../state
+import ./ledger { Ledger }
+import ./parts { Heading, YearPicker }
+
+pub view YearScreen() {
+  <Heading
+    title={state.book.parish}
+    intro="{state.book.diocese} · Easter is on {day_and_month(easter(state.year))}"
+  >
+    <YearPicker/>
+  </Heading>
+  <Ledger/>
+}
