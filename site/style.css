@@ -39,3 +39,21 @@ del { color: var(--muted-foreground) }
 
 .year-picker { display: flex; align-items: center; gap: 0.25rem }
 .year-picker input { width: 5rem; text-align: center; font: 700 1.25rem var(--font-heading) }
+
+/* A row of a list that's ordered by date. */
+.dated {
+  display: grid;
+  grid-template-columns: auto minmax(0, 1fr) auto;
+  align-items: start;
+  gap: 1.25rem;
+  margin: 0;
+  padding-block: 0.9rem;
+  border-bottom: 1px solid var(--border);
+}
+
+.date-block { display: grid; width: 3rem; margin: 0; text-align: center; line-height: 1.1 }
+.date-block small { font: 600 0.68rem var(--font-sans); text-transform: uppercase; letter-spacing: 0.06em; color: var(--muted-foreground) }
+.date-block small:first-child { color: var(--primary-text) }
+.date-block b { font-size: 1.6rem }
+
+.verdicts { display: grid; gap: 0.5rem; margin: 0; padding: 0; list-style: none }

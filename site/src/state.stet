@@ -2,6 +2,7 @@
 import locale
 import storage
 import time
+import ./rules/report
 import ./rules/dates { Year }
 import ./rules/sample
 import ./rules/year { settle_year }
@@ -14,6 +15,8 @@ var today = locale.local_date(Clock.now()) else time.date(Clock.now())
 pub live book = @saved_book.value
 pub live year: Year = @saved_year.value else Year.of(@today.year) else 2000
 pub live ordo = settle_year(@book, @year)
+pub live collisions = report.collisions(@ordo)
+pub live omitted = report.omitted(@ordo)
 
 pub var month: time.Month = @today.month
 

@@ -22,6 +22,8 @@ pub fn Placement.day(self) -> Date? {
   }
 }
 
+pub fn Placement.is_moved(self) -> Bool { @fate is :transferred(_) | :moved_by_hand(_) }
+
 // Only `settle` can make an Ordo, so these hold of every year that the page shows.
 pub type Ordo { pub readonly days: List<Date>, pub readonly placements: List<Placement> }
   claim promises.one_to_a_day(@placements)

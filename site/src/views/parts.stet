@@ -1,6 +1,7 @@
 // Small pieces that several screens share.
 import icons { Icon }
-import ../rules/dates { Year, short_date }
+import time { Date }
+import ../rules/dates { Year, long_date, month_name, short_date, weekday_of }
 import ../rules/ordo { Placement }
 import ../rules/seasons { Color }
 import ../state
@@ -50,4 +51,13 @@ pub view Provenance(principal: Placement) {
   } else if principal.entry.is_overriding() {
     <span class="badge danger">"Override"</span>
   }
+}
+
+// A date as a leaf from a tear-off calendar.
+pub view DateBlock(date: Date) {
+  <h2 class="date-block" aria-label={long_date(date)}>
+    <small>{month_name(date.month).first_bytes(3)}</small>
+    <b>{date.day}</b>
+    <small>{weekday_of(date).label.first_bytes(3)}</small>
+  </h2>
 }

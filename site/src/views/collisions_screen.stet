@@ -1,0 +1,101 @@
+import fields
+import time { Date }
+import extra/data_table { DataTable }
+import widgets/tabs
+import ../rules/report { Collision }
+import ../rules/dates { short_date }
+import ../rules/reasons
+import ../state
+import ./parts { DateBlock, Heading, YearPicker }
+import ./verdict { Verdict }
+
+table Listing | label: Str {
+  all_days    | "Every collision"
+  moves       | "Moves"
+  omitted     | "Omitted"
+}
+
+pub view CollisionsScreen() {
+  var listing = Listing.all_days
+  live moves = state.collisions.filter(collision => collision.has_move())
+
+  fn size_of(which: Listing) -> Int {
+    match which {
+      :all_days => state.collisions.size
+      :moves => @moves.size
+      :omitted => state.omitted.size
+    }
+  }
+
+  <Heading
+    title="Collisions"
+    intro="Where two celebrations want one day, and what the table of ranks proposes."
+  >
+    <YearPicker/>
+  </Heading>
+  <tabs.Tabs
+    id="listing"
+    aria-label="What to list"
+    items={Listing.all}
+    selected={@listing}
+    on.select={@listing = value}
+  >
+    view label(which) { "{which.label} ({size_of(which)})" }
+  </tabs.Tabs>
+  <tabs.Panel id="listing">
+    match @listing {
+      :all_days => <CollisionList items={state.collisions} empty="Nothing collides this year."/>
+      :moves => <CollisionList items={@moves} empty="Nothing moves this year."/>
+      :omitted => <OmittedTable/>
+    }
+  </tabs.Panel>
+}
+
+view CollisionList(items: [Collision], empty: Str) {
+  if items.is_empty() { <p class="empty">{empty}</p> }
+  for collision in items {
+    <article class="dated">
+      <DateBlock date={collision.date}/>
+      <ul class="verdicts">
+        for party in collision.parties key party.entry.id {
+          <Verdict party={party} date={collision.date}/>
+        }
+      </ul>
+    </article>
+  }
+}
+
+data OmittedRow { place: Int, date: Date?, name: Text, calendar: Text, reason: Text }
+OmittedRow is fields.Fields
+
+const columns = [
+  data_table.column("date", "Date"),
+  data_table.column("name", "Observance", cell_class: "wrap"),
+  data_table.column("calendar", "Calendar", filter: true),
+  data_table.column("reason", "Reason", sortable: false, cell_class: "wrap"),
+]
+
+view OmittedTable() {
+  live rows = List.filled_by(state.omitted.size, place => {
+    placement = state.omitted[place]
+    OmittedRow {
+      place,
+      date: placement.entry.date,
+      name: placement.entry.name,
+      calendar: placement.entry.source.label,
+      reason: reasons.explain(state.ordo, placement),
+    }
+  })
+
+  live table = data_table.table(@rows, row => "{row.place}", columns)
+
+  <DataTable table={@table} label="Omitted observances" empty="Nothing is omitted this year.">
+    view cell(row, field) {
+      if field == "date" and row.date is some(date) {
+        "{short_date(date)}"
+      } else {
+        "{@table.cell_text(row, field)}"
+      }
+    }
+  </DataTable>
+}
