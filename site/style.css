@@ -57,3 +57,15 @@ del { color: var(--muted-foreground) }
 .date-block b { font-size: 1.6rem }
 
 .verdicts { display: grid; gap: 0.5rem; margin: 0; padding: 0; list-style: none }
+
+.waiting {
+  min-width: 1.35rem;
+  margin-inline-start: auto;
+  border-radius: 1rem;
+  background: var(--primary);
+  color: var(--primary-foreground);
+  font-size: 0.72rem;
+  font-weight: 600;
+  line-height: 1.35rem;
+  text-align: center;
+}

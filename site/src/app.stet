@@ -2,7 +2,11 @@
 import icons { Icon }
 import router
 import site
+import widgets/shortcuts { Command }
+import widgets/toasts
 import widgets/tooltips
+import ./state
+import ./views/cases_screen { CasesScreen }
 import ./views/collisions_screen { CollisionsScreen }
 import ./views/year_screen { YearScreen }
 
@@ -11,34 +15,70 @@ const config = site.Config { base: "./" }
 table Screen | label: Str {
   year       | "The year"
   collisions | "Collisions"
+  cases      | "To settle"
 }
+
+type Shortcut = undo | redo
+
+const commands = [
+  Command { id: Shortcut.undo, label: "Undo", keys: "mod+z" },
+  Command { id: Shortcut.redo, label: "Redo", keys: "mod+shift+z" },
+]
 
 // The screen is named in the query, so that any host of plain files can serve every address.
 live screen = Screen.from_name(router.query("screen") else "") else :year
 
 view Page() {
-  <div class="shell side">
+  var listener = shortcuts.Listener()
+
+  fn press(key: KeyEvent) {
+    shortcut = @listener.press(key, commands) else return
+    match shortcut {
+      :undo => state.undo()
+      :redo => state.redo()
+    }
+  }
+
+  <div class="shell side" on.keydown={press(event)}>
     <title>"{@screen.label} · Ordo"</title>
     <header>
       <a class="brand" href="?screen=year"><Icon name={icons.church}/>"Ordo"</a>
       <nav>
         <ScreenLink to={:year}><Icon name={icons.calendar_days}/></ScreenLink>
         <ScreenLink to={:collisions}><Icon name={icons.split}/></ScreenLink>
+        <ScreenLink to={:cases} waiting={state.open_cases}>
+          <Icon name={icons.list_checks}/>
+        </ScreenLink>
       </nav>
+      <UndoButtons/>
     </header>
     <main class="flow">
       match @screen {
         :year => <YearScreen/>
         :collisions => <CollisionsScreen/>
+        :cases => <CasesScreen/>
       }
     </main>
+    <toasts.ToastList/>
     <tooltips.Tooltips/>
   </div>
 }
 
-view ScreenLink(to: Screen, children: view()) {
+view ScreenLink(to: Screen, waiting: Int = 0, children: view()) {
   <a href="?screen={to.name}" aria-current={if to == @screen { "page" }}>
     children()
     {to.label}
+    if waiting > 0 { <span class="waiting">{waiting}</span> }
   </a>
+}
+
+view UndoButtons() {
+  <div class="row undo">
+    <button class="ghost small" disabled={not state.can_undo} on.click={state.undo()}>
+      <Icon name={icons.undo_2}/>"Undo"
+    </button>
+    <button class="ghost small" disabled={not state.can_redo} on.click={state.redo()}>
+      <Icon name={icons.redo_2}/>"Redo"
+    </button>
+  </div>
 }

@@ -1,13 +1,20 @@
 // What the page knows: the book, which is saved in the browser, and the year that's being planned.
 import locale
 import storage
-import time
+import time { Date }
+import extra/undo { History }
+import ./rules/book { Book, Decision }
+import ./rules/cases
+import ./rules/entries { EntryId }
 import ./rules/report
 import ./rules/dates { Year }
 import ./rules/sample
 import ./rules/year { settle_year }
 
-live saved_book = storage.slot("book", sample.book())
+var history = History<Book>.new(max_steps: 100)
+
+// Undo would erase what another tab has done, so a change from there clears the history.
+live saved_book = storage.slot("book", sample.book(), on.outside_change: @history.clear())
 live saved_year = storage.slot<Year?>("year", none)
 
 var today = locale.local_date(Clock.now()) else time.date(Clock.now())
@@ -17,6 +24,10 @@ pub live year: Year = @saved_year.value else Year.of(@today.year) else 2000
 pub live ordo = settle_year(@book, @year)
 pub live collisions = report.collisions(@ordo)
 pub live omitted = report.omitted(@ordo)
+pub live all_cases = cases.cases(@ordo)
+pub live open_cases = @all_cases.count(case => not case.is_settled())
+pub live can_undo = @history.can_undo()
+pub live can_redo = @history.can_redo()
 
 pub var month: time.Month = @today.month
 
@@ -27,3 +38,30 @@ pub fn show_year(year: Int) {
 pub fn show_month(month: Int) {
   if time.Month.of(month) is some(valid) { @month = valid }
 }
+
+// Every change to the book goes through here, and is one step to undo.
+pub fn change<E>(make_change: pure fn(edit Book) fails E) fails E {
+  before = @saved_book.change(book => {
+    unchanged = copy book
+    make_change(edit book)
+    unchanged
+  })
+
+  if before != @book { @history.record(before) }
+}
+
+pub fn undo() {
+  var restored = copy @book
+  if @history.undo(edit restored) { @saved_book.set(restored) }
+}
+
+pub fn redo() {
+  var restored = copy @book
+  if @history.redo(edit restored) { @saved_book.set(restored) }
+}
+
+pub fn decide(decisions: [Decision]) {
+  change(book => for decision in decisions { book.decide(decision) })
+}
+
+pub fn withdraw(entry: EntryId, date: Date) { change(book => book.withdraw(entry, date)) }

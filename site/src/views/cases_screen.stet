@@ -1,0 +1,92 @@
+import icons { Icon }
+import widgets/toasts
+import ../rules/cases { Case }
+import ../rules/dates { Year }
+import ../rules/year { settle_year }
+import ../state
+import ./parts { DateBlock, Heading, Swatch, YearPicker }
+
+pub view CasesScreen() {
+  live total = state.all_cases.size
+  live settled = @total - state.open_cases
+
+  <Heading
+    title="To settle"
+    intro="On these days the table leaves the choice to you. Until you choose, the proposal stands."
+  >
+    <YearPicker/>
+  </Heading>
+  if @total == 0 {
+    <p class="empty">"There are no optional cases this year."</p>
+  } else {
+    <div class="row">
+      <progress aria-label="Cases settled" value={@settled} max={@total}></progress>
+      <span role="status">"{@settled} of {@total} settled"</span>
+      <button class="end" disabled={state.open_cases == 0} on.click={repeat_last_year()}>
+        "Repeat last year's choices"
+      </button>
+      <button
+        disabled={state.open_cases == 0}
+        on.click={state.decide(cases.accept_proposals(state.all_cases))}
+      >
+        "Accept the remaining proposals"
+      </button>
+    </div>
+    <div>
+      for case in state.all_cases {
+        <article class="dated"><DateBlock date={case.date}/><Options case={case}/></article>
+      }
+    </div>
+  }
+}
+
+fn repeat_last_year() {
+  last_year = Year.of(state.year - 1).map(year => cases.cases(settle_year(state.book, year)))
+  repeated = cases.repeat_choices(state.all_cases, last_year else [])
+  state.decide(repeated)
+  toasts.show(
+    if repeated.is_empty() {
+      "None of the open cases was settled in {state.year - 1}."
+    } else {
+      "Settled {repeated.size.with_noun("case", "cases")} as in {state.year - 1}."
+    }
+  )
+}
+
+// A second press on the chosen option opens the case again.
+pub view Options(case: Case) {
+  <div
+    class="options"
+    role="group"
+    aria-label="What to celebrate on {dates.day_and_month(case.date)}"
+  >
+    for option in case.options key option.id {
+      has_day = option.id == case.holder.id
+      is_chosen = has_day and case.is_settled()
+      <button
+        class="plain option"
+        aria-label={option.name}
+        aria-pressed={is_chosen}
+        on.click={
+          if is_chosen {
+            state.withdraw(option.id, case.date)
+          } else {
+            state.decide([case.choice_of(option.id)])
+          }
+        }
+      >
+        <b><Swatch color={option.color}/>" {option.name}"</b>
+        <small>
+          "{option.rank.name} · {option.source.label}"
+          if is_chosen {
+            <span class="success"><Icon name={icons.check}/>"Chosen"</span>
+          } else if has_day {
+            <span class="warning">
+              if case.is_tie() { "Proposed in a tie" } else { "Proposed" }
+            </span>
+          }
+        </small>
+      </button>
+    }
+  </div>
+}

@@ -1,0 +1,60 @@
+import test_tabs { css, open_tab }
+import ../helpers { open_2027 }
+
+with test_tabs
+
+const chosen = css("[aria-pressed=true] b")
+
+test "the cases are the free days with an option, and the ties" {
+  tab = open_2027("cases")
+  expect tab.texts(css(".date-block b")).join(" ") == "13 18 20 3 23 1 13 5 22 16 9 22 6"
+  expect tab.is_visible("0 of 13 settled")
+  expect tab.count(css(".warning", text: "Proposed in a tie")) == 1
+}
+
+test "a choice replaces another for that day, shows in the year, and can be taken back" {
+  tab = open_2027("cases")
+  tab.click("St Fabian")
+  tab.click("St Sebastian")
+  expect tab.texts(chosen) == ["St Sebastian"] and tab.is_visible("1 of 13 settled")
+  tab.visit("/")
+  tab.click("January")
+  expect tab.texts(css("tbody tr:nth-child(20) .name")) == ["St Sebastian"]
+  tab.visit("/?screen=cases")
+  tab.click("St Sebastian")
+  expect tab.is_visible("0 of 13 settled")
+}
+
+test "accepting the rest keeps the choices made, and is one step to undo" {
+  tab = open_2027("cases")
+  tab.click("St Boniface")
+  tab.click("Accept the remaining proposals")
+  expect tab.is_visible("13 of 13 settled") and tab.texts(chosen).has("St Boniface")
+  tab.click("Undo")
+  expect tab.texts(chosen) == ["St Boniface"]
+  tab.press("control+shift+z")
+  expect tab.is_visible("13 of 13 settled") and tab.is_disabled("Redo")
+}
+
+test "last year's choices are repeated where the same options come up" {
+  tab = open_2027("cases")
+  tab.click("Repeat last year's choices")
+  expect tab.is_visible("None of the open cases was settled in 2026.")
+  for option in ["St Blaise", "St George", "Wednesday, week 1 of Ordinary Time"] {
+    tab.click(option)
+  }
+
+  // In 2028 St George falls on a Sunday of Easter.
+  tab.click("Next year")
+  tab.click("Repeat last year's choices")
+  expect tab.texts(chosen) == ["Thursday, week 1 of Ordinary Time", "St Blaise"]
+}
+
+test "two tabs share their choices, and neither can undo the other's" {
+  (one, other) = (open_2027("cases"), open_tab("/?screen=cases"))
+  one.click("St Hilary")
+  other.click("St Blaise")
+  expect one.texts(chosen) == ["St Hilary", "St Blaise"] and one.is_disabled("Undo")
+  other.click("Undo")
+  expect one.texts(chosen) == ["St Hilary"]
+}
