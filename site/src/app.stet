@@ -8,6 +8,7 @@ import widgets/tooltips
 import ./state
 import ./views/cases_screen { CasesScreen }
 import ./views/collisions_screen { CollisionsScreen }
+import ./views/day_sheet { DaySheet }
 import ./views/year_screen { YearScreen }
 
 const config = site.Config { base: "./" }
@@ -59,6 +60,9 @@ view Page() {
         :cases => <CasesScreen/>
       }
     </main>
+    if state.open_day is some(date) and date.year == state.year {
+      <DaySheet key={date} date={date}/>
+    }
     <toasts.ToastList/>
     <tooltips.Tooltips/>
   </div>

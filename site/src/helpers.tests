@@ -8,3 +8,10 @@ pub fn open_2027(screen: Str = "year") -> BrowserTab {
   tab.visit("/?screen={screen}")
   tab
 }
+
+// Fills in the form for an override or a move, and sends it.
+pub fn approve(tab: BrowserTab, request: Str) {
+  tab.type("Approved by", "Fr Okafor")
+  tab.type("Reason", "The school attends")
+  tab.click("Record the {request}")
+}

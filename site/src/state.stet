@@ -30,6 +30,11 @@ pub live can_undo = @history.can_undo()
 pub live can_redo = @history.can_redo()
 
 pub var month: time.Month = @today.month
+pub var open_day: Date? = none
+
+pub fn show_day(date: Date) { (@open_day, @month) = (date, date.month) }
+
+pub fn close_day() { @open_day = none }
 
 pub fn show_year(year: Int) {
   if Year.of(year) is some(valid) { @saved_year.set(valid) }

@@ -91,6 +91,19 @@ pub fn Book.withdraw(edit self, entry: EntryId, date: Date) {
   @decisions.retain(other => other.entry != entry or other.date != date)
 }
 
+// Everyone who has approved something, each named once.
+pub fn Book.approvers(self) -> List<Text> {
+  var names = List<Text>()
+  for decision in @decisions {
+    if decision.ruling is :overriding(approval) | :moved(_, approval)
+        and not names.has(approval.by) {
+      names.push(approval.by)
+    }
+  }
+
+  names
+}
+
 pub fn Book.ruling(self, entry: EntryId, date: Date) -> Ruling? {
   @decisions.first_where(decision => decision.entry == entry and decision.date == date)?.ruling
 }

@@ -24,6 +24,11 @@ pub fn Placement.day(self) -> Date? {
 
 pub fn Placement.is_moved(self) -> Bool { @fate is :transferred(_) | :moved_by_hand(_) }
 
+// A move by hand lapses if a later change closes its day. The feast then follows its rule.
+pub fn Placement.has_lapsed_move(self) -> Bool {
+  @entry.requested_date() is not none and @fate is not :moved_by_hand(_)
+}
+
 // Only `settle` can make an Ordo, so these hold of every year that the page shows.
 pub type Ordo { pub readonly days: List<Date>, pub readonly placements: List<Placement> }
   claim promises.one_to_a_day(@placements)
@@ -88,4 +93,11 @@ pub fn Ordo.principal(self, day: Date) -> read Placement? {
 // The entries whose own date this is, in the order of their turns.
 pub fn Ordo.claimants(self, day: Date) -> List<Placement> {
   @placements.filter(placement => placement.entry.date == day)
+}
+
+// The days to which a feast could be moved by hand, without unseating another move or an override.
+pub fn Ordo.days_open_to(self, feast: Entry) -> List<Date> {
+  entries = @placements.map(placement => placement.entry)
+  fixed = @placements.filter(placement => placement.is_moved() or placement.entry.is_overriding())
+  @days.filter(to => can_land(feast, to, true, entries, fixed))
 }

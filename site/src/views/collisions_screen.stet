@@ -3,7 +3,7 @@ import time { Date }
 import extra/data_table { DataTable }
 import widgets/tabs
 import ../rules/report { Collision }
-import ../rules/dates { short_date }
+import ../rules/dates { day_and_month, short_date }
 import ../rules/reasons
 import ../state
 import ./parts { DateBlock, Heading, YearPicker }
@@ -61,6 +61,13 @@ view CollisionList(items: [Collision], empty: Str) {
           <Verdict party={party} date={collision.date}/>
         }
       </ul>
+      <button
+        class="ghost small"
+        aria-label="Review {day_and_month(collision.date)}"
+        on.click={state.show_day(collision.date)}
+      >
+        "Review"
+      </button>
     </article>
   }
 }

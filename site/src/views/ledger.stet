@@ -2,7 +2,7 @@
 import fields
 import time { Date }
 import extra/data_table
-import ../rules/dates { month_name, short_date, weekday_of }
+import ../rules/dates { long_date, month_name, short_date, weekday_of }
 import ../rules/ordo { Placement }
 import ../state
 import ./parts { Provenance, Swatch }
@@ -54,9 +54,14 @@ view MonthPicker() {
 }
 
 view DayLabel(date: Date) {
-  <span class="day-label" class.sunday={weekday_of(date) == :sunday}>
+  <button
+    class="plain row-link day-label"
+    class.sunday={weekday_of(date) == :sunday}
+    aria-label={long_date(date)}
+    on.click={state.show_day(date)}
+  >
     <b>{date.day}</b>" "{weekday_of(date).label.first_bytes(3)}
-  </span>
+  </button>
 }
 
 // The seasons are shown with the diocese. A plain weekday is left blank.
@@ -92,5 +97,8 @@ view Principal(date: Date) {
     <span class="name">{principal.entry.name}</span>
     if not principal.entry.is_plain_weekday { <small>{principal.entry.rank.name}</small> }
     <Provenance principal={principal}/>
+    if state.all_cases.any(case => case.date == date and not case.is_settled()) {
+      <span class="badge warning">"To settle"</span>
+    }
   </div>
 }

@@ -1,0 +1,1 @@
+.approval { margin-top: 0.5rem; padding: 0.9rem }

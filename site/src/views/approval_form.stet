@@ -1,0 +1,80 @@
+// Records who approved an override or a move by hand, and why.
+import text_search
+import time { Date }
+import unicode
+import widgets/combobox { Combobox }
+import ../rules/book { Decision }
+import ../rules/dates { long_date }
+import ../rules/entries { Approval, Entry, Ruling }
+import ../rules/ranks { Words }
+import ../state
+
+pub type Request = override | move
+
+pub view ApprovalForm(entry: Entry, date: Date, request: Request, on.close) {
+  var to: Date? = none
+  var by = ""
+  var reason = ""
+  var problem: Text? = none
+  live open_days = state.ordo.days_open_to(entry)
+  live approvers = state.book.approvers().filter(name => text_search.contains(name, @by))
+
+  fn submit() {
+    if request == :move and not @open_days.any(day => day == @to) {
+      return refuse("Choose the day.")
+    }
+
+    approval = Approval {
+      by: Words.of(unicode.trim(@by)) else return refuse("Say who approved it."),
+      reason: Words.of(unicode.trim(@reason)) else return refuse("Give the reason."),
+    }
+
+    ruling = if @to is some(day) { Ruling.moved(day, approval) } else { :overriding(approval) }
+    state.decide([Decision { entry: entry.id, date, ruling }])
+    on.close()
+  }
+
+  fn refuse(message: Str) { @problem = message }
+
+  <form class="card approval" on.submit={submit()}>
+    match request {
+      :override => <p>
+        "An override keeps {entry.name} here in place of a higher rank. It's printed with the year."
+      </p>
+      :move if @open_days.is_empty() => <p>"The table allows no other day within its reach."</p>
+      :move => <DayChoice days={@open_days} chosen={edit @to}/>
+    }
+    <label>
+      "Approved by"
+      <Combobox
+        text={@by}
+        options={@approvers}
+        no_options=""
+        on.input={@by = value}
+        on.pick={@by = value}
+      >
+        view row(name) { {name} }
+      </Combobox>
+    </label>
+    <label>"Reason" <input value={edit @reason}/></label>
+    if @problem is some(message) { <p class="danger" role="alert">{message}</p> }
+    <footer>
+      <button type="button" on.click={on.close()}>"Cancel"</button>
+      <button class="primary">"Record the {request.name}"</button>
+    </footer>
+  </form>
+}
+
+view DayChoice(days: [Date], edit chosen: Date?) {
+  <label>
+    "Move to"
+    <select value={edit @chosen}>
+      <option value="">"Choose a day that the table allows"</option>
+      for day in days key day {
+        <option value="{day}">
+          "{long_date(day)} ({state.ordo.principal(day)?.entry.name else "free"})"
+        </option>
+      }
+    </select>
+  </label>
+}

@@ -1,0 +1,89 @@
+// One day in full, with the decisions that can be made about it.
+import icons { Icon }
+import time { Date }
+import widgets/dialog
+import ../rules/dates { day_and_month, long_date }
+import ../rules/ordo { Placement }
+import ../rules/report
+import ../state
+import ./approval_form { ApprovalForm, Request }
+import ./cases_screen { Options }
+import ./verdict { Verdict }
+
+pub view DaySheet(date: Date) {
+  live parties = report.parties(state.ordo, date)
+
+  <dialog.Sheet
+    side={:right}
+    class="day-sheet"
+    aria-label={long_date(date)}
+    on.close={state.close_day()}
+  >
+    <header>
+      <h2>"{long_date(date)} {date.year}"</h2>
+      <button class="ghost icon" aria-label="Close" on.click={state.close_day()}>
+        <Icon name={icons.x}/>
+      </button>
+    </header>
+    <ul class="verdicts">
+      for party in @parties key party.entry.id {
+        <Verdict party={party} date={date}>
+          <Actions
+            party={party}
+            date={date}
+            is_outranked={@parties.any(other => other.entry.outranks(party.entry))}
+          />
+        </Verdict>
+      }
+    </ul>
+    if state.all_cases.first_where(case => case.date == date) is some(case) {
+      <h3>"Yours to choose"</h3>
+      <Options case={case}/>
+    }
+  </dialog.Sheet>
+}
+
+view Actions(party: Placement, date: Date, is_outranked: Bool) {
+  var request: Request? = none
+
+  entry = party.entry
+  own_date = entry.date else return
+
+  if own_date != date {
+    <div class="row actions"><GoTo date={own_date} words="Back to"/></div>
+    return
+  }
+
+  if @request is some(kind) {
+    <ApprovalForm entry={entry} date={date} request={kind} on.close={@request = none}/>
+    return
+  }
+
+  if party.has_lapsed_move() and entry.requested_date() is some(wanted) {
+    <p class="alert warning">
+      "It was to move to {day_and_month(wanted)}, but that day is no longer open to it."
+    </p>
+  }
+  <div class="row actions">
+    if party.is_moved() and party.day() is some(to) { <GoTo date={to} words="Follow to"/> }
+    if is_outranked and party.fate != :kept {
+      <button class="small" aria-label="Override for {entry.name}" on.click={@request = :override}>
+        "Override…"
+      </button>
+    }
+    if entry.rule.transfers() {
+      <button class="small" aria-label="Move {entry.name}" on.click={@request = :move}>
+        "Move…"
+      </button>
+    }
+    if entry.ruling is some(:overriding(_)) | some(:moved(_, _)) {
+      <button class="small" on.click={state.withdraw(entry.id, date)}>
+        if entry.is_overriding() { "Withdraw the override" } else { "Withdraw the move" }
+      </button>
+    }
+  </div>
+}
+
+view GoTo(date: Date, words: Str) {
+  <button class="small" on.click={state.show_day(date)}>"{words} {day_and_month(date)}"</button>
+}

@@ -1,0 +1,72 @@
+import test_tabs { BrowserTab, css, role }
+import ../helpers { approve, open_2027 }
+
+with test_tabs
+
+fn verdicts(tab: BrowserTab) -> List<Text> {
+  tab.texts(css("dialog .verdict > .badge, dialog .title b"))
+}
+
+test "a displaced feast can be followed to its new date, and back" {
+  tab = open_2027()
+  tab.click("March")
+  tab.click("Thursday 25 March")
+  expect verdicts(tab) == ["Stays", "Holy Thursday", "Moves", "The Annunciation"]
+  tab.click("Follow to 5 April")
+  expect verdicts(tab) == ["Arrives", "The Annunciation"] and tab.is_visible("Back to 25 March")
+  tab.press("escape")
+  expect tab.is_visible("April 2027") and tab.count(css("dialog")) == 0
+}
+
+test "an override does nothing until it's recorded in full, and can be withdrawn" {
+  tab = open_2027("collisions")
+  tab.click("Review 17 November")
+  before = verdicts(tab)
+  tab.click("Override for St Hilda, Patron of the School")
+  tab.click("Record the override")
+  expect tab.texts(role(:alert)).has("Say who approved it.")
+  tab.type("Approved by", "Fr Okafor")
+  tab.type("Reason", "   ")
+  tab.click("Record the override")
+  expect tab.is_visible("Give the reason.") and verdicts(tab) == before
+
+  approve(tab, "override")
+  expect verdicts(tab)
+    == ["Stays", "St Hilda, Patron of the School", "Omitted", "St Elizabeth of Hungary"]
+  expect tab.texts(css("dialog .reason"))[1]
+    == "Set aside for St Hilda, Patron of the School, by an override approved by Fr Okafor: “The school attends”"
+  tab.click("Withdraw the override")
+  expect verdicts(tab) == before
+}
+
+test "a form that's abandoned changes nothing" {
+  tab = open_2027("collisions")
+  tab.click("Review 3 October")
+  tab.click("Override for Harvest Thanksgiving")
+  tab.type("Reason", "Custom")
+  tab.click("Close")
+  tab.click("Review 3 October")
+  expect tab.count(css("dialog form")) == 0 and tab.is_disabled("Undo")
+}
+
+test "a move by hand offers only the days that the table allows" {
+  tab = open_2027()
+  tab.click("June")
+  tab.click("Tuesday 29 June")
+  tab.click("Move Sts Peter and Paul")
+
+  // Within 21 days, only a solemnity on 24 June and a feast on 3 July are closed.
+  days = tab.texts(css("dialog option")).map(label => label.cut_text(" (").0)
+  expect days.size == 1 + 40 and days[1] == "Tuesday 8 June" and days[40] == "Tuesday 20 July"
+  expect not days.has("Thursday 24 June") and not days.has("Saturday 3 July")
+
+  approve(tab, "move")
+  expect tab.is_visible("Choose the day.")
+  tab.type("Move to", "Sunday 27 June (13th Sunday of Ordinary Time)")
+  approve(tab, "move")
+  expect verdicts(tab)
+    == ["Stays", "Tuesday, week 13 of Ordinary Time", "Moves", "Sts Peter and Paul"]
+  tab.click("Follow to 27 June")
+  expect tab.texts(css("dialog .reason"))[1]
+    == "Outranked by Sts Peter and Paul, moved from 29 June."
+}
