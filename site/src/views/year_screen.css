@@ -1,0 +1,1 @@
+.summary { max-width: none; font: 1.2rem/1.45 var(--font-heading) }
