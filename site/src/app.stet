@@ -9,6 +9,7 @@ import ./state
 import ./views/cases_screen { CasesScreen }
 import ./views/collisions_screen { CollisionsScreen }
 import ./views/day_sheet { DaySheet }
+import ./views/questions_screen { QuestionsScreen }
 import ./views/year_screen { YearScreen }
 
 const config = site.Config { base: "./" }
@@ -17,6 +18,7 @@ table Screen | label: Str {
   year       | "The year"
   collisions | "Collisions"
   cases      | "To settle"
+  questions  | "Questions"
 }
 
 type Shortcut = undo | redo
@@ -50,6 +52,9 @@ view Page() {
         <ScreenLink to={:cases} waiting={state.open_cases}>
           <Icon name={icons.list_checks}/>
         </ScreenLink>
+        <ScreenLink to={:questions} waiting={state.open_questions.size}>
+          <Icon name={icons.message_circle}/>
+        </ScreenLink>
       </nav>
       <UndoButtons/>
     </header>
@@ -58,6 +63,7 @@ view Page() {
         :year => <YearScreen/>
         :collisions => <CollisionsScreen/>
         :cases => <CasesScreen/>
+        :questions => <QuestionsScreen/>
       }
     </main>
     if state.open_day is some(date) and date.year == state.year {

@@ -6,6 +6,7 @@ import extra/undo { History }
 import ./rules/book { Book, Decision }
 import ./rules/cases
 import ./rules/entries { EntryId }
+import ./rules/questions
 import ./rules/report
 import ./rules/dates { Year }
 import ./rules/sample
@@ -26,6 +27,8 @@ pub live collisions = report.collisions(@ordo)
 pub live omitted = report.omitted(@ordo)
 pub live all_cases = cases.cases(@ordo)
 pub live open_cases = @all_cases.count(case => not case.is_settled())
+pub live all_questions = questions.questions(@book, @year, @ordo, @all_cases)
+pub live open_questions = @all_questions.filter(question => question.answer is none)
 pub live can_undo = @history.can_undo()
 pub live can_redo = @history.can_redo()
 

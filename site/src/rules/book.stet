@@ -1,7 +1,7 @@
 // The book holds all that the secretary has entered. Each year's calendar is worked out from it.
 import json { Json }
 import time { Date }
-import ./dates { DateRule }
+import ./dates { DateRule, Year }
 import ./entries { EntryId, Ruling, Source }
 import ./ranks { Rank, Rule, Standard, Words }
 import ./seasons { Color }
@@ -22,12 +22,16 @@ pub data Observance {
 // about another year.
 pub data Decision { entry: EntryId, date: Date, ruling: Ruling }
 
+// A question that the secretary wrote, or the pastor's answer to one that the year raised.
+pub data Note { year: Year, question: Words, is_own: Bool, answer: Words? = none }
+
 pub type Book {
   pub parish: Text = "",
   pub diocese: Text = "",
   pub readonly ranks: List<Rank>,
   pub readonly observances: Map<Int, Observance>,
   pub readonly decisions: List<Decision>,
+  pub readonly notes: List<Note> = [],
   next_id: Int,
 }
   // The seasons and every observance have a rank in the table, and no two ranks share an id.
@@ -106,4 +110,24 @@ pub fn Book.approvers(self) -> List<Text> {
 
 pub fn Book.ruling(self, entry: EntryId, date: Date) -> Ruling? {
   @decisions.first_where(decision => decision.entry == entry and decision.date == date)?.ruling
+}
+
+pub fn Book.ask(edit self, year: Year, question: Words) {
+  if @find_note(year, question) is none { @notes.push(Note { year, question, is_own: true }) }
+}
+
+// With no answer, the question is open again.
+pub fn Book.answer(edit self, year: Year, question: Words, answer: Words?) {
+  match @find_note(year, question) {
+    some(at) => @notes[at].answer = answer
+    none => @notes.push(Note { year, question, is_own: false, answer })
+  }
+}
+
+pub fn Book.remove_question(edit self, year: Year, question: Str) {
+  if @find_note(year, question) is some(at) { @notes.remove(at) }
+}
+
+fn Book.find_note(self, year: Year, question: Str) -> Size? {
+  @notes.find_where(note => note.year == year and note.question == question)
 }

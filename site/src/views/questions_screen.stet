@@ -1,0 +1,69 @@
+import icons { Icon }
+import unicode
+import ../rules/questions { Question }
+import ../rules/ranks { Words }
+import ../state
+import ./parts { DateBlock, Heading, YearPicker }
+
+pub view QuestionsScreen() {
+  <Heading
+    title="Questions for the pastor"
+    intro="Those without an answer are printed on a sheet of their own."
+  >
+    <YearPicker/>
+  </Heading>
+  <div key={state.year}>
+    if state.all_questions.is_empty() { <p class="empty">"This year raises no questions."</p> }
+    for question in state.all_questions { <QuestionRow question={question}/> }
+  </div>
+  <NewQuestion/>
+}
+
+view QuestionRow(question: Question) {
+  fn answer(typed: Str) {
+    (year, text) = (state.year, Words.of(question.text) else panic("a question has words"))
+    state.change(book => book.answer(year, text, Words.of(unicode.trim(typed))))
+  }
+
+  fn remove() {
+    (year, text) = (state.year, copy question.text)
+    state.change(book => book.remove_question(year, text))
+  }
+
+  <article class="dated" class.answered={question.answer is not none}>
+    if question.date is some(date) {
+      <DateBlock date={date}/>
+    } else {
+      <span class="undated"><Icon name={icons.message_circle}/></span>
+    }
+    <div class="stack">
+      <p class="question">{question.text}</p>
+      <input
+        aria-label="The pastor's answer"
+        placeholder="The pastor's answer"
+        value={question.answer else ""}
+        on.change={answer(value)}
+      />
+    </div>
+    if question.is_own {
+      <button class="ghost small" on.click={remove()}>"Remove"</button>
+    } else if question.date is some(date) {
+      <button class="ghost small" on.click={state.show_day(date)}>"Review"</button>
+    }
+  </article>
+}
+
+view NewQuestion() {
+  var typed = ""
+
+  fn add() {
+    (year, text) = (state.year, Words.of(unicode.trim(@typed)) else return)
+    state.change(book => book.ask(year, text))
+    @typed = ""
+  }
+
+  <form class="ask" on.submit={add()}>
+    <label>"A question of your own" <input value={edit @typed}/></label>
+    <button class="primary" disabled={@typed.is_blank()}>"Add the question"</button>
+  </form>
+}

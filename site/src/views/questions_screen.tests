@@ -1,0 +1,50 @@
+import test_tabs { css, in_row }
+import ../helpers { approve, open_2027 }
+
+with test_tabs
+
+const tie = "St Boniface and The Immaculate Heart of Mary have the same rank. Which is to be kept?"
+const harvest = "Harvest Thanksgiving is omitted. Outranked by 27th Sunday of Ordinary Time (Sunday). Should it be kept in some way?"
+const hilda = "St Hilda, Patron of the School is omitted. Outranked by St Elizabeth of Hungary (Memorial). Should it be kept in some way?"
+const count = css("[aria-current] .waiting")
+
+test "ties and the parish's losses are raised, until they're dealt with" {
+  tab = open_2027("questions")
+  expect tab.texts(css(".question")) == [tie, harvest, hilda]
+  tab.click(in_row(tie, "Review"))
+  tab.click("St Boniface")
+  tab.click("Close")
+  tab.click(in_row(hilda, "Review"))
+  tab.click("Override for St Hilda, Patron of the School")
+  approve(tab, "override")
+  tab.click("Close")
+  expect tab.texts(css(".question")) == [harvest]
+}
+
+test "an answer closes a question, and clearing it opens the question again" {
+  tab = open_2027("questions")
+  field = in_row(harvest, "The pastor's answer")
+  tab.type(field, "Bless the produce after Mass")
+  tab.press("enter")
+  tab.reload()
+  expect tab.value(field) == "Bless the produce after Mass" and tab.texts(count) == ["2"]
+  tab.type(field, " ")
+  tab.press("enter")
+  expect tab.texts(count) == ["3"]
+}
+
+test "her own question is added once, belongs to its year, and can be removed" {
+  tab = open_2027("questions")
+  expect tab.is_disabled("Add the question")
+  for _ in 0..2 {
+    tab.type("A question of your own", "Will the bishop visit?")
+    tab.click("Add the question")
+  }
+
+  expect tab.texts(css(".question")) == [tie, harvest, hilda, "Will the bishop visit?"]
+  tab.click("Next year")
+  expect not tab.is_visible("Will the bishop visit?")
+  tab.click("Previous year")
+  tab.click("Remove")
+  expect tab.texts(count) == ["3"]
+}
