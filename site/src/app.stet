@@ -6,6 +6,7 @@ import widgets/shortcuts { Command }
 import widgets/toasts
 import widgets/tooltips
 import ./state
+import ./views/calendars_screen { CalendarsScreen }
 import ./views/cases_screen { CasesScreen }
 import ./views/collisions_screen { CollisionsScreen }
 import ./views/day_sheet { DaySheet }
@@ -19,6 +20,7 @@ table Screen | label: Str {
   collisions | "Collisions"
   cases      | "To settle"
   questions  | "Questions"
+  calendars  | "Calendars"
 }
 
 type Shortcut = undo | redo
@@ -55,6 +57,7 @@ view Page() {
         <ScreenLink to={:questions} waiting={state.open_questions.size}>
           <Icon name={icons.message_circle}/>
         </ScreenLink>
+        <ScreenLink to={:calendars}><Icon name={icons.book_open}/></ScreenLink>
       </nav>
       <UndoButtons/>
     </header>
@@ -64,6 +67,7 @@ view Page() {
         :collisions => <CollisionsScreen/>
         :cases => <CasesScreen/>
         :questions => <QuestionsScreen/>
+        :calendars => <CalendarsScreen/>
       }
     </main>
     if state.open_day is some(date) and date.year == state.year {

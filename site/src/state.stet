@@ -3,7 +3,7 @@ import locale
 import storage
 import time { Date }
 import extra/undo { History }
-import ./rules/book { Book, Decision }
+import ./rules/book { Book, Decision, Observance }
 import ./rules/cases
 import ./rules/entries { EntryId }
 import ./rules/questions
@@ -66,6 +66,10 @@ pub fn undo() {
 pub fn redo() {
   var restored = copy @book
   if @history.redo(edit restored) { @saved_book.set(restored) }
+}
+
+pub fn save_observance(id: Int?, observance: Observance) {
+  change(book => book.save_observance(id, observance))
 }
 
 pub fn decide(decisions: [Decision]) {

@@ -26,8 +26,8 @@ pub data Decision { entry: EntryId, date: Date, ruling: Ruling }
 pub data Note { year: Year, question: Words, is_own: Bool, answer: Words? = none }
 
 pub type Book {
-  pub parish: Text = "",
-  pub diocese: Text = "",
+  pub parish: Words = "Our parish",
+  pub diocese: Words = "Our diocese",
   pub readonly ranks: List<Rank>,
   pub readonly observances: Map<Int, Observance>,
   pub readonly decisions: List<Decision>,
@@ -54,6 +54,10 @@ fn has_rank(ranks: [Rank], id: Int) -> Bool { ranks.any(rank => rank.id == id) }
 pub fn Book.new() -> Book {
   table = ranks.standard_ranks()
   Book { ranks: table, observances: Map(), decisions: [], next_id: table.size }
+}
+
+pub fn Book.name_of(self, calendar: Calendar) -> Text {
+  if calendar == :parish { @parish } else { @diocese }
 }
 
 // The rank's place in the table, where 0 is the highest.

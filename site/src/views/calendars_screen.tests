@@ -1,0 +1,78 @@
+import test_tabs { css }
+import ../helpers { add_observance, approve, celebrated, open_2027 }
+
+with test_tabs
+
+test "a new solemnity on Ascension Day moves to the day after" {
+  tab = open_2027()
+  add_observance(tab, "St Edbert", "6 May", "Local solemnity")
+  expect tab.is_visible("Parish (9)")
+  expect tab.texts(css("tbody tr:nth-child(5) td"))
+    == ["St Edbert", "6 May", "Thu 6 May", "Local solemnity"]
+  expect celebrated(tab, 6, "May") == "The Ascension" and celebrated(tab, 7, "May") == "St Edbert"
+}
+
+test "the form shows how it reads a date, and saves nothing until it's right" {
+  tab = open_2027("calendars")
+  tab.click("Add an observance")
+  tab.click("Save")
+  expect tab.is_visible("Give it a name.")
+  tab.type("Name", "St Oswald")
+  tab.type("Date", "30 February")
+  tab.click("Save")
+  expect tab.is_visible("Write its date as in one of the examples.")
+  tab.type("Date", "easter + 60")
+  expect tab.is_visible("In 2027 that's Thursday 27 May.")
+  tab.click("Cancel")
+  expect tab.is_visible("Parish (8)") and tab.is_disabled("Undo")
+}
+
+test "an observance with no date this year is listed as omitted" {
+  tab = open_2027()
+  add_observance(tab, "St Oswald", "29 February", "Local memorial")
+  tab.visit("/?screen=collisions")
+  tab.click("Omitted (44)")
+  expect tab.texts(css("tbody tr:first-child td"))[1..]
+    == ["St Oswald", "Parish", "Its date doesn't occur this year."]
+}
+
+test "an edit keeps what it doesn't change, and a removal can be undone" {
+  tab = open_2027("calendars")
+  tab.click("Edit Harvest Thanksgiving")
+  tab.click("Save")
+  expect tab.is_disabled("Undo")
+  tab.click("Edit Harvest Thanksgiving")
+  tab.click("Remove")
+  expect tab.is_visible("Parish (7)")
+  tab.click("Undo")
+  tab.click("Edit Harvest Thanksgiving")
+  tab.type("Rule", "Move to a later day")
+  tab.click("Save")
+  expect celebrated(tab, 4, "October") == "Harvest Thanksgiving"
+}
+
+test "a move by hand lapses when a new feast closes its day, and the pastor is asked" {
+  tab = open_2027("collisions")
+  tab.click("Review 25 April")
+  tab.click("Move St Mark, Patron of the Parish")
+  tab.type("Move to", "Tuesday 27 April (Tuesday, week 5 of Easter)")
+  approve(tab, "move")
+  expect celebrated(tab, 27, "April") == "St Mark, Patron of the Parish"
+
+  add_observance(tab, "St Zita", "27 April", "Feast")
+  expect celebrated(tab, 27, "April") == "St Zita"
+  expect celebrated(tab, 26, "April") == "St Mark, Patron of the Parish"
+  tab.visit("/?screen=questions")
+  expect tab.texts(css(".question"))[0].contains("was to move to 27 April, which is no longer open")
+}
+
+test "the parish can be renamed, but not to nothing" {
+  tab = open_2027("calendars")
+  for name in ["St Anne's", " "] {
+    tab.type("Name of the parish", name)
+    tab.press("enter")
+  }
+
+  tab.click("The year")
+  expect tab.texts(css("h1")) == ["St Anne's"]
+}
