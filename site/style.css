@@ -69,3 +69,10 @@ del { color: var(--muted-foreground) }
   line-height: 1.35rem;
   text-align: center;
 }
+
+.summary { max-width: none; font: 1.2rem/1.45 var(--font-heading) }
+
+/* A form with one field and its button. */
+.one-line { display: flex; flex-flow: row wrap; align-items: end; gap: 0.5rem; max-width: none }
+.one-line button { align-self: end }
+.one-line label { flex: 1 1 16rem }

@@ -11,6 +11,7 @@ import ./views/cases_screen { CasesScreen }
 import ./views/collisions_screen { CollisionsScreen }
 import ./views/day_sheet { DaySheet }
 import ./views/questions_screen { QuestionsScreen }
+import ./views/ranks_screen { RanksScreen }
 import ./views/year_screen { YearScreen }
 
 const config = site.Config { base: "./" }
@@ -21,6 +22,7 @@ table Screen | label: Str {
   cases      | "To settle"
   questions  | "Questions"
   calendars  | "Calendars"
+  ranks      | "Ranks"
 }
 
 type Shortcut = undo | redo
@@ -58,6 +60,7 @@ view Page() {
           <Icon name={icons.message_circle}/>
         </ScreenLink>
         <ScreenLink to={:calendars}><Icon name={icons.book_open}/></ScreenLink>
+        <ScreenLink to={:ranks}><Icon name={icons.list_ordered}/></ScreenLink>
       </nav>
       <UndoButtons/>
     </header>
@@ -68,6 +71,7 @@ view Page() {
         :cases => <CasesScreen/>
         :questions => <QuestionsScreen/>
         :calendars => <CalendarsScreen/>
+        :ranks => <RanksScreen/>
       }
     </main>
     if state.open_day is some(date) and date.year == state.year {

@@ -1,6 +1,7 @@
 // The book holds all that the secretary has entered. Each year's calendar is worked out from it.
 import json { Json }
 import time { Date }
+import unicode
 import ./dates { DateRule, Year }
 import ./entries { EntryId, Ruling, Source }
 import ./ranks { Rank, Rule, Standard, Words }
@@ -48,6 +49,7 @@ pub type Book {
 pub Book is Json
 
 pub data UnknownRank {}
+pub data NameTaken {}
 
 fn has_rank(ranks: [Rank], id: Int) -> Bool { ranks.any(rank => rank.id == id) }
 
@@ -68,6 +70,39 @@ pub fn Book.level_of(self, rank_id: Int) -> Size {
 }
 
 pub fn Book.rank(self, id: Int) -> read Rank { @ranks[@level_of(id)] }
+
+// A spreadsheet names its ranks, so no two may be called the same.
+pub fn Book.rank_named(self, name: Str) -> read Rank? {
+  @ranks.first_where(rank => unicode.name_key(rank.name) == unicode.name_key(name))
+}
+
+// A new rank goes just above the lowest.
+pub fn Book.add_rank(edit self, name: Words) {
+  if @rank_named(name) is not none { fail NameTaken {} }
+  @ranks.insert(@ranks.size - 1, Rank { id: @next_id, name, rule: :omit, landing: :open })
+  @next_id += 1
+}
+
+pub fn Book.update_rank(edit self, rank: Rank) {
+  if @rank_named(rank.name) is some(other) and other.id != rank.id { fail NameTaken {} }
+  if @ranks.find_where(it => it.id == rank.id) is some(at) { @ranks[at] = rank }
+}
+
+pub fn Book.move_rank(edit self, id: Int, to: Size) {
+  from = @ranks.find_where(rank => rank.id == id) else return
+  rank = @ranks.remove(from)
+  @ranks.insert(min(to, @ranks.size), rank)
+}
+
+pub fn Book.can_remove_rank(self, id: Int) -> Bool {
+  not Standard.all.any(it => it.id() == id) and not @observances.any((_, it) => it.rank_id == id)
+}
+
+pub fn Book.remove_rank(edit self, id: Int) {
+  if @can_remove_rank(id) and @ranks.find_where(rank => rank.id == id) is some(at) {
+    @ranks.remove(at)
+  }
+}
 
 // Replaces the observance that has this id. If there's none, it's added under a new one.
 pub fn Book.save_observance(edit self, id: Int?, observance: Observance) {

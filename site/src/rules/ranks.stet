@@ -19,9 +19,9 @@ pub fn Rule.transfers(self) -> Bool { self is :later | :earlier | :nearest }
 
 // Whether a feast from another date may land on a day that has something of this rank.
 pub table Landing | label: Str {
-  closed          | "Closed"
-  by_hand         | "By hand only"
-  open            | "Open"
+  closed          | "Closed to moves"
+  by_hand         | "Open to moves by hand"
+  open            | "Open to moves"
 }
 
 // A rank's precedence is its place in the table, and its id never changes.
@@ -52,4 +52,14 @@ pub fn standard_ranks() -> List<Rank> {
     rule: rank.rule,
     landing: rank.landing,
   })
+}
+
+// What the standard ranks whose names don't say it have in them.
+pub table coverage(rank: Standard) -> Str {
+  :principal_day   => "Christmas, Pentecost, Ash Wednesday, Holy Week, Easter Week, and the Sundays of Advent, Lent and Easter"
+  :local_solemnity => "The parish's patron, and its church's title and dedication"
+  :sunday          => "In Christmas Time and Ordinary Time"
+  :local_feast     => "Such as the diocese's patron, or its cathedral's dedication"
+  :major_weekday   => "Lent, 17 to 24 December, and the Christmas Octave"
+  else             => ""
 }

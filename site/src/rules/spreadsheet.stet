@@ -1,6 +1,5 @@
 // A calendar as a CSV file, which is how a diocese can hand one to its parishes.
 import csv
-import unicode
 import ./book { Book, Calendar, Observance }
 import ./ranks { Rule, Words }
 import ./read_date { read_date_rule }
@@ -48,7 +47,7 @@ fn read_row(book: Book, calendar: Calendar, row: csv.Reader) -> Observance {
     name: Words.of(cell(row, "name")) else fail mistake(row, "there is no Name"),
     calendar,
     when: read_date_rule(date) else fail mistake(row, "“{date}” isn't a date that this page knows"),
-    rank_id: book.ranks.first_where(it => unicode.name_key(it.name) == unicode.name_key(rank))?.id
+    rank_id: book.rank_named(rank)?.id
       else fail mistake(row, "“{rank}” isn't in the table of ranks"),
     color: if color.is_empty() {
       :white

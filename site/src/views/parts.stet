@@ -61,3 +61,16 @@ pub view DateBlock(date: Date) {
     <small>{weekday_of(date).label.first_bytes(3)}</small>
   </h2>
 }
+
+pub view Summary() {
+  live moved = state.ordo.placements.count(placement => placement.is_moved())
+
+  <p class="summary">
+    "The two calendars make "
+    <a href="?screen=collisions">{state.collisions.size.with_noun("collision", "collisions")}</a>
+    " this year. {@moved.with_noun("celebration moves", "celebrations move")}, "
+    "{state.omitted.size.with_noun("is", "are")} omitted, and "
+    <a href="?screen=cases">{state.open_cases.with_noun("optional case", "optional cases")}</a>
+    if state.open_cases == 1 { " is left to settle." } else { " are left to settle." }
+  </p>
+}

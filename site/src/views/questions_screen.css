@@ -2,6 +2,3 @@
 .question { margin: 0; font: 1.1rem/1.4 var(--font-heading); overflow-wrap: anywhere }
 .answered .question { color: var(--muted-foreground) }
 .undated { width: 3rem; text-align: center; color: var(--muted-foreground) }
-
-.ask { display: flex; flex-flow: row wrap; align-items: end; gap: 0.5rem; max-width: none }
-.ask label { flex: 1 1 16rem }

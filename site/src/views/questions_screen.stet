@@ -62,7 +62,7 @@ view NewQuestion() {
     @typed = ""
   }
 
-  <form class="ask" on.submit={add()}>
+  <form class="one-line" on.submit={add()}>
     <label>"A question of your own" <input value={edit @typed}/></label>
     <button class="primary" disabled={@typed.is_blank()}>"Add the question"</button>
   </form>

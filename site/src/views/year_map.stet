@@ -74,6 +74,7 @@ view Axes() {
   for month in 1..=12 {
     <text
       class="axis month"
+      role="presentation"
       class.current={month == state.month}
       x="16"
       y={row_center(month)}
@@ -90,6 +91,7 @@ view Cell(date: Date, has_collision: Bool) {
 
   <g
     class="cell"
+    role="presentation"
     class.faint={entry?.is_plain_weekday else true}
     class.strong={entry is some(it) and it.level < state.book.level_of(Standard.major_weekday.id())}
     class.parish={entry?.source == some(:parish)}

@@ -1,0 +1,54 @@
+import test_tabs { BrowserTab, css }
+import ../helpers { add_observance, celebrated, open_2027 }
+
+with test_tabs
+
+fn enter(tab: BrowserTab, field: Str, text: Str) {
+  tab.type(field, text)
+  tab.press("enter")
+}
+
+test "raising a rank changes who has the day" {
+  tab = open_2027("ranks")
+  tab.focus(css(".ranks li:nth-child(11) button"))
+  for key in ["space", "up", "space"] { tab.press(key) }
+  expect tab.value(css(".ranks li:nth-child(10) .name")) == "Local memorial"
+  expect celebrated(tab, 17, "November") == "St Hilda, Patron of the School"
+}
+
+test "a rank's rule, reach and landing decide where a feast goes" {
+  tab = open_2027("ranks")
+  tab.type("Rule for Local feast", "Move to a later day")
+  expect celebrated(tab, 4, "October") == "Harvest Thanksgiving"
+
+  tab.visit("/?screen=ranks")
+  tab.type("Landing on Memorial", "Closed to moves")
+  expect celebrated(tab, 5, "October") == "Harvest Thanksgiving"
+
+  tab.visit("/?screen=ranks")
+  enter(tab, "Reach of Local feast", "1")
+  tab.visit("/?screen=questions")
+  expect tab.texts(css(".question"))[1]
+    .contains("The table allows no free day this year within 1 day.")
+}
+
+test "a blank name, a name that's taken and a reach of nothing are refused" {
+  tab = open_2027("ranks")
+  enter(tab, "Name of Feast", " ")
+  enter(tab, "Name of Feast", "memorial")
+  expect tab.is_visible("There is already a rank called “memorial”.")
+  enter(tab, "Reach of Feast", "0")
+  expect tab.value("Name of Feast") == "Feast" and tab.is_disabled("Undo")
+}
+
+test "a rank of her own can be removed, but not while it's in use" {
+  tab = open_2027("ranks")
+  enter(tab, "A rank of your own", "Votive Mass")
+  expect tab.value(css(".ranks li:nth-child(13) .name")) == "Votive Mass"
+  tab.click("Remove Votive Mass")
+  expect tab.count(css(".ranks li")) == 13
+  tab.click("Undo")
+  add_observance(tab, "Mass for Peace", "4 January", "Votive Mass")
+  tab.click("Ranks")
+  expect tab.count(css(".ranks li")) == 14 and not tab.is_visible("Remove Votive Mass")
+}

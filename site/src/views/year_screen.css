@@ -1,1 +1,0 @@
-.summary { max-width: none; font: 1.2rem/1.45 var(--font-heading) }
