@@ -76,3 +76,7 @@ del { color: var(--muted-foreground) }
 .one-line { display: flex; flex-flow: row wrap; align-items: end; gap: 0.5rem; max-width: none }
 .one-line button { align-self: end }
 .one-line label { flex: 1 1 16rem }
+
+@media print {
+  .shell > header, .year-picker, .heading:has(~ .paper) { display: none }
+}

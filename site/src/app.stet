@@ -10,6 +10,7 @@ import ./views/calendars_screen { CalendarsScreen }
 import ./views/cases_screen { CasesScreen }
 import ./views/collisions_screen { CollisionsScreen }
 import ./views/day_sheet { DaySheet }
+import ./views/print_screen { PrintScreen }
 import ./views/questions_screen { QuestionsScreen }
 import ./views/ranks_screen { RanksScreen }
 import ./views/year_screen { YearScreen }
@@ -23,6 +24,7 @@ table Screen | label: Str {
   questions  | "Questions"
   calendars  | "Calendars"
   ranks      | "Ranks"
+  print      | "Print"
 }
 
 type Shortcut = undo | redo
@@ -61,6 +63,7 @@ view Page() {
         </ScreenLink>
         <ScreenLink to={:calendars}><Icon name={icons.book_open}/></ScreenLink>
         <ScreenLink to={:ranks}><Icon name={icons.list_ordered}/></ScreenLink>
+        <ScreenLink to={:print}><Icon name={icons.printer}/></ScreenLink>
       </nav>
       <UndoButtons/>
     </header>
@@ -72,6 +75,7 @@ view Page() {
         :questions => <QuestionsScreen/>
         :calendars => <CalendarsScreen/>
         :ranks => <RanksScreen/>
+        :print => <PrintScreen/>
       }
     </main>
     if state.open_day is some(date) and date.year == state.year {
