@@ -2,6 +2,7 @@
 import icons { Icon }
 import router
 import site
+import widgets/dialog
 import widgets/shortcuts { Command }
 import widgets/toasts
 import widgets/tooltips
@@ -68,6 +69,11 @@ view Page() {
       <UndoButtons/>
     </header>
     <main class="flow">
+      if state.is_unreadable {
+        <p class="alert danger" role="alert">
+          "What was saved in this browser can't be read, so this is the sample. If you have a backup, restore it under Calendars."
+        </p>
+      }
       match @screen {
         :year => <YearScreen/>
         :collisions => <CollisionsScreen/>
@@ -81,6 +87,7 @@ view Page() {
     if state.open_day is some(date) and date.year == state.year {
       <DaySheet key={date} date={date}/>
     }
+    <dialog.ConfirmDialog/>
     <toasts.ToastList/>
     <tooltips.Tooltips/>
   </div>

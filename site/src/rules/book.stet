@@ -120,6 +120,17 @@ pub fn Book.remove_observance(edit self, id: Int) {
   @decisions.retain(decision => decision.entry != :observance(id))
 }
 
+// An observance whose name is still there keeps its id, and so the decisions about it.
+pub fn Book.replace_calendar(edit self, calendar: Calendar, incoming: [Observance]) {
+  var leaving = @observances.keys().filter(id => @observances.get(id)?.calendar == calendar)
+  for observance in incoming {
+    at = leaving.find_where(id => @observances.get(id)?.name == observance.name)
+    @save_observance(if at is some(found) { leaving.remove(found) } else { none }, observance)
+  }
+
+  for id in leaving { @remove_observance(id) }
+}
+
 // Only one entry can be picked for a day, so a choice or an override replaces the one before it.
 pub fn Book.decide(edit self, decision: Decision) {
   @withdraw(decision.entry, decision.date)

@@ -3,12 +3,14 @@
 import ./book { Book, Calendar }
 import ./spreadsheet
 
+pub const parish = "St Mark's, Thornbeck"
+
 const diocese_file: Str = embed "sample/diocese.csv"
 const parish_file: Str = embed "sample/parish.csv"
 
 pub fn book() -> Book {
   var sample = Book()
-  sample.parish = "St Mark's, Thornbeck"
+  sample.parish = parish
   sample.diocese = "Diocese of Aldermouth"
   add(edit sample, :diocese, diocese_file)
   add(edit sample, :parish, parish_file)

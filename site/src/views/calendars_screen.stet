@@ -10,6 +10,7 @@ import ../rules/dates { short_date }
 import ../rules/ranks { Words }
 import ../rules/seasons { Color }
 import ../state
+import ./files { FileTools }
 import ./observance_form { ObservanceForm }
 import ./parts { Heading, Swatch, YearPicker }
 
@@ -36,6 +37,7 @@ pub view CalendarsScreen() {
     }
   </tabs.Tabs>
   <tabs.Panel id="calendars"><CalendarPanel key={@calendar} calendar={@calendar}/></tabs.Panel>
+  <FileTools calendar={@calendar}/>
 }
 
 data Row { id: Int, name: Text, color: Color, when: Text, date: Date?, rank: Text }

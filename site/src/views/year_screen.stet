@@ -1,4 +1,5 @@
 import ../rules/dates { day_and_month, easter }
+import ../rules/sample
 import ../state
 import ./ledger { Ledger }
 import ./parts { Heading, Summary, YearPicker }
@@ -13,5 +14,13 @@ pub view YearScreen() {
   </Heading>
   <Summary/>
   <YearMap/>
+  if state.book.parish == sample.parish {
+    <p class="alert">
+      <span>
+        "This is a sample parish. Pick any day to see how it was settled, or "
+        <a href="?screen=calendars">"put in your own parish"</a>"."
+      </span>
+    </p>
+  }
   <Ledger/>
 }

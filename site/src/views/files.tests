@@ -1,0 +1,67 @@
+import test_tabs { BrowserTab, css, open_tab }
+import ../helpers { approve, celebrated, open_2027 }
+
+with test_tabs
+
+fn choose_file(tab: BrowserTab, name: Str, bytes: [u8]) {
+  tab.add_file(name, "text/plain", bytes)
+  tab.type(css("input[type=file][accept='.{name.cut('.').1 else ""}']"), name)
+}
+
+test "a spreadsheet replaces one calendar, and what remains keeps its decisions" {
+  tab = open_2027("collisions")
+  tab.click("Review 3 October")
+  tab.click("Override for Harvest Thanksgiving")
+  approve(tab, "override")
+  tab.visit("/?screen=calendars")
+  choose_file(
+    tab,
+    "ours.csv",
+    "Name,Date,Rank\nSt Ebba,25 August,Local feast\nHarvest Thanksgiving,3 October,Local feast\n",
+  )
+  tab.click("Replace")
+  expect tab.texts(css("[role=tab]")) == ["Parish (2)", "Diocese (126)"]
+  tab.click("Download as CSV")
+  expect tab.downloads()[0].body.ends_with("St Ebba,25 August,Local feast,White,\r\n")
+  expect celebrated(tab, 3, "October") == "Harvest Thanksgiving"
+}
+
+test "a file with a mistake, or a question that's declined, changes nothing" {
+  tab = open_2027("calendars")
+  choose_file(tab, "ours.csv", "Name,Date,Rank\nSt Ebba,25 August,Feast\nSt Bega,someday,Feast\n")
+  expect tab.is_visible("Line 3: “someday” isn't a date that this page knows. Nothing was changed.")
+  choose_file(tab, "ours.json", `{"ranks":[],"observances":[],"decisions":[],"next_id":0}`)
+  expect tab.is_visible("That isn't a backup from this page. Nothing was changed.")
+  tab.click("Empty it")
+  tab.click("Cancel")
+  expect tab.is_visible("Parish (8)") and tab.is_disabled("Undo")
+}
+
+test "a backup carries the work to another browser" {
+  tab = open_2027("cases")
+  tab.click("St Blaise")
+  tab.click("Calendars")
+  tab.click("Download a backup")
+
+  other = open_tab("/?screen=calendars", browser: "laptop")
+  other.click("Empty it")
+  other.click("Empty")
+  expect other.is_visible("This calendar has no observances yet.")
+  choose_file(other, "backup.json", tab.downloads()[0].body)
+  other.click("Restore")
+  expect other.is_visible("Parish (8)")
+  other.type("Year", "2027")
+  other.press("enter")
+  expect celebrated(other, 3, "February") == "St Blaise"
+}
+
+test "a saved override with no reason isn't loaded, and the page says so" {
+  tab = open_2027("collisions")
+  tab.click("Review 3 October")
+  tab.click("Override for Harvest Thanksgiving")
+  approve(tab, "override")
+  saved = tab.stored(:local, "book") else panic("the override was saved")
+  tab.store(:local, "book", saved.replace("The school attends", " "))
+  expect celebrated(tab, 3, "October") == "27th Sunday of Ordinary Time"
+  expect tab.has_text(css("main > .danger"), "can't be read")
+}
