@@ -70,12 +70,24 @@ del { color: var(--muted-foreground) }
   text-align: center;
 }
 
+.alert { max-width: none }
 .summary { max-width: none; font: 1.2rem/1.45 var(--font-heading) }
 
 /* A form with one field and its button. */
 .one-line { display: flex; flex-flow: row wrap; align-items: end; gap: 0.5rem; max-width: none }
 .one-line button { align-self: end }
 .one-line label { flex: 1 1 16rem }
+
+@media screen and (max-width: 48rem) {
+  h1 { font-size: 1.6rem }
+  .summary { font-size: 1.05rem }
+
+  .shell nav a { position: relative }
+  .waiting { position: absolute; top: 0; right: 0.2rem; min-width: 1.1rem; line-height: 1.1rem }
+
+  .dated { grid-template-columns: auto minmax(0, 1fr); gap: 0.4rem 0.75rem }
+  .dated > button { grid-column: 2; justify-self: end }
+}
 
 @media print {
   .shell > header, .year-picker, .heading:has(~ .paper) { display: none }

@@ -13,7 +13,7 @@ test "a month lays the two calendars side by side" {
     "St Mark, Patron of the Parish to Mon 26 Apr",
   ]
   expect tab.texts(css("tbody tr:nth-child(25) del")) == ["St Mark, Evangelist"]
-  expect tab.texts(css("tbody tr:nth-child(26) .principal > :not(.swatch)"))
+  expect tab.texts(css("tbody tr:nth-child(26) .principal > *"))
     == ["St Mark, Patron of the Parish", "Local solemnity", "from Sun 25 Apr"]
 }
 
@@ -28,4 +28,14 @@ test "the year can be stepped or typed, and is remembered" {
   tab.type("Year", "9999")
   tab.press("enter")
   expect tab.is_disabled("Next year") and not tab.is_disabled("Previous year")
+}
+
+test "every screen fits a phone" {
+  set_time_limit(120s)
+  tab = open_2027()
+  tab.resize(390, 800)
+  for screen in Screen.all {
+    tab.visit("/?screen={screen.name}")
+    expect not tab.overflows_horizontally(css("html"))
+  }
 }

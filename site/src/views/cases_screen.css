@@ -1,4 +1,5 @@
 progress { width: 10rem }
+.count { flex: 1 0 9rem }
 
 .options { display: grid; grid-template-columns: repeat(auto-fill, minmax(min(17rem, 100%), 1fr)); gap: 0.5rem }
 

@@ -21,8 +21,8 @@ pub view CasesScreen() {
   } else {
     <div class="row">
       <progress aria-label="Cases settled" value={@settled} max={@total}></progress>
-      <span role="status">"{@settled} of {@total} settled"</span>
-      <button class="end" disabled={state.open_cases == 0} on.click={repeat_last_year()}>
+      <span class="count" role="status">"{@settled} of {@total} settled"</span>
+      <button disabled={state.open_cases == 0} on.click={repeat_last_year()}>
         "Repeat last year's choices"
       </button>
       <button

@@ -27,7 +27,7 @@ pub view Ledger() {
       <h2>"{month_name(state.month)} {state.year}"</h2>
       <MonthPicker/>
     </header>
-    <data_table.Table table={@table} label="The days of the month">
+    <data_table.Table table={@table} label="The days of the month" cards={false}>
       view cell(line, field) {
         match field {
           "date" => <DayLabel date={line.date}/>
@@ -76,7 +76,7 @@ view Claimants(date: Date, of_parish: Bool) {
 }
 
 view Claimant(placement: Placement) {
-  <div class="claimant">
+  <div class="claimant" class.kept={placement.fate == :kept}>
     match placement.fate {
       :kept => "{placement.entry.name}"
       :transferred(to) | :moved_by_hand(to) => {
@@ -93,8 +93,7 @@ view Principal(date: Date) {
   principal = state.ordo.principal(date) else return
 
   <div class="principal" class.plain-day={principal.entry.is_plain_weekday}>
-    <Swatch color={principal.entry.color}/>
-    <span class="name">{principal.entry.name}</span>
+    <span><Swatch color={principal.entry.color}/><span class="name">{principal.entry.name}</span></span>
     if not principal.entry.is_plain_weekday { <small>{principal.entry.rank.name}</small> }
     <Provenance principal={principal}/>
     if state.all_cases.any(case => case.date == date and not case.is_settled()) {

@@ -30,3 +30,8 @@
   text-decoration: line-through;
   cursor: help;
 }
+
+@media (max-width: 40rem) {
+  .verdict { grid-template-columns: minmax(0, 1fr); justify-items: start; gap: 0.2rem }
+  .verdict > div { width: 100% }
+}

@@ -1,4 +1,4 @@
-figure { margin: 0 }
+figure { margin: 0.5rem 0 1.25rem }
 .map { display: block; width: 100%; height: auto }
 
 text { font-size: 11px; text-anchor: middle; dominant-baseline: central; fill: var(--foreground) }
