@@ -41,7 +41,10 @@ pub fn show_day(date: Date) { (@open_day, @month) = (date, date.month) }
 pub fn close_day() { @open_day = none }
 
 pub fn show_year(year: Int) {
-  if Year.of(year) is some(valid) { @saved_year.set(valid) }
+  if Year.of(year) is some(valid) {
+    @saved_year.set(valid)
+    close_day()
+  }
 }
 
 pub fn show_month(month: Int) {

@@ -52,10 +52,14 @@ pub fn Entry.admits(self, feast: Entry, by_hand: Bool) -> Bool {
   feast.outranks(self) and (@rank.landing == :open or (by_hand and @rank.landing == :by_hand))
 }
 
+// A day of the season would leave nothing behind it, so it only moves if something takes its place.
+pub fn Entry.can_move_by_hand(self) -> Bool { @rule.transfers() and @source != :season }
+
 // Whether its rule can carry this entry that far, and that way. By hand it may go either way.
 pub fn Entry.can_reach(self, to: Date, by_hand: Bool) -> Bool {
   days = time.days_between(@date else return false, to)
   if days == 0 or days.abs() > @rank.reach { return false }
+  if by_hand and not @can_move_by_hand() { return false }
 
   match @rule {
     :optional | :omit => false

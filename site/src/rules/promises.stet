@@ -94,7 +94,8 @@ pub spec fn reasons_are_true(all: [Placement]) -> Bool {
   every placement in all {
     match placement.fate {
       :kept => placement.entry.date is not none and not is_unchosen_option(placement.entry)
-      :moved_by_hand(_) | :omitted(:not_chosen) => stood_aside(placement)
+      :moved_by_hand(_) => stood_aside(placement) and placement.entry.source != :season
+      :omitted(:not_chosen) => stood_aside(placement)
       :omitted(:no_date) => placement.entry.date is none
       :omitted(:impeded) =>
         is_impeded(placement.entry, all) and placement.entry.rule is :optional | :omit

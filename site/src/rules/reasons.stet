@@ -6,7 +6,7 @@ import ./ordo { Ordo, Placement }
 // It's empty for an entry that simply has its own day.
 pub fn explain(ordo: Ordo, placement: Placement) -> Text {
   // Whatever is omitted has a reason.
-  claim if placement.day() is none and placement.fate != :kept { not result.is_empty() }
+  claim if placement.fate is :omitted(_) { not result.is_empty() }
 
   entry = placement.entry
   match placement.fate {

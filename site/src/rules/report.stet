@@ -26,9 +26,15 @@ fn is_contested(placement: Placement) -> Bool {
   }
 }
 
+// A plain weekday that has lost is only a party if it has the higher rank.
 pub fn parties(ordo: Ordo, date: Date) -> List<Placement> {
-  var found = ordo.claimants(date).filter(it => it.fate != :kept and not it.entry.is_plain_weekday)
-  if ordo.principal(date) is some(principal) { found.insert(0, principal) }
+  principal = ordo.principal(date) else return ordo.claimants(date)
+  var found = ordo.claimants(date).filter(other => {
+    other.fate != :kept
+      and (not other.entry.is_plain_weekday or other.entry.outranks(principal.entry))
+  })
+
+  found.insert(0, principal)
   found
 }
 

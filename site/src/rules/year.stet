@@ -7,21 +7,46 @@ import ./ordo { Ordo }
 import ./seasons
 
 pub fn settle_year(book: Book, year: Year) -> Ordo {
-  // Every observance in the book gets a fate, and is judged by its own rank's place in the table.
+  // Whatever is edited or decided, no day is left with nothing to celebrate.
+  claim every day in result.days {
+    any placement in result.placements { placement.day() == day }
+  }
+
+  // Every observance in the book gets a fate, and is judged as the book describes it.
   claim every id, observance in book.observances {
-    any placement in result.placements {
-      placement.entry.id == :observance(id)
-        and placement.entry.rank.id == observance.rank_id
-        and book.ranks.get(placement.entry.level) == placement.entry.rank
-    }
+    any placement in result.placements { stands_for(placement.entry, book, id, observance) }
   }
 
   days = dates.dates_of(year)
-  ordo.settle(days, days.map(day => season_entry(book, day, year)) + observance_entries(book, year))
+  of_seasons = days.map(day => season_entry(book, day, year))
+  settled = ordo.settle(days, of_seasons + observance_entries(book, year))
+
+  // Each day has an entry of the season, which only leaves it if something else has the day.
+  prove every day in days {
+    any placement in settled.placements { anchors(placement.entry, day) }
+  }
+
+  settled
+}
+
+spec fn anchors(entry: Entry, day: Date) -> Bool {
+  entry.date == day and entry.source == :season and entry.rule != :optional
+}
+
+spec fn stands_for(entry: Entry, book: Book, id: Int, observance: Observance) -> Bool {
+  entry.id == :observance(id)
+    and not entry.is_plain_weekday
+    and entry.rank.id == observance.rank_id
+    and book.ranks.get(entry.level) == entry.rank
+    and entry.rule == (observance.own_rule else entry.rank.rule)
 }
 
 // The diocese's come first, so they're proposed in a tie with the parish's.
 fn observance_entries(book: Book, year: Year) -> List<Entry> {
+  claim every id, observance in book.observances {
+    any entry in result { stands_for(entry, book, id, observance) }
+  }
+
   var found = book.observances.map((id, observance) => observance_entry(book, id, observance, year))
   found.sort_by(entry => Int(entry.source))
   found
@@ -45,6 +70,8 @@ fn observance_entry(book: Book, id: Int, observance: Observance, year: Year) -> 
 
 // Whatever the table says, a day of the season is never optional, and a plain weekday never moves.
 fn season_entry(book: Book, date: Date, year: Year) -> Entry {
+  claim anchors(result, date)
+
   day = seasons.season_day(date, year)
   level = book.level_of(day.rank.id())
   rank = book.ranks[level]

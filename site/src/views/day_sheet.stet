@@ -71,7 +71,7 @@ view Actions(party: Placement, date: Date, is_outranked: Bool) {
         "Override…"
       </button>
     }
-    if entry.rule.transfers() {
+    if entry.can_move_by_hand() {
       <button class="small" aria-label="Move {entry.name}" on.click={@request = :move}>
         "Move…"
       </button>

@@ -93,7 +93,9 @@ view Principal(date: Date) {
   principal = state.ordo.principal(date) else return
 
   <div class="principal" class.plain-day={principal.entry.is_plain_weekday}>
-    <span><Swatch color={principal.entry.color}/><span class="name">{principal.entry.name}</span></span>
+    <span>
+      <Swatch color={principal.entry.color}/><span class="name">{principal.entry.name}</span>
+    </span>
     if not principal.entry.is_plain_weekday { <small>{principal.entry.rank.name}</small> }
     <Provenance principal={principal}/>
     if state.all_cases.any(case => case.date == date and not case.is_settled()) {
