@@ -39,3 +39,12 @@ test "every screen fits a phone" {
     expect not tab.overflows_horizontally(css("html"))
   }
 }
+
+test "no run of clicks and typing makes the page fail" {
+  set_time_limit(240s)
+  for screen in Screen.all {
+    tab = open_2027(screen.name)
+    tab.run_random_steps(20)
+    tab.close()
+  }
+}
