@@ -19,7 +19,7 @@ h3 {
 .month ol, .appendix { margin: 0; padding: 0; list-style: none }
 .month li, .appendix li { display: flex; align-items: baseline; gap: 0.45rem; max-width: none; margin: 0.1rem 0 }
 li { break-inside: avoid }
-small { font-style: italic; color: #655d53 }
+small { display: inline-block; font-style: italic; color: #655d53 }
 
 .day { flex: none; width: 3.1rem }
 .appendix .day { width: 5.4rem }
