@@ -12,6 +12,9 @@ test "a month lays the two calendars side by side" {
     "St Mark, Evangelist",
     "St Mark, Patron of the Parish to Mon 26 Apr",
   ]
+  expect tab.texts(css("th")) == ["Day", "Diocese", "Parish", "Celebrated"]
+  expect tab.texts(css("td:nth-child(3) .claimant"))
+    == ["St Mark, Patron of the Parish to Mon 26 Apr"]
   expect tab.texts(css("tbody tr:nth-child(25) del")) == ["St Mark, Evangelist"]
   expect tab.texts(css("tbody tr:nth-child(26) .principal > *"))
     == ["St Mark, Patron of the Parish", "Local solemnity", "from Sun 25 Apr"]

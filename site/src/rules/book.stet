@@ -159,7 +159,7 @@ pub fn Book.approvers(self) -> List<Text> {
 }
 
 pub fn Book.ruling(self, entry: EntryId, date: Date) -> Ruling? {
-  // No override or move takes effect unless it's on record for this entry and this date.
+  // What's found is on record for this entry and this date.
   claim if result is some(ruling) { @decisions.has(Decision { entry, date, ruling }) }
 
   @decisions.first_where(decision => decision.entry == entry and decision.date == date)?.ruling

@@ -54,3 +54,10 @@ test "an observance needs a rank that's in the table" {
   stray = Observance { ..local("St Nobody", 1, 1, :feast), rank_id: 99 }
   expect book.save_observance(none, stray) fails UnknownRank {}
 }
+
+test "a tie is proposed for the diocese, even if the parish's was entered first" {
+  var book = Book()
+  book.save_observance(none, local("Ours", 7, 6, :memorial))
+  book.save_observance(none, Observance { ..local("Theirs", 7, 6, :memorial), calendar: :diocese })
+  expect principal(book, 2027, 7, 6) == "Theirs"
+}

@@ -76,3 +76,12 @@ test "the parish can be renamed, but not to nothing" {
   tab.click("The year")
   expect tab.texts(css("h1")) == ["St Anne's"]
 }
+
+test "an observance of the diocese keeps its calendar and its own rule when it's edited" {
+  tab = open_2027("calendars")
+  tab.click("Diocese (126)")
+  tab.click("Edit The Baptism of the Lord")
+  expect tab.value("Rule") == "later"
+  tab.click("Save")
+  expect tab.is_disabled("Undo")
+}

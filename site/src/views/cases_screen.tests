@@ -20,6 +20,7 @@ test "a choice replaces another for that day, shows in the year, and can be take
   tab.visit("/")
   tab.click("January")
   expect tab.texts(css("tbody tr:nth-child(20) .name")) == ["St Sebastian"]
+  expect tab.texts(css("tbody tr:has(.badge) .day-label b")) == ["13", "18"]
   tab.visit("/?screen=cases")
   tab.click("St Sebastian")
   expect tab.is_visible("0 of 13 settled")

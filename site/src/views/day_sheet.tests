@@ -70,3 +70,24 @@ test "a move by hand offers only the days that the table allows" {
   expect tab.texts(css("dialog .reason"))[1]
     == "Outranked by Sts Peter and Paul, moved from 29 June."
 }
+
+test "each override is marked in the month, and its approver is offered once" {
+  tab = open_2027("collisions")
+  for (day, name) in [
+    ("3 October", "Harvest Thanksgiving"),
+    ("17 October", "St Ignatius of Antioch"),
+  ] {
+    tab.click("Review {day}")
+    tab.click("Override for {name}")
+    approve(tab, "override")
+    tab.click("Close")
+  }
+
+  tab.click("The year")
+  expect tab.texts(css("tbody tr:has(.badge.danger) .day-label b")) == ["3", "17"]
+  tab.click("Collisions")
+  tab.click("Review 17 March")
+  tab.click("Override for St Patrick")
+  tab.type("Approved by", "ok")
+  expect tab.texts(css("[role=listbox] [role=option]")) == ["Fr Okafor"]
+}

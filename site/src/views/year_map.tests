@@ -11,6 +11,8 @@ test "the summary and the map agree with the year" {
   expect tab.count(css(".cell")) == 365 and tab.count(css(".cell circle")) == 31
   expect tab.texts(css(".cell.parish")) == ["6", "26", "24", "13"]
   expect tab.texts(css(".cell[data-color=rose]")) == ["7", "12"]
+  expect tab.texts(css(".cell.strong[data-tip*=' Feb:']"))
+    == ["2", "7", "10", "14", "21", "22", "28"]
 }
 
 test "an arrow runs from a feast's own date to its new one" {
