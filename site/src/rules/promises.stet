@@ -69,12 +69,14 @@ pub spec fn allows(feast: Entry, to: Date, by_hand: Bool, entries: [Entry]) -> B
   }
 }
 
-// A feast is never carried past an allowed day that's free, or dropped while there is one.
+// A feast only passes an allowed day, or is dropped despite one, if something has a better right.
 pub spec fn no_nearer_day_is_free(all: [Placement], entries: [Entry], days: [Date]) -> Bool {
   every feast in all {
     every day in days {
       if passed_over(feast, day) and allows(feast.entry, day, false, entries) {
-        any holder in all { holder.day() == day }
+        any holder in all {
+          holder.day() == day and has_precedence(holder.entry, feast.entry)
+        }
       }
     }
   }
@@ -106,5 +108,11 @@ pub spec fn reasons_are_true(all: [Placement]) -> Bool {
 }
 
 spec fn is_impeded(entry: Entry, all: [Placement]) -> Bool {
-  entry.date is not none and any holder in all { holder.day() == entry.date }
+  entry.date is not none and any holder in all {
+    holder.day() == entry.date and has_precedence(holder.entry, entry)
+  }
+}
+
+spec fn has_precedence(holder: Entry, other: Entry) -> Bool {
+  holder.level <= other.level or holder.ruling is some(:overriding(_))
 }
