@@ -30,6 +30,12 @@ pub type DateRule =
 
 // Returns none if the year has no such date, as with 29 February.
 pub fn DateRule.date_in(self, year: Year) -> Date? {
+  // It finds the date that the rule describes, and only finds none if the year has none.
+  claim if result is some(day) { day.year == year and falls_on(self, day, year) }
+  claim every day: Date {
+    if day.year == year and falls_on(self, day, year) { result == day }
+  }
+
   found = try match self {
     :fixed(day) => Date.of(year, day.month, day.day)
     :from_easter(offset) => easter(year).plus_days(offset)
@@ -40,8 +46,35 @@ pub fn DateRule.date_in(self, year: Year) -> Date? {
   if found.year == year { found } else { none }
 }
 
+// What each rule means, said of a date without working one out.
+pub spec fn falls_on(rule: DateRule, day: Date, year: Year) -> Bool {
+  match rule {
+    :fixed(named) => day.month == named.month and day.day == named.day
+    :from_easter(offset) => time.days_between(easter(year), day) == offset
+    :in_month(week, weekday, month) =>
+      day.month == month and day.weekday() == Int(weekday) + 1 and is_in_week(day, week)
+    :on_or_after(weekday, start) => day.weekday() == Int(weekday) + 1
+      and Date.of(year, start.month, start.day) is some(first)
+      and 0 <= time.days_between(first, day) < 7
+  }
+}
+
+spec fn is_in_week(day: Date, week: Week) -> Bool {
+  match week {
+    :first => day.day <= 7
+    :second => 8 <= day.day <= 14
+    :third => 15 <= day.day <= 21
+    :fourth => 22 <= day.day <= 28
+    :last => day.day + 7 > time.days_in_month(day.year, day.month)
+  }
+}
+
 // This is the "anonymous Gregorian" computus, as Meeus gives it.
 pub fn easter(year: Year) -> Date {
+  // It's a Sunday from 22 March to 25 April. That it's the right one is only tested.
+  claim result.year == year and result.weekday() == 7
+  claim (result.month == 3 and result.day >= 22) or (result.month == 4 and result.day <= 25)
+
   (golden, century, rest) = (year % 19, year / 100, year % 100)
   moon_shift = (century - (century + 8) / 25 + 1) / 3
   to_full_moon = (19 * golden + century - century / 4 - moon_shift + 15) % 30
@@ -56,12 +89,25 @@ pub fn date(year: Int, month: Int, day: Int) -> Date {
   Date.of(year, month, day) else panic("there is no such date")
 }
 
-pub fn dates_of(year: Year) -> List<Date> { date(year, 1, 1).through(date(year, 12, 31)) }
+pub fn dates_of(year: Year) -> List<Date> {
+  // It has every date of the year and no other, each once and in order.
+  claim every day: Date { result.has(day) == (day.year == year) }
+  claim every i in 0..result.size {
+    every j in 0..i { result[j].day_number() < result[i].day_number() }
+  }
+
+  date(year, 1, 1).through(date(year, 12, 31))
+}
 
 pub fn weekday_of(day: Date) -> Weekday { Weekday.all[day.weekday() - 1] }
 
 // Returns `start` itself if it's that weekday.
 pub fn next_weekday(start: Date, weekday: Weekday) -> Date? {
+  claim every day: Date {
+    (result == day)
+      == (day.weekday() == Int(weekday) + 1 and 0 <= time.days_between(start, day) < 7)
+  }
+
   start.plus_days((Int(weekday) - Int(weekday_of(start))).floor_mod(7))
 }
 
