@@ -159,8 +159,11 @@ pub fn Book.approvers(self) -> List<Text> {
 }
 
 pub fn Book.ruling(self, entry: EntryId, date: Date) -> Ruling? {
-  // What's found is on record for this entry and this date.
+  // What's found is on record for this entry and this date, and no such record is missed.
   claim if result is some(ruling) { @decisions.has(Decision { entry, date, ruling }) }
+  claim if result is none {
+    every other in @decisions { other.entry != entry or other.date != date }
+  }
 
   @decisions.first_where(decision => decision.entry == entry and decision.date == date)?.ruling
 }

@@ -40,6 +40,7 @@ pub type Ordo { pub readonly days: List<Date>, pub readonly placements: List<Pla
 pub fn settle(days: [Date], take entries: List<Entry>) -> Ordo {
   // Every entry gets exactly one fate.
   claim is_permutation(result.placements.map(it => it.entry), old entries)
+  claim result.days == days
 
   entries.sort_by(turn)
   var placements = List<Placement>()

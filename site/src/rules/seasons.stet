@@ -17,6 +17,9 @@ pub data SeasonDay { name: Text, rank: Standard, color: Color }
 pub fn SeasonDay.is_plain_weekday(self) -> Bool { @rank is :weekday | :major_weekday }
 
 pub fn season_day(day: Date, year: Year) -> SeasonDay {
+  // A Sunday never has a weekday's rank, which would let it give way without being listed.
+  claim if day.weekday() == 7 { result.rank is not :weekday | :major_weekday }
+
   from_easter = time.days_between(easter(year), day)
   from_advent = time.days_between(sunday_from(year, 11, 27), day)
   from_baptism = time.days_between(sunday_from(year, 1, 7), day)

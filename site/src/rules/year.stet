@@ -5,8 +5,16 @@ import ./dates { Year }
 import ./entries { Entry }
 import ./ordo { Ordo }
 import ./seasons
+import ./year_promises { anchors, is_from_book, stands_for }
 
 pub fn settle_year(book: Book, year: Year) -> Ordo {
+  // The days are those of the year that was asked for, and nothing is celebrated outside it.
+  claim result.days == dates.dates_of(year)
+  claim every day: Date { result.days.has(day) == (day.year == year) }
+  claim every placement in result.placements {
+    if placement.day() is some(day) { day.year == year }
+  }
+
   // Whatever is edited or decided, no day is left with nothing to celebrate.
   claim every day in result.days {
     any placement in result.placements { placement.day() == day }
@@ -14,38 +22,44 @@ pub fn settle_year(book: Book, year: Year) -> Ordo {
 
   // Every observance in the book gets a fate, and is judged as the book describes it.
   claim every id, observance in book.observances {
-    any placement in result.placements { stands_for(placement.entry, book, id, observance) }
+    any placement in result.placements { stands_for(placement.entry, book, id, observance, year) }
   }
+
+  // So does every day of the seasons.
+  claim every day in result.days {
+    any placement in result.placements { anchors(placement.entry, book, day, year) }
+  }
+
+  // Nothing else gets a fate, and nothing gets two.
+  claim every placement in result.placements { is_from_book(placement.entry, book, year) }
+  claim result.placements.all_distinct(placement => placement.entry.id)
 
   days = dates.dates_of(year)
   of_seasons = days.map(day => season_entry(book, day, year))
-  settled = ordo.settle(days, of_seasons + observance_entries(book, year))
+  all = of_seasons + observance_entries(book, year)
+  prove all.all_distinct(entry => entry.id)
+  settled = ordo.settle(days, all)
+  prove settled.placements.map(it => it.entry).all_distinct(entry => entry.id)
 
   // Each day has an entry of the season, which only leaves it if something else has the day.
   prove every day in days {
-    any placement in settled.placements { anchors(placement.entry, day) }
+    any placement in settled.placements { anchors(placement.entry, book, day, year) }
   }
 
   settled
 }
 
-spec fn anchors(entry: Entry, day: Date) -> Bool {
-  entry.date == day and entry.source == :season and entry.rule != :optional
-}
-
-spec fn stands_for(entry: Entry, book: Book, id: Int, observance: Observance) -> Bool {
-  entry.id == :observance(id)
-    and not entry.is_plain_weekday
-    and entry.rank.id == observance.rank_id
-    and book.ranks.get(entry.level) == entry.rank
-    and entry.rule == (observance.own_rule else entry.rank.rule)
-}
-
 // The diocese's come first, so they're proposed in a tie with the parish's.
 fn observance_entries(book: Book, year: Year) -> List<Entry> {
   claim every id, observance in book.observances {
-    any entry in result { stands_for(entry, book, id, observance) }
+    any entry in result { stands_for(entry, book, id, observance, year) }
   }
+
+  claim every entry in result {
+    entry.id is :observance(_) and is_from_book(entry, book, year)
+  }
+
+  claim result.all_distinct(entry => entry.id)
 
   var found = book.observances.map((id, observance) => observance_entry(book, id, observance, year))
   found.sort_by(entry => Int(entry.source))
@@ -53,6 +67,8 @@ fn observance_entries(book: Book, year: Year) -> List<Entry> {
 }
 
 fn observance_entry(book: Book, id: Int, observance: Observance, year: Year) -> Entry {
+  claim stands_for(result, book, id, observance, year)
+
   date = observance.when.date_in(year)
   level = book.level_of(observance.rank_id)
   Entry {
@@ -70,7 +86,7 @@ fn observance_entry(book: Book, id: Int, observance: Observance, year: Year) -> 
 
 // Whatever the table says, a day of the season is never optional, and a plain weekday never moves.
 fn season_entry(book: Book, date: Date, year: Year) -> Entry {
-  claim anchors(result, date)
+  claim anchors(result, book, date, year)
 
   day = seasons.season_day(date, year)
   level = book.level_of(day.rank.id())

@@ -2,6 +2,7 @@ import ./book { Decision, UnknownRank }
 import ./dates { MonthDay, date }
 import ./entries { Approval }
 import ./ranks { Standard }
+import ./report { omitted }
 
 fn local(name: Str, month: time.Month, day: time.Day, rank: Standard) -> Observance {
   Observance {
@@ -60,4 +61,22 @@ test "a tie is proposed for the diocese, even if the parish's was entered first"
   book.save_observance(none, local("Ours", 7, 6, :memorial))
   book.save_observance(none, Observance { ..local("Theirs", 7, 6, :memorial), calendar: :diocese })
   expect principal(book, 2027, 7, 6) == "Theirs"
+}
+
+test "a Sunday that gives way is listed as omitted, even Easter, and a weekday isn't" {
+  var book = Book()
+  book.save_observance(none, local("On a Sunday", 10, 17, :local_solemnity))
+  book.save_observance(none, local("On a Monday", 10, 18, :local_solemnity))
+  book.save_observance(none, local("At Easter", 3, 28, :local_solemnity))
+  book.decide(Decision {
+    entry: :observance(book.observances.keys()[2]),
+    date: date(2027, 3, 28),
+    ruling: :overriding(Approval { by: "The bishop", reason: "A jubilee" }),
+  })
+
+  expect omitted(settle_year(book, 2027)).map(it => it.entry.name)
+    == ["Easter Sunday", "29th Sunday of Ordinary Time"]
+
+  // Easter is on 28 March again in 2032, for which there's no override.
+  expect principal(book, 2032, 3, 28) == "Easter Sunday"
 }
