@@ -45,6 +45,11 @@ pub type Book {
   }
   claim every rank in @ranks { rank.id < @next_id }
   claim every id, _ in @observances { id < @next_id }
+  // No edit makes two decisions contradict each other. This isn't asked of a book that's already
+  // in the browser, which would then be lost whole.
+  claim every method {
+    if are_consistent(old @decisions) { are_consistent(@decisions) }
+  }
 
 pub Book is Json
 
@@ -53,9 +58,32 @@ pub data NameTaken {}
 
 fn has_rank(ranks: [Rank], id: Int) -> Bool { ranks.any(rank => rank.id == id) }
 
+pub fn are_consistent(decisions: [Decision]) -> Bool {
+  every i in 0..decisions.size {
+    every j in 0..i { not contradict(decisions[i], decisions[j]) }
+  }
+}
+
+// On one date, an entry has one decision, and only one entry is picked by a choice or an override.
+fn contradict(one: Decision, other: Decision) -> Bool {
+  one.date == other.date
+    and (one.entry == other.entry
+      or (one.ruling is not :moved(_, _) and other.ruling is not :moved(_, _)))
+}
+
 pub fn Book.new() -> Book {
+  claim result.decisions.is_empty()
+
   table = ranks.standard_ranks()
   Book { ranks: table, observances: Map(), decisions: [], next_id: table.size }
+}
+
+// A backup may have been edited by hand.
+pub fn Book.from_backup(text: Str) -> Book? {
+  claim if result is some(book) { are_consistent(book.decisions) }
+
+  book = try json.try_decode<Book>(text)
+  if are_consistent(book.decisions) { book } else { none }
 }
 
 pub fn Book.name_of(self, calendar: Calendar) -> Text {
@@ -133,6 +161,14 @@ pub fn Book.replace_calendar(edit self, calendar: Calendar, incoming: [Observanc
 
 // Only one entry can be picked for a day, so a choice or an override replaces the one before it.
 pub fn Book.decide(edit self, decision: Decision) {
+  // It's recorded, and the only records that go are those that it contradicts.
+  claim every other: Decision {
+    @decisions.has(other)
+      == (other == decision or (old @decisions.has(other) and not contradict(other, decision)))
+  }
+
+  claim identical(self, Book { ..old self, decisions: @decisions })
+
   @withdraw(decision.entry, decision.date)
   if decision.ruling is not :moved(_, _) {
     @decisions.retain(other => other.date != decision.date or other.ruling is :moved(_, _))
@@ -142,6 +178,13 @@ pub fn Book.decide(edit self, decision: Decision) {
 }
 
 pub fn Book.withdraw(edit self, entry: EntryId, date: Date) {
+  claim every other: Decision {
+    @decisions.has(other)
+      == (old @decisions.has(other) and (other.entry, other.date) != (entry, date))
+  }
+
+  claim identical(self, Book { ..old self, decisions: @decisions })
+
   @decisions.retain(other => other.entry != entry or other.date != date)
 }
 

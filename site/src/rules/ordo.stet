@@ -36,11 +36,19 @@ pub type Ordo { pub readonly days: List<Date>, pub readonly placements: List<Pla
   claim promises.transfers_are_allowed(@placements, @placements.map(it => it.entry), @days)
   claim promises.no_nearer_day_is_free(@placements, @placements.map(it => it.entry), @days)
   claim promises.reasons_are_true(@placements)
+  claim promises.moves_are_carried_out(@placements, @placements.map(it => it.entry), @days)
 
 pub fn settle(days: [Date], take entries: List<Entry>) -> Ordo {
   // Every entry gets exactly one fate.
   claim is_permutation(result.placements.map(it => it.entry), old entries)
   claim result.days == days
+  claim if promises.one_pick_to_a_day(old entries) {
+    promises.picks_are_carried_out(result.placements)
+  }
+
+  claim if promises.in_order_of_seniority(old entries) {
+    promises.ties_are_broken_in_order(result.placements)
+  }
 
   entries.sort_by(turn)
   var placements = List<Placement>()
@@ -51,6 +59,12 @@ pub fn settle(days: [Date], take entries: List<Entry>) -> Ordo {
     invariant promises.transfers_are_allowed(placements, entries, days)
     invariant promises.no_nearer_day_is_free(placements, entries, days)
     invariant promises.rank_prevails(placements)
+    invariant promises.moves_are_carried_out(placements, entries, days)
+    invariant if promises.one_pick_to_a_day(entries) { promises.picks_are_carried_out(placements) }
+
+    invariant if promises.in_order_of_seniority(old entries) {
+      promises.ties_are_broken_in_order(placements)
+    }
 
     placements.push(Placement { entry, fate: decide(entry, days, entries, placements) })
   }

@@ -107,6 +107,59 @@ pub spec fn reasons_are_true(all: [Placement]) -> Bool {
   }
 }
 
+// An override keeps its entry on its own date. So does a choice, unless a higher rank has the day.
+pub spec fn picks_are_carried_out(all: [Placement]) -> Bool {
+  every placement in all {
+    if is_picked(placement.entry)
+        and placement.entry.date is some(date)
+        and placement.fate != :kept {
+      placement.entry.ruling is some(:chosen) and any holder in all {
+        holder.day() == date and holder.entry.level < placement.entry.level
+      }
+    }
+  }
+}
+
+// A move by hand to a day that the table allows is made, unless something else has a better right.
+pub spec fn moves_are_carried_out(all: [Placement], entries: [Entry], days: [Date]) -> Bool {
+  every feast in all {
+    if feast.entry.ruling is some(:moved(to, _))
+        and feast.entry.source != :season
+        and days.has(to)
+        and allows(feast.entry, to, true, entries) {
+      feast.fate == :moved_by_hand(to)
+        or (feast.day() != to and any holder in all {
+          holder.day() == to and has_precedence(holder.entry, feast.entry)
+        })
+    }
+  }
+}
+
+// A tie goes to the one that's picked. Until then it goes to the season, and next to the diocese.
+pub spec fn ties_are_broken_in_order(all: [Placement]) -> Bool {
+  every winner in all {
+    every other in all {
+      if winner.fate == :kept
+          and not is_picked(winner.entry)
+          and other.entry.date == winner.entry.date
+          and other.entry.level == winner.entry.level
+          and not stood_aside(other) {
+        not is_picked(other.entry) and seniority(winner.entry) <= seniority(other.entry)
+      }
+    }
+  }
+}
+
+pub spec fn is_picked(entry: Entry) -> Bool { entry.ruling is some(:chosen) | some(:overriding(_)) }
+
+spec fn seniority(entry: Entry) -> Int {
+  match entry.source {
+    :season => 0
+    :diocese => 1
+    :parish => 2
+  }
+}
+
 spec fn is_impeded(entry: Entry, all: [Placement]) -> Bool {
   entry.date is not none and any holder in all {
     holder.day() == entry.date and has_precedence(holder.entry, entry)
@@ -115,4 +168,19 @@ spec fn is_impeded(entry: Entry, all: [Placement]) -> Bool {
 
 spec fn has_precedence(holder: Entry, other: Entry) -> Bool {
   holder.level <= other.level or holder.ruling is some(:overriding(_))
+}
+
+// These two are what `settle` needs of its entries, to keep its promises on overrides and ties.
+pub spec fn one_pick_to_a_day(entries: [Entry]) -> Bool {
+  every i in 0..entries.size {
+    every j in 0..i {
+      not (is_picked(entries[i]) and is_picked(entries[j]) and entries[i].date == entries[j].date)
+    }
+  }
+}
+
+pub spec fn in_order_of_seniority(entries: [Entry]) -> Bool {
+  every i in 0..entries.size {
+    every j in 0..i { seniority(entries[j]) <= seniority(entries[i]) }
+  }
 }

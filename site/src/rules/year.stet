@@ -1,9 +1,10 @@
 // Lays the book's two calendars over the seasons of one year, and settles them.
 import time { Date }
-import ./book { Book, Observance }
+import ./book { Book, Observance, are_consistent }
 import ./dates { Year }
 import ./entries { Entry }
 import ./ordo { Ordo }
+import ./promises
 import ./seasons
 import ./year_promises { anchors, is_from_book, stands_for }
 
@@ -34,12 +35,17 @@ pub fn settle_year(book: Book, year: Year) -> Ordo {
   claim every placement in result.placements { is_from_book(placement.entry, book, year) }
   claim result.placements.all_distinct(placement => placement.entry.id)
 
+  // What's been decided is done.
+  claim promises.ties_are_broken_in_order(result.placements)
+  claim if are_consistent(book.decisions) {
+    year_promises.picks_have_their_day(result.placements, book)
+  }
+
   days = dates.dates_of(year)
-  of_seasons = days.map(day => season_entry(book, day, year))
-  all = of_seasons + observance_entries(book, year)
-  prove all.all_distinct(entry => entry.id)
-  settled = ordo.settle(days, all)
+  settled = ordo.settle(days, all_entries(book, days, year))
   prove settled.placements.map(it => it.entry).all_distinct(entry => entry.id)
+
+  proof year_promises.picks_are_the_books(settled.placements, book)
 
   // Each day has an entry of the season, which only leaves it if something else has the day.
   prove every day in days {
@@ -47,6 +53,30 @@ pub fn settle_year(book: Book, year: Year) -> Ordo {
   }
 
   settled
+}
+
+fn all_entries(book: Book, days: [Date], year: Year) -> List<Entry> {
+  proved require days.all_distinct(day => day) and every day in days { day.year == year }
+  claim every day in days {
+    any entry in result { anchors(entry, book, day, year) }
+  }
+
+  claim every id, observance in book.observances {
+    any entry in result { stands_for(entry, book, id, observance, year) }
+  }
+
+  claim every entry in result { is_from_book(entry, book, year) }
+  claim result.all_distinct(entry => entry.id)
+  claim promises.in_order_of_seniority(result)
+  claim if are_consistent(book.decisions) { promises.one_pick_to_a_day(result) }
+
+  of_seasons = days.map(day => season_entry(book, day, year))
+  prove every i, entry in of_seasons { anchors(entry, book, days[i], year) }
+  prove of_seasons.all_distinct(entry => entry.id)
+  all = of_seasons + observance_entries(book, year)
+  prove all.all_distinct(entry => entry.id)
+  prove every entry in all { year_promises.ruling_is_recorded(entry, book) }
+  all
 }
 
 // The diocese's come first, so they're proposed in a tie with the parish's.
@@ -60,6 +90,7 @@ fn observance_entries(book: Book, year: Year) -> List<Entry> {
   }
 
   claim result.all_distinct(entry => entry.id)
+  claim promises.in_order_of_seniority(result)
 
   var found = book.observances.map((id, observance) => observance_entry(book, id, observance, year))
   found.sort_by(entry => Int(entry.source))

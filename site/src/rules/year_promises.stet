@@ -1,9 +1,11 @@
 // What ties a settled year to the book that it came from. The claims in promises.stet take each
 // entry at its word, and these say that its word is the book's.
 import time { Date }
-import ./book { Book, Decision, Observance }
+import ./book { Book, Decision, Observance, are_consistent }
 import ./dates { Year }
 import ./entries { Entry }
+import ./ordo { Placement }
+import ./promises
 import ./seasons
 
 // The entry is a day of this year's seasons, or an observance that's in the book.
@@ -59,6 +61,39 @@ pub spec fn ruling_is_recorded(entry: Entry, book: Book) -> Bool {
       entry.date is some(date) and book.decisions.has(Decision { entry: entry.id, date, ruling })
     none => every decision in book.decisions {
       decision.entry != entry.id or decision.date != entry.date
+    }
+  }
+}
+
+// What the book has an override for is kept. So is what's chosen, unless a higher rank has the day.
+pub spec fn picks_have_their_day(all: [Placement], book: Book) -> Bool {
+  every decision in book.decisions {
+    every placement in all {
+      if placement.entry.id == decision.entry and placement.entry.date == decision.date {
+        match decision.ruling {
+          :overriding(_) => placement.fate == :kept
+          :chosen => placement.fate == :kept or any holder in all {
+            holder.day() == decision.date and holder.entry.level < placement.entry.level
+          }
+          :moved(_, _) => placement.entry.ruling == decision.ruling
+        }
+      }
+    }
+  }
+}
+
+// If no two records contradict, the ruling that an entry carries is the only one on record for it.
+pub proof fn picks_are_the_books(all: [Placement], book: Book) {
+  require every placement in all { ruling_is_recorded(placement.entry, book) }
+  claim if are_consistent(book.decisions) and promises.picks_are_carried_out(all) {
+    picks_have_their_day(all, book)
+  }
+
+  prove if are_consistent(book.decisions) {
+    every one in book.decisions {
+      every other in book.decisions {
+        if one.entry == other.entry and one.date == other.date { one.ruling == other.ruling }
+      }
     }
   }
 }

@@ -109,7 +109,7 @@ action open_backup(file: File) {
   skip if running
 
   text = await Files.read_text(file) else ""
-  restored = json.try_decode<Book>(text) else return refuse("That isn't a backup from this page.")
+  restored = Book.from_backup(text) else return refuse("That isn't a backup from this page.")
   detail = "It takes the place of all that's here now."
   if await dialog.confirm("Restore the backup of {restored.parish}?", detail, accept: "Restore") {
     state.change(book => book = copy restored)

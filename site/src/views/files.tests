@@ -65,3 +65,23 @@ test "a saved override with no reason isn't loaded, and the page says so" {
   expect celebrated(tab, 3, "October") == "27th Sunday of Ordinary Time"
   expect tab.has_text(css("main > .danger"), "can't be read")
 }
+
+test "a backup with two overrides for one day is refused, since only one could be carried out" {
+  tab = open_2027("collisions")
+  for (day, name) in [
+    ("3 October", "Harvest Thanksgiving"),
+    ("17 October", "St Ignatius of Antioch"),
+  ] {
+    tab.click("Review {day}")
+    tab.click("Override for {name}")
+    approve(tab, "override")
+    tab.click("Close")
+  }
+
+  tab.click("Calendars")
+  tab.click("Download a backup")
+  backup = tab.downloads()[0].body
+  expect backup.contains("2027-10-17")
+  choose_file(tab, "backup.json", backup.replace("2027-10-17", "2027-10-03"))
+  expect tab.is_visible("That isn't a backup from this page. Nothing was changed.")
+}
