@@ -8,6 +8,9 @@ pub fn explain(ordo: Ordo, placement: Placement) -> Text {
   // Whatever is omitted has a reason.
   claim if placement.fate is :omitted(_) { not result.is_empty() }
 
+  // The words are those of its own fate, and what they say of the day's holder is true.
+  claim if ordo.placements.has(placement) { is_explanation(result, placement, ordo) }
+
   entry = placement.entry
   match placement.fate {
     :kept => if entry.ruling is some(:overriding(approval)) {
@@ -28,6 +31,12 @@ pub fn explain(ordo: Ordo, placement: Placement) -> Text {
 }
 
 fn why_impeded(ordo: Ordo, entry: Entry) -> Text {
+  claim every lost in ordo.placements {
+    if lost.entry == entry and lost.fate is :transferred(_) | :omitted(:impeded | :no_day_allowed) {
+      any holder in ordo.placements { true_cause(holder, entry) == some(result) }
+    }
+  }
+
   date = entry.date else panic("what's impeded has a date")
   principal = ordo.principal(date) else panic("what's impeded has lost its day to something")
   winner = principal.entry
@@ -45,3 +54,53 @@ fn why_impeded(ordo: Ordo, entry: Entry) -> Text {
 }
 
 pub fn approved(approval: Approval) -> Text { "approved by {approval.by}: “{approval.reason}”" }
+
+// The rest is for the claims. It repeats the words, so that one slip can't change both.
+spec fn is_explanation(words: Str, placement: Placement, ordo: Ordo) -> Bool {
+  entry = placement.entry
+  match placement.fate {
+    :kept => match entry.ruling {
+      some(:overriding(it)) => words == "Override approved by {it.by}: “{it.reason}”"
+      else => words == ""
+    }
+    :moved_by_hand(to) => entry.ruling is some(:moved(_, it))
+      and words == "Moved to {long_date(to)}, as approved by {it.by}: “{it.reason}”"
+    :omitted(:no_date) => words == "Its date doesn't occur this year."
+    :omitted(:not_chosen) => words == "Optional, and not chosen."
+    :omitted(:impeded) => gives_true_cause(words, "", entry, ordo)
+    :transferred(to) => gives_true_cause(words, " Moved to {long_date(to)}.", entry, ordo)
+    :omitted(:no_day_allowed) => {
+      reach = entry.rank.reach.with_noun("day", "days")
+      gives_true_cause(
+        words,
+        " The table allows no free day this year within {reach}.",
+        entry,
+        ordo,
+      )
+    }
+  }
+}
+
+spec fn gives_true_cause(words: Str, ending: Str, entry: Entry, ordo: Ordo) -> Bool {
+  any holder in ordo.placements {
+    true_cause(holder, entry) is some(cause) and words == "{cause}{ending}"
+  }
+}
+
+// What can truly be said of how `holder` has the entry's date, if anything.
+spec fn true_cause(holder: Placement, entry: Entry) -> Text? {
+  if entry.date is none or holder.day() != entry.date { return none }
+  winner = holder.entry
+  if winner.level < entry.level {
+    if holder.fate == :kept { return "Outranked by {winner.name} ({winner.rank.name})." }
+    return "Outranked by {winner.name}, moved from {day_and_month(try winner.date)}."
+  }
+
+  match winner.ruling {
+    some(:overriding(it)) =>
+      "Set aside for {winner.name}, by an override approved by {it.by}: “{it.reason}”"
+    _ if winner.level != entry.level => none
+    some(:chosen) => "{winner.name}, of the same rank, was chosen."
+    else => "{winner.name} has the same rank, and is proposed until one is chosen."
+  }
+}

@@ -1,0 +1,25 @@
+// Small books for the tests of the rules.
+import ./book { Book, Calendar, Decision }
+import ./entries { Approval, Ruling }
+import ./spreadsheet { read_calendar }
+
+pub const approval = Approval { by: "The bishop", reason: "A jubilee" }
+
+// Each row is a name, a date, a rank and a rule, as a CSV file has them.
+pub fn load(edit book: Book, calendar: Calendar, rows: [Str]) {
+  file = "Name,Date,Rank,Rule\n{rows.join("\n")}"
+  book.replace_calendar(calendar, read_calendar(book, calendar, file))
+}
+
+pub fn parish_with(rows: [Str]) -> Book {
+  var book = Book()
+  load(edit book, :parish, rows)
+  book
+}
+
+// Records a decision for 2027 about the observance at this place in the book.
+pub fn rule_on(edit book: Book, place: Size, ruling: Ruling) {
+  (id, observance) = (book.observances.keys()[place], book.observances.values()[place])
+  date = observance.when.date_in(2027) else panic("it has a date in 2027")
+  book.decide(Decision { entry: :observance(id), date, ruling })
+}
