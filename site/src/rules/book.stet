@@ -212,7 +212,18 @@ pub fn Book.ruling(self, entry: EntryId, date: Date) -> Ruling? {
 }
 
 pub fn Book.ask(edit self, year: Year, question: Words) {
-  if @find_note(year, question) is none { @notes.push(Note { year, question, is_own: true }) }
+  claim any note in @notes {
+    note.year == year and note.question == question and note.is_own
+  }
+
+  match @find_note(year, question) {
+    some(at) => @notes[at].is_own = true
+    none => @notes.push(Note { year, question, is_own: true })
+  }
+}
+
+pub fn Book.answer_to(self, year: Year, question: Str) -> Text? {
+  @notes[try @find_note(year, question)].answer
 }
 
 // With no answer, the question is open again.

@@ -3,6 +3,7 @@ import time { Date }
 import ./book { Decision }
 import ./entries { Entry, EntryId }
 import ./ordo { Ordo }
+import ./promises { is_picked }
 
 // `holder` is the option that has the day now, which is only a proposal until the case is settled.
 pub data Case { key date: Date, options: List<Entry>, holder: Entry }
@@ -10,6 +11,11 @@ pub data Case { key date: Date, options: List<Entry>, holder: Entry }
 pub fn Case.is_settled(self) -> Bool { @holder.is_chosen() }
 
 pub fn Case.is_tie(self) -> Bool { @options.count(option => option.rule != :optional) > 1 }
+
+// Nobody has picked yet, and at least two of the options are obligatory.
+pub spec fn is_open_tie(case: Case) -> Bool {
+  not is_picked(case.holder) and case.options.count(option => option.rule != :optional) >= 2
+}
 
 pub fn Case.choice_of(self, option: EntryId) -> Decision {
   Decision { entry: option, date: @date, ruling: :chosen }

@@ -1,33 +1,101 @@
 // The questions for the pastor: those that the year raises by itself, and the secretary's own.
 import time { Date }
 import ./book { Book }
-import ./cases { Case }
+import ./cases { Case, is_open_tie }
 import ./dates { Year, day_and_month }
 import ./ordo { Ordo, Placement }
 import ./reasons
 
-// A question is known by its words. So if the facts in it change, it's asked afresh.
-pub data Question { key text: Text, date: Date? = none, is_own: Bool = false, answer: Text? = none }
+// An answer goes with a question's words. So if the facts in it change, it's asked afresh.
+pub data Question { text: Text, date: Date? = none, is_own: Bool = false, answer: Text? = none }
 
 pub fn questions(book: Book, year: Year, ordo: Ordo, cases: [Case]) -> List<Question> {
+  // Each open tie is asked about, and each loss that the pastor should hear of, under its own date.
+  claim every case in cases {
+    if is_open_tie(case) { is_asked(result, tie_words(case), case.date) }
+  }
+
+  claim every placement in ordo.placements {
+    if needs_the_pastor(placement) { is_asked(result, placement.entry.name, placement.entry.date) }
+  }
+
+  // So is each of her own for this year.
+  claim every note in book.notes {
+    if note.is_own and note.year == year {
+      any question in result { question.text == note.question }
+    }
+  }
+
+  // A question only leaves the pastor's sheet by an answer to those words, for this year.
+  claim every question in result {
+    question.answer is none or any note in book.notes {
+      note.year == year and note.question == question.text and note.answer == question.answer
+    }
+  }
+
+  var all = tell_apart(raised_by(ordo, cases))
+  for note in book.notes {
+    if note.is_own and note.year == year and not all.any(it => it.text == note.question) {
+      all.push(Question { text: note.question, is_own: true })
+    }
+  }
+
+  all.map(question => Question { ..question, answer: book.answer_to(year, question.text) })
+}
+
+spec fn is_asked(all: [Question], words: Str, date: Date?) -> Bool {
+  any question in all { question.date == date and question.text.starts_with(words) }
+}
+
+spec fn needs_the_pastor(placement: Placement) -> Bool {
+  entry = placement.entry
+  (entry.ruling is some(:moved(_, _)) and placement.fate is not :moved_by_hand(_))
+    or placement.fate == :omitted(:no_day_allowed)
+    or (placement.day() is none and entry.source == :parish and entry.rule != :optional)
+}
+
+fn raised_by(ordo: Ordo, cases: [Case]) -> List<Question> {
+  claim every case in cases {
+    if is_open_tie(case) { is_asked(result, tie_words(case), case.date) }
+  }
+
+  claim every placement in ordo.placements {
+    if needs_the_pastor(placement) { is_asked(result, placement.entry.name, placement.entry.date) }
+  }
+
   var raised =
     ordo.placements.filter_map(it => about_placement(ordo, it)) + cases.filter_map(about_tie)
   raised.sort_by(question => question.date?.day_number() else 0)
+  raised
+}
 
-  var all = Map.of(raised, question => (question.text, question))
-  for note in book.notes {
-    if note.year != year { continue }
-    if note.is_own {
-      all[note.question] = Question { text: note.question, is_own: true }
+// Namesakes can raise the same words on two dates. Each then names its date, to have its own
+// answer.
+fn tell_apart(raised: [Question]) -> List<Question> {
+  claim every question in raised { is_asked(result, question.text, question.date) }
+
+  var all = List<Question>()
+  for at, question in raised {
+    invariant every done in raised[..at] { is_asked(all, done.text, done.date) }
+
+    var worded = copy question
+    if question.date is some(date)
+        and raised.any(it => it.date != date and it.text == question.text) {
+      worded.text = "{question.text} ({day_and_month(date)})"
     }
 
-    if edit all.get(note.question) is some(question) { question.answer = note.answer }
+    if not all.has(worded) { all.push(worded) }
   }
 
-  all.values()
+  all
 }
 
 fn about_placement(ordo: Ordo, placement: Placement) -> Question? {
+  claim if ordo.placements.has(placement) { (result is not none) == needs_the_pastor(placement) }
+  claim if result is some(it) {
+    it.date == placement.entry.date and it.text.starts_with(placement.entry.name)
+  }
+
   entry = placement.entry
   if placement.has_lapsed_move() and entry.requested_date() is some(wanted) {
     text = "{entry.name} was to move to {day_and_month(wanted)}, which is no longer open to it. Is there another day?"
@@ -48,7 +116,13 @@ fn about_placement(ordo: Ordo, placement: Placement) -> Question? {
 }
 
 fn about_tie(case: Case) -> Question? {
+  claim (result is not none) == is_open_tie(case)
+
   if case.is_settled() or not case.is_tie() { return none }
+  Question { text: tie_words(case), date: case.date }
+}
+
+fn tie_words(case: Case) -> Text {
   names = case.options.filter(it => it.rule != :optional).map(it => it.name).join(" and ")
-  Question { text: "{names} have the same rank. Which is to be kept?", date: case.date }
+  "{names} have the same rank. Which is to be kept?"
 }

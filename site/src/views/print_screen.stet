@@ -101,7 +101,7 @@ view PastorsSheet() {
   <article class="paper light questions">
     <Title words="Questions for the Pastor, {state.year}"/>
     <ol>
-      for question in state.open_questions {
+      for question in state.open_questions key (question.text, question.date) {
         <li>
           if question.date is some(date) { <b>"{long_date(date)}. "</b> }
           {question.text}

@@ -14,7 +14,9 @@ pub view QuestionsScreen() {
   </Heading>
   <div key={state.year}>
     if state.all_questions.is_empty() { <p class="empty">"This year raises no questions."</p> }
-    for question in state.all_questions { <QuestionRow question={question}/> }
+    for question in state.all_questions key (question.text, question.date) {
+      <QuestionRow question={question}/>
+    }
   </div>
   <NewQuestion/>
 }

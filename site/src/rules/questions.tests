@@ -1,0 +1,60 @@
+import ./books { parish_with, rule_on }
+import ./cases
+import ./ranks { Words }
+import ./year { settle_year }
+
+fn asked(book: Book, year: Year = 2027) -> List<Question> {
+  settled = settle_year(book, year)
+  questions(book, year, settled, cases.cases(settled))
+}
+
+const tie = "Aidan and Bede have the same rank. Which is to be kept?"
+
+fn book_with_tie() -> Book {
+  parish_with(["Aidan,6 July,Memorial,", "Bede,6 July,Memorial,later"])
+}
+
+test "namesakes that tie on two dates raise two questions, each with its own answer" {
+  var book = parish_with([
+    "Aidan,6 July,Memorial,",
+    "Bede,6 July,Memorial,later",
+    "Aidan,3 August,Memorial,",
+    "Bede,3 August,Memorial,later",
+  ])
+  expect asked(book).map(it => it.text) == ["{tie} (6 July)", "{tie} (3 August)"]
+  book.answer(2027, Words(asked(book)[0].text), "Bede")
+  expect asked(book).map(it => it.answer else "open") == ["Bede", "open"]
+}
+
+test "her own question in the words of a tie doesn't take the tie's date away" {
+  var book = book_with_tie()
+  book.ask(2027, tie)
+  expect asked(book).map(it => it.date) == [some(dates.date(2027, 7, 6))]
+}
+
+test "she can ask a question that the year once raised, and no longer does" {
+  var book = book_with_tie()
+  book.answer(2027, tie, "Aidan")
+  rule_on(edit book, 0, :chosen)
+  expect asked(book).is_empty()
+  book.ask(2027, tie)
+  expect asked(book) == [Question { text: tie, is_own: true, answer: "Aidan" }]
+}
+
+test "an answer is for one year" {
+  var book = book_with_tie()
+  book.answer(2027, tie, "Bede")
+  expect asked(book, 2028) == [Question { text: tie, date: dates.date(2028, 7, 6) }]
+}
+
+test "a tie names all who are in it, and not an option or a lower rank" {
+  book = parish_with([
+    "Chad,6 July,Memorial,later",
+    "Bede,6 July,Memorial,later",
+    "Aidan,6 July,Memorial,later",
+    "Dunstan,6 July,Memorial,optional",
+    "Ebba,6 July,Local memorial,later",
+  ])
+  expect asked(book).map(it => it.text)
+    == ["Aidan and Bede and Chad have the same rank. Which is to be kept?"]
+}
