@@ -102,6 +102,9 @@ fn can_land(feast: Entry, to: Date, by_hand: Bool, entries: [Entry], earlier: [P
 }
 
 pub fn Ordo.principal(self, day: Date) -> read Placement? {
+  // Every screen and the printout ask this for a day's celebration.
+  claim every placement in @placements { (result == placement) == (placement.day() == day) }
+
   @placements.first_where(placement => placement.day() == day)
 }
 

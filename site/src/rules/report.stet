@@ -11,7 +11,27 @@ pub fn Collision.has_move(self) -> Bool {
 }
 
 pub fn collisions(ordo: Ordo) -> List<Collision> {
+  // Whatever loses or leaves its date is shown there, beside what has that day.
+  claim every loser in ordo.placements {
+    if loser.entry.date is some(date)
+        and ordo.days.has(date)
+        and loser.fate is not :kept | :omitted(:not_chosen)
+        and not loser.entry.is_plain_weekday {
+      any collision in result { collision.date == date and collision.parties.has(loser) }
+    }
+  }
+
+  claim every collision in result {
+    every holder in ordo.placements {
+      if holder.day() == collision.date { collision.parties.first() == holder }
+    }
+  }
+
   contested = Set.of(ordo.placements.filter(is_contested).filter_map(it => it.entry.date))
+  prove every it in ordo.placements {
+    if is_contested(it) and it.entry.date is some(date) { contested.has(date) }
+  }
+
   ordo.days
     .filter(date => contested.has(date))
     .map(date => Collision { date, parties: parties(ordo, date) })
@@ -28,6 +48,14 @@ fn is_contested(placement: Placement) -> Bool {
 
 // A plain weekday that has lost is only a party if it has the higher rank.
 pub fn parties(ordo: Ordo, date: Date) -> List<Placement> {
+  claim every it in ordo.placements {
+    if it.day() == date { result.first() == it }
+  }
+
+  claim every it in ordo.placements {
+    if it.entry.date == date and not it.entry.is_plain_weekday { result.has(it) }
+  }
+
   principal = ordo.principal(date) else return ordo.claimants(date)
   var found = ordo.claimants(date).filter(other => {
     other.fate != :kept
