@@ -134,6 +134,20 @@ pub fn Book.remove_rank(edit self, id: Int) {
 
 // Replaces the observance that has this id. If there's none, it's added under a new one.
 pub fn Book.save_observance(edit self, id: Int?, observance: Observance) {
+  spec saved_as = if id is some(known) and (old @observances).has(known) {
+    known
+  } else {
+    old @next_id
+  }
+
+  claim succeeds == has_rank(old @ranks, observance.rank_id)
+  claim if fails { identical(self, old self) } else { @observances.get(saved_as) == observance }
+  claim every other: Int {
+    other == saved_as or @observances.get(other) == (old @observances).get(other)
+  }
+
+  claim identical(self, Book { ..old self, observances: @observances, next_id: @next_id })
+
   if not has_rank(@ranks, observance.rank_id) { fail UnknownRank {} }
   if id is some(known) and @observances.has(known) {
     @observances[known] = observance
@@ -144,19 +158,125 @@ pub fn Book.save_observance(edit self, id: Int?, observance: Observance) {
 }
 
 pub fn Book.remove_observance(edit self, id: Int) {
+  claim not @observances.has(id)
+  claim every other: Int {
+    other == id or @observances.get(other) == (old @observances).get(other)
+  }
+
+  claim every it: Decision {
+    @decisions.has(it) == (old @decisions.has(it) and it.entry != :observance(id))
+  }
+
   @observances.retain((other, _) => other != id)
   @decisions.retain(decision => decision.entry != :observance(id))
 }
 
 // An observance whose name is still there keeps its id, and so the decisions about it.
 pub fn Book.replace_calendar(edit self, calendar: Calendar, incoming: [Observance]) {
+  require incoming.all(it => it.calendar == calendar)
+
+  // It's all or nothing.
+  claim succeeds == incoming.all(it => has_rank(old @ranks, it.rank_id))
+  claim if fails { identical(self, old self) }
+  claim only_changes(calendar, old self, self)
+
+  // What the file still lists doesn't go.
+  claim every id, it in old @observances {
+    if is_still_listed(id, it, old self, incoming) { @observances.has(id) }
+  }
+
+  // The calendar has what the file has, and nothing else.
+  claim if succeeds {
+    every wanted in incoming {
+      any _, it in @observances { it == wanted }
+    }
+  }
+
+  claim if succeeds {
+    every _, it in @observances { it.calendar != calendar or incoming.has(it) }
+  }
+
+  if not incoming.all(it => has_rank(@ranks, it.rank_id)) { fail UnknownRank {} }
   var leaving = @observances.keys().filter(id => @observances.get(id)?.calendar == calendar)
-  for observance in incoming {
-    at = leaving.find_where(id => @observances.get(id)?.name == observance.name)
+  for done, observance in incoming {
+    invariant only_changes(calendar, old self, self) and @decisions == old @decisions
+    invariant every id, _ in old @observances { @observances.has(id) }
+    invariant every id in leaving {
+      (old @observances).get(id) is some(it)
+        and @observances.get(id) == it
+        and not is_still_listed(id, it, old self, incoming[..done])
+    }
+
+    invariant leaving.all_distinct(id => id)
+    invariant every id in leaving { @observances.get(id)?.calendar == calendar }
+    invariant every id, it in @observances {
+      it.calendar != calendar or leaving.has(id) or incoming.has(it)
+    }
+
+    invariant every wanted in incoming[..done] {
+      any id, it in @observances { it == wanted and not leaving.has(id) }
+    }
+
+    at = @find_predecessor(observance, leaving, incoming)
     @save_observance(if at is some(found) { leaving.remove(found) } else { none }, observance)
   }
 
-  for id in leaving { @remove_observance(id) }
+  @observances.retain((id, _) => not leaving.has(id))
+  @decisions.retain(it => not (it.entry is :observance(id) and leaving.has(id)))
+}
+
+// Namesakes go by their dates. One only takes a new date if the file no longer has its old one.
+fn Book.find_predecessor(self, new: Observance, ids: [Int], incoming: [Observance]) -> Size? {
+  claim if result is some(at) {
+    at < ids.size and @observances.get(ids[at])?.name == new.name
+  }
+
+  if ids.find_where(id => @observances.get(id) is some(it) and it.is_same_as(new)) is some(at) {
+    return at
+  }
+
+  ids.find_where(id => {
+    @observances.get(id) is some(it)
+      and it.name == new.name
+      and not incoming.any(row => row.is_same_as(it))
+  })
+}
+
+fn Observance.is_same_as(self, other: Observance) -> Bool {
+  @name == other.name and @when == other.when
+}
+
+// A row has its name and date, and can't be meant for an exact twin.
+spec fn is_still_listed(id: Int, it: Observance, book: Book, rows: [Observance]) -> Bool {
+  is_listed = any row in rows { row.name == it.name and row.when == it.when }
+  is_listed and every other, twin in book.observances {
+    other == id or twin.calendar != it.calendar or twin.name != it.name or twin.when != it.when
+  }
+}
+
+// The other calendar is as it was, and a decision only goes if its observance does.
+spec fn only_changes(calendar: Calendar, was: Book, now: Book) -> Bool {
+  none_lost = every id, it in was.observances {
+    it.calendar == calendar or now.observances.get(id) == it
+  }
+
+  none_added = every id, it in now.observances {
+    it.calendar == calendar or was.observances.get(id) == it
+  }
+
+  decisions_kept = every it in was.decisions {
+    now.decisions.has(it)
+      or (it.entry is :observance(id) and was.observances.has(id) and not now.observances.has(id))
+  }
+
+  none_lost
+    and none_added
+    and decisions_kept
+    and now.decisions.all(it => was.decisions.has(it))
+    and now.ranks == was.ranks
+    and now.notes == was.notes
+    and now.parish == was.parish
+    and now.diocese == was.diocese
 }
 
 // Only one entry can be picked for a day, so a choice or an override replaces the one before it.

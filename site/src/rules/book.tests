@@ -1,0 +1,79 @@
+import ./books { approval, load, parish_with, rule_on }
+import ./dates { MonthDay }
+
+// Each decision that still applies in 2027, by the calendar, name and date of its observance.
+fn decided(book: Book) -> List<Text> {
+  book.decisions.filter_map(decision => {
+    :observance(id) = decision.entry else return none
+    it = book.observances.get(id) else panic("a decision has outlived its observance")
+    if it.when.date_in(2027) == decision.date { some(describe(it)) } else { none }
+  })
+}
+
+fn describe(it: Observance) -> Text { "{it.calendar.name}: {it.name}, {it.when.label()}" }
+
+test "namesakes keep their own decisions when a file reorders them, or drops one" {
+  (first, second) = ("Novena,4 July,Local feast,", "Novena,11 July,Local feast,")
+  var book = parish_with([first, second])
+  rule_on(edit book, 1, :overriding(approval))
+  load(edit book, :parish, [second, first])
+  expect decided(book) == ["parish: Novena, 11 July"]
+  load(edit book, :parish, [second])
+  expect decided(book) == ["parish: Novena, 11 July"]
+}
+
+test "a file with a wrong date, and then one that corrects it, lose no decision" {
+  var book = parish_with(["Novena,4 July,Local feast,"])
+  rule_on(edit book, 0, :overriding(approval))
+  load(edit book, :parish, ["Novena,4 June,Local feast,"])
+  expect decided(book).is_empty()
+  load(edit book, :parish, ["Novena,4 July,Local feast,"])
+  expect decided(book) == ["parish: Novena, 4 July"]
+}
+
+// With two names and three dates, most files have namesakes, and share rows with the book.
+type Name = aidan | bede
+type Day = Int where 1 <= it <= 3
+data Row { name: Name, day: Day, rank: Standard }
+
+fn observance(row: Row, calendar: Calendar) -> Observance {
+  when = DateRule.fixed(MonthDay { month: 7, day: row.day })
+  Observance { name: row.name.name, calendar, when, rank_id: row.rank.id(), color: :white }
+}
+
+test "a file with a rank that has gone changes nothing" {
+  var book = parish_with(["Novena,4 July,Local feast,"])
+  before = copy book
+  good = observance(Row { name: :aidan, day: 1, rank: :feast }, :parish)
+  expect book.replace_calendar(:parish, [
+    good,
+    Observance { ..good, rank_id: 99 },
+  ]) fails UnknownRank {}
+  expect book == before
+}
+
+test "a file replaces one calendar, and only the decisions on what it lacks stop applying" (
+  had: List<(Row, Calendar)>,
+  rows: List<Row>,
+  calendar: Calendar,
+) {
+  var book = Book()
+  for at, (row, its_calendar) in had {
+    book.save_observance(none, observance(row, its_calendar))
+    rule_on(edit book, at, :moved(dates.date(2027, 7, 9), approval))
+  }
+
+  incoming = rows.map(row => observance(row, calendar))
+  others = book.observances.values().filter(it => it.calendar != calendar)
+  before = decided(book)
+  book.replace_calendar(calendar, incoming)
+
+  (found, wanted) = (book.observances.values(), others + incoming)
+  expect found.size == wanted.size
+  expect wanted.all(one => found.count(it => it == one) == wanted.count(it => it == one))
+  after = decided(book)
+  for one in before {
+    expect after.count(it => it == one)
+      == min(before.count(it => it == one), wanted.count(it => describe(it) == one))
+  }
+}
