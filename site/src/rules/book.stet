@@ -106,17 +106,31 @@ pub fn Book.rank_named(self, name: Str) -> read Rank? {
 
 // A new rank goes just above the lowest.
 pub fn Book.add_rank(edit self, name: Words) {
+  claim @ranks.filter(it => it.id != old @next_id) == old @ranks
+
   if @rank_named(name) is not none { fail NameTaken {} }
   @ranks.insert(@ranks.size - 1, Rank { id: @next_id, name, rule: :omit, landing: :open })
   @next_id += 1
 }
 
 pub fn Book.update_rank(edit self, rank: Rank) {
+  claim if succeeds {
+    @ranks == (old @ranks).map(it => if it.id == rank.id { rank } else { it })
+  }
+
   if @rank_named(rank.name) is some(other) and other.id != rank.id { fail NameTaken {} }
   if @ranks.find_where(it => it.id == rank.id) is some(at) { @ranks[at] = rank }
 }
 
 pub fn Book.move_rank(edit self, id: Int, to: Size) {
+  // It goes where it's put, and the others keep their order.
+  claim every at, moved in old @ranks {
+    if moved.id == id and to < @ranks.size {
+      @ranks[to] == moved
+        and @ranks[..to] + @ranks[to + 1..] == (old @ranks)[..at] + (old @ranks)[at + 1..]
+    }
+  }
+
   from = @ranks.find_where(rank => rank.id == id) else return
   rank = @ranks.remove(from)
   @ranks.insert(min(to, @ranks.size), rank)

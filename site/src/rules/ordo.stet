@@ -115,6 +115,10 @@ pub fn Ordo.claimants(self, day: Date) -> List<Placement> {
 
 // The days to which a feast could be moved by hand, without unseating another move or an override.
 pub fn Ordo.days_open_to(self, feast: Entry) -> List<Date> {
+  claim every to in result {
+    @days.has(to) and promises.allows(feast, to, true, @placements.map(it => it.entry))
+  }
+
   entries = @placements.map(placement => placement.entry)
   fixed = @placements.filter(placement => placement.is_moved() or placement.entry.is_overriding())
   @days.filter(to => can_land(feast, to, true, entries, fixed))

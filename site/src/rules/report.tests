@@ -1,3 +1,4 @@
+import json
 import ./book { Book, Decision, Observance }
 import ./cases { cases }
 import ./dates { date }
@@ -85,6 +86,7 @@ test "after any edits, every day has a celebration and every loss is reported" (
   }
 
   expect questions(book, 2027, settled, cases(settled)).all(it => it.answer is none)
+  expect Book.from_backup(json.encode(book)) == book
 }
 
 test "Trinity Sunday can't be moved by hand, which would leave its Sunday empty" {

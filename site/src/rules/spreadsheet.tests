@@ -1,3 +1,4 @@
+import ./ranks { Standard }
 import ./sample
 
 test "each calendar reads back as it was written" {
@@ -31,4 +32,21 @@ test "a mistake is reported with its line" {
   expect problem_with("A,1 May,Feast,Blue,") == "2: “Blue” isn't a liturgical color"
   expect problem_with("A,1 May,Feast,,soon") == "2: “soon” isn't a rule"
   expect problem_with("\"A,1 May").starts_with("2: ")
+}
+
+// These are the pieces that a CSV file or a spreadsheet treats specially.
+const pieces: List<Text> = ["a", "é", ",", ";", "\"", "'", "=", "+", "-", "@", "a b", "a\nb", "1"]
+
+test "any calendar reads back as it was written" (rows: List<(List<u8>, Observance, Standard)>) {
+  var book = Book()
+  for (picks, observance, rank) in rows {
+    name = Words.of(picks.map(pick => pieces[pick % pieces.size]).join("")) else "St Ebba"
+    book.save_observance(none, Observance { ..observance, name, rank_id: rank.id() })
+  }
+
+  for calendar in [Calendar(:diocese), :parish] {
+    own = book.observances.values().filter(it => it.calendar == calendar)
+    if own.is_empty() { continue }
+    expect read_calendar(book, calendar, write_calendar(book, calendar)) == own
+  }
 }
