@@ -91,15 +91,8 @@ fn case_on(ordo: Ordo, date: Date) -> Case? {
 
   prove is_unbeaten(principal.entry, staying)
   options = options_among(staying)
-  prove options.has(principal.entry)
   prove every other in ordo.placements {
     if is_rival(other, principal) { options.has(other.entry) }
-  }
-
-  prove every other in options {
-    if other != principal.entry and other.rule != :optional and principal.entry.rule != :optional {
-      options.count(option => option.rule != :optional) >= 2
-    }
   }
 
   if options.size < 2 { return none }

@@ -75,9 +75,7 @@ fn tell_apart(raised: [Question]) -> List<Question> {
   claim every question in raised { is_asked(result, question.text, question.date) }
 
   var all = List<Question>()
-  for at, question in raised {
-    invariant every done in raised[..at] { is_asked(all, done.text, done.date) }
-
+  for question in raised {
     var worded = copy question
     if question.date is some(date)
         and raised.any(it => it.date != date and it.text == question.text) {

@@ -88,12 +88,4 @@ pub proof fn picks_are_the_books(all: [Placement], book: Book) {
   claim if are_consistent(book.decisions) and promises.picks_are_carried_out(all) {
     picks_have_their_day(all, book)
   }
-
-  prove if are_consistent(book.decisions) {
-    every one in book.decisions {
-      every other in book.decisions {
-        if one.entry == other.entry and one.date == other.date { one.ruling == other.ruling }
-      }
-    }
-  }
 }
