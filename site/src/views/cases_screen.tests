@@ -1,5 +1,5 @@
-import test_tabs { css, open_tab }
-import ../helpers { open_2027 }
+import test_tabs { BrowserTab, css, open_tab }
+import ../helpers { add_observance, approve, open_2027 }
 
 with test_tabs
 
@@ -58,4 +58,26 @@ test "two tabs share their choices, and neither can undo the other's" {
   expect one.texts(chosen) == ["St Hilary", "St Blaise"] and one.is_disabled("Undo")
   other.click("Undo")
   expect one.texts(chosen) == ["St Hilary"]
+}
+
+// St Ebba ties with St Bega on 20 July. Her move to the 23rd lapses when a feast closes that day.
+fn open_with_lapsed_move() -> BrowserTab {
+  tab = open_2027()
+  add_observance(tab, "St Ebba", "20 July", "Local solemnity")
+  add_observance(tab, "St Bega", "20 July", "Local solemnity")
+  tab.click("Collisions")
+  tab.click("Review 20 July")
+  tab.click("Move St Ebba")
+  tab.type("Move to", "Friday 23 July (Friday, week 16 of Ordinary Time)")
+  approve(tab, "move")
+  add_observance(tab, "St Apollinaris", "23 July", "Feast")
+  tab.visit("/?screen=cases")
+  tab
+}
+
+test "a move that has lapsed stays on record when its feast is accepted or picked" {
+  tab = open_with_lapsed_move()
+  tab.click(each("Accept the remaining proposals", "St Ebba"))
+  tab.visit("/?screen=questions")
+  expect tab.texts(css(".question")).any(it => it.starts_with("St Ebba was to move to 23 July"))
 }
