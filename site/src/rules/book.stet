@@ -295,6 +295,11 @@ spec fn only_changes(calendar: Calendar, was: Book, now: Book) -> Bool {
 
 // Only one entry can be picked for a day, so a choice or an override replaces the one before it.
 pub fn Book.decide(edit self, decision: Decision) {
+  // Nobody approves a choice, so it never erases a move by hand, even one that has lapsed.
+  claim every other in old @decisions {
+    if decision.ruling == :chosen and other.ruling is :moved(_, _) { @decisions.has(other) }
+  }
+
   // It's recorded, and the only records that go are those that it contradicts.
   claim every other: Decision {
     @decisions.has(other)
