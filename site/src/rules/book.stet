@@ -294,26 +294,43 @@ spec fn only_changes(calendar: Calendar, was: Book, now: Book) -> Bool {
 }
 
 // Only one entry can be picked for a day, so a choice or an override replaces the one before it.
-pub fn Book.decide(edit self, decision: Decision) {
+// Returns false for the choice of a feast whose move by hand has to be withdrawn first.
+pub fn Book.decide(edit self, decision: Decision) -> ignorable Bool {
   // Nobody approves a choice, so it never erases a move by hand, even one that has lapsed.
   claim every other in old @decisions {
     if decision.ruling == :chosen and other.ruling is :moved(_, _) { @decisions.has(other) }
   }
 
+  // Nothing else is refused.
+  claim result
+    or (decision.ruling == :chosen and any other in old @decisions {
+      other.ruling is :moved(_, _) and contradict(other, decision)
+    })
+
   // It's recorded, and the only records that go are those that it contradicts.
-  claim every other: Decision {
-    @decisions.has(other)
-      == (other == decision or (old @decisions.has(other) and not contradict(other, decision)))
+  claim if result {
+    every other: Decision {
+      @decisions.has(other)
+        == (other == decision or (old @decisions.has(other) and not contradict(other, decision)))
+    }
+  } else {
+    @decisions == old @decisions
   }
 
   claim identical(self, Book { ..old self, decisions: @decisions })
 
+  if decision.ruling == :chosen and @has_move(decision.entry, decision.date) { return false }
   @withdraw(decision.entry, decision.date)
   if decision.ruling is not :moved(_, _) {
     @decisions.retain(other => other.date != decision.date or other.ruling is :moved(_, _))
   }
 
   @decisions.push(decision)
+  true
+}
+
+fn Book.has_move(self, entry: EntryId, date: Date) -> Bool {
+  @decisions.any(it => it.entry == entry and it.date == date and it.ruling is :moved(_, _))
 }
 
 pub fn Book.withdraw(edit self, entry: EntryId, date: Date) {

@@ -1,5 +1,6 @@
 import icons { Icon }
 import widgets/toasts
+import ../rules/book { Decision }
 import ../rules/cases { Case }
 import ../rules/dates { Year }
 import ../rules/year { settle_year }
@@ -27,7 +28,7 @@ pub view CasesScreen() {
       </button>
       <button
         disabled={state.open_cases == 0}
-        on.click={state.decide(cases.accept_proposals(state.all_cases))}
+        on.click={choose(cases.accept_proposals(state.all_cases))}
       >
         "Accept the remaining proposals"
       </button>
@@ -40,15 +41,30 @@ pub view CasesScreen() {
   }
 }
 
+// Returns how many were recorded, and says why any other wasn't.
+fn choose(choices: [Decision]) -> ignorable Size {
+  state.decide(choices)
+  refused = choices.filter(choice => not state.book.decisions.has(choice))
+  for choice in refused {
+    toasts.show(
+      "The choice for {dates.day_and_month(choice.date)} wasn't made, since that feast has a move by hand on record. Review it under Questions, and withdraw the move first.",
+      kind: :warning,
+      duration: 15s,
+    )
+  }
+
+  choices.size - refused.size
+}
+
 fn repeat_last_year() {
   last_year = Year.of(state.year - 1).map(year => cases.cases(settle_year(state.book, year)))
   repeated = cases.repeat_choices(state.all_cases, last_year else [])
-  state.decide(repeated)
+  settled = choose(repeated)
   toasts.show(
     if repeated.is_empty() {
       "None of the open cases was settled in {state.year - 1}."
     } else {
-      "Settled {repeated.size.with_noun("case", "cases")} as in {state.year - 1}."
+      "Settled {settled.with_noun("case", "cases")} as in {state.year - 1}."
     }
   )
 }
@@ -71,7 +87,7 @@ pub view Options(case: Case) {
           if is_chosen {
             state.withdraw(option.id, case.date)
           } else {
-            state.decide([case.choice_of(option.id)])
+            choose([case.choice_of(option.id)])
           }
         }
       >

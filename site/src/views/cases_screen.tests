@@ -1,9 +1,12 @@
-import test_tabs { BrowserTab, css, open_tab }
+import test_tabs { BrowserTab, css, in_row, open_tab }
 import ../helpers { add_observance, approve, open_2027 }
 
 with test_tabs
 
 const chosen = css("[aria-pressed=true] b")
+
+const lapsed =
+  "St Ebba was to move to 23 July, which is no longer open to it. Is there another day?"
 
 test "the cases are the free days with an option, and the ties" {
   tab = open_2027("cases")
@@ -79,5 +82,17 @@ test "a move that has lapsed stays on record when its feast is accepted or picke
   tab = open_with_lapsed_move()
   tab.click(each("Accept the remaining proposals", "St Ebba"))
   tab.visit("/?screen=questions")
-  expect tab.texts(css(".question")).any(it => it.starts_with("St Ebba was to move to 23 July"))
+  expect tab.texts(css(".question")).has(lapsed)
+}
+
+test "a case whose feast has a lapsed move stays open, with a reason, until that's withdrawn" {
+  tab = open_with_lapsed_move()
+  tab.click("Accept the remaining proposals")
+  expect tab.is_visible("13 of 14 settled")
+  expect tab.has_text(css("body"), "The choice for 20 July wasn't made")
+  tab.visit("/?screen=questions")
+  tab.click(in_row(lapsed, "Review"))
+  tab.click("Withdraw the move")
+  tab.click("St Ebba")
+  expect tab.texts(chosen) == ["St Ebba"]
 }
