@@ -1,4 +1,4 @@
-import ./books { parish_with, rule_on }
+import ./books { approval, load, parish_with, rule_on }
 import ./cases
 import ./ranks { Words }
 import ./year { settle_year }
@@ -57,4 +57,14 @@ test "a tie names all who are in it, and not an option or a lower rank" {
   ])
   expect asked(book).map(it => it.text)
     == ["Aidan and Bede and Chad have the same rank. Which is to be kept?"]
+}
+
+test "the pastor hears that a feast is omitted, even if he has answered about its lapsed move" {
+  var book = parish_with(["Patron,31 December,Local solemnity,", "Chad,29 December,Feast,"])
+  rule_on(edit book, 0, :moved(dates.date(2027, 12, 29), approval))
+  book.answer(2027, Words(asked(book)[0].text), "Then leave it on its own day")
+  load(edit book, :diocese, ["Sylvester,31 December,Solemnity,"])
+  expect asked(book).filter(it => it.answer is none).map(it => it.text) == [
+    "Patron is omitted. Outranked by Sylvester (Solemnity). The table allows no free day this year within 21 days. Should it be kept in some way?",
+  ]
 }
