@@ -15,9 +15,7 @@ pub fn questions(book: Book, year: Year, ordo: Ordo, cases: [Case]) -> List<Ques
     if is_open_tie(case) { is_asked(result, tie_words(case), case.date) }
   }
 
-  claim every placement in ordo.placements {
-    if needs_the_pastor(placement) { is_asked(result, placement.entry.name, placement.entry.date) }
-  }
+  claim every placement in ordo.placements { is_told_in_full(result, placement, ordo) }
 
   // So is each of her own for this year.
   claim every note in book.notes {
@@ -45,6 +43,26 @@ pub fn questions(book: Book, year: Year, ordo: Ordo, cases: [Case]) -> List<Ques
 
 spec fn is_asked(all: [Question], words: Str, date: Date?) -> Bool {
   any question in all { question.date == date and question.text.starts_with(words) }
+}
+
+// A move that failed and an omission are each said outright, so neither can stand in for the other.
+spec fn is_told_in_full(all: [Question], placement: Placement, ordo: Ordo) -> Bool {
+  entry = placement.entry
+  of_move = if entry.ruling is some(:moved(to, _)) and placement.fate is not :moved_by_hand(_) {
+    is_asked(all, "{entry.name} was to move to {day_and_month(to)},", entry.date)
+  }
+
+  of_loss = if is_a_loss(placement) {
+    is_asked(all, "{entry.name} is omitted. {reasons.explain(ordo, placement)}", entry.date)
+  }
+
+  of_move and of_loss
+}
+
+spec fn is_a_loss(placement: Placement) -> Bool {
+  entry = placement.entry
+  placement.fate == :omitted(:no_day_allowed)
+    or (placement.day() is none and entry.source == :parish and entry.rule != :optional)
 }
 
 spec fn needs_the_pastor(placement: Placement) -> Bool {
