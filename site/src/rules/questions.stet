@@ -15,7 +15,8 @@ pub fn questions(book: Book, year: Year, ordo: Ordo, cases: [Case]) -> List<Ques
     if is_open_tie(case) { is_asked(result, tie_words(case), case.date) }
   }
 
-  claim every placement in ordo.placements { is_told_in_full(result, placement, ordo) }
+  claim every placement in ordo.placements { tells_of_failed_move(result, placement) }
+  claim every placement in ordo.placements { tells_of_loss(result, placement, ordo) }
 
   // So is each of her own for this year.
   claim every note in book.notes {
@@ -46,17 +47,18 @@ spec fn is_asked(all: [Question], words: Str, date: Date?) -> Bool {
 }
 
 // A move that failed and an omission are each said outright, so neither can stand in for the other.
-spec fn is_told_in_full(all: [Question], placement: Placement, ordo: Ordo) -> Bool {
+spec fn tells_of_failed_move(all: [Question], placement: Placement) -> Bool {
   entry = placement.entry
-  of_move = if entry.ruling is some(:moved(to, _)) and placement.fate is not :moved_by_hand(_) {
-    is_asked(all, "{entry.name} was to move to {day_and_month(to)},", entry.date)
+  if entry.ruling is some(:moved(to, _)) and placement.fate is not :moved_by_hand(_) {
+    is_asked(all, "{entry.name} was to move to {day_and_month(to)}", entry.date)
   }
+}
 
-  of_loss = if is_a_loss(placement) {
+spec fn tells_of_loss(all: [Question], placement: Placement, ordo: Ordo) -> Bool {
+  entry = placement.entry
+  if is_a_loss(placement) {
     is_asked(all, "{entry.name} is omitted. {reasons.explain(ordo, placement)}", entry.date)
   }
-
-  of_move and of_loss
 }
 
 spec fn is_a_loss(placement: Placement) -> Bool {
@@ -65,24 +67,17 @@ spec fn is_a_loss(placement: Placement) -> Bool {
     or (placement.day() is none and entry.source == :parish and entry.rule != :optional)
 }
 
-spec fn needs_the_pastor(placement: Placement) -> Bool {
-  entry = placement.entry
-  (entry.ruling is some(:moved(_, _)) and placement.fate is not :moved_by_hand(_))
-    or placement.fate == :omitted(:no_day_allowed)
-    or (placement.day() is none and entry.source == :parish and entry.rule != :optional)
-}
-
 fn raised_by(ordo: Ordo, cases: [Case]) -> List<Question> {
   claim every case in cases {
     if is_open_tie(case) { is_asked(result, tie_words(case), case.date) }
   }
 
-  claim every placement in ordo.placements {
-    if needs_the_pastor(placement) { is_asked(result, placement.entry.name, placement.entry.date) }
-  }
+  claim every placement in ordo.placements { tells_of_failed_move(result, placement) }
+  claim every placement in ordo.placements { tells_of_loss(result, placement, ordo) }
 
-  var raised =
-    ordo.placements.filter_map(it => about_placement(ordo, it)) + cases.filter_map(about_tie)
+  var raised = ordo.placements.filter_map(about_lapsed_move)
+    + ordo.placements.filter_map(it => about_loss(ordo, it))
+    + cases.filter_map(about_tie)
   raised.sort_by(question => question.date?.day_number() else 0)
   raised
 }
@@ -106,19 +101,20 @@ fn tell_apart(raised: [Question]) -> List<Question> {
   all
 }
 
-fn about_placement(ordo: Ordo, placement: Placement) -> Question? {
-  claim if ordo.placements.has(placement) { (result is not none) == needs_the_pastor(placement) }
-  claim if result is some(it) {
-    it.date == placement.entry.date and it.text.starts_with(placement.entry.name)
-  }
-
+fn about_lapsed_move(placement: Placement) -> Question? {
+  if not placement.has_lapsed_move() { return none }
   entry = placement.entry
-  if placement.has_lapsed_move() and entry.requested_date() is some(wanted) {
-    text = "{entry.name} was to move to {day_and_month(wanted)}, which is no longer open to it. Is there another day?"
-    return Question { text, date: entry.date }
-  }
+  wanted = day_and_month(try entry.requested_date())
+  text =
+    "{entry.name} was to move to {wanted}, which is no longer open to it. Is there another day?"
+  Question { text, date: entry.date }
+}
+
+fn about_loss(ordo: Ordo, placement: Placement) -> Question? {
+  claim if ordo.placements.has(placement) { (result is not none) == is_a_loss(placement) }
 
   // The diocese's memorials give way every year, but the parish will notice the loss of its own.
+  entry = placement.entry
   is_missed = match placement.fate {
     :omitted(:no_day_allowed) => true
     :omitted(:impeded | :no_date) => entry.source == :parish and entry.rule != :optional
