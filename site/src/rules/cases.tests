@@ -1,6 +1,7 @@
-import ./book { Book }
+import ./book { Book, Calendar, Observance }
 import ./books { load, parish_with, rule_on }
-import ./dates { Year }
+import ./dates { MonthDay, Year }
+import ./ranks { Standard }
 import ./sample
 import ./year { settle_year }
 
@@ -26,4 +27,50 @@ test "the choice between namesakes is repeated the next year" {
   rule_on(edit book, 0, :chosen)
   for choice in repeat_choices(cases_in(book, 2028), cases_in(book, 2027)) { book.decide(choice) }
   expect cases_in(book, 2028).map(it => (it.holder.source, it.is_settled())) == [(:parish, true)]
+}
+
+// With two names and two dates, most cases have namesakes. Neither date is a Sunday in either year.
+type Name = aidan | bede
+data Row { name: Name, calendar: Calendar, is_later: Bool, rank: Standard, is_optional: Bool }
+
+fn book_of(rows: [Row]) -> Book {
+  var book = Book()
+  for row in rows {
+    book.save_observance(none, Observance {
+      name: row.name.name,
+      calendar: row.calendar,
+      when: :fixed(MonthDay { month: 7, day: if row.is_later { 7 } else { 6 } }),
+      rank_id: row.rank.id(),
+      color: :white,
+      own_rule: some(if row.is_optional { :optional } else { :omit }),
+    })
+  }
+
+  book
+}
+
+fn offered(book: Book) -> List<List<EntryId>> {
+  cases_in(book, 2027).map(case => case.options.map(it => it.id))
+}
+
+// A day of the season has another id each year.
+fn picks(book: Book, year: Year) -> List<EntryId?> {
+  settled = cases_in(book, year).filter(case => case.is_settled())
+  settled.map(case => if case.holder.source == :season { none } else { some(case.holder.id) })
+}
+
+test "any choice leaves the options where they were, and is repeated the next year" (
+  rows: List<Row>,
+  pick: u8,
+) {
+  set_time_limit(120s)
+  var book = book_of(rows)
+  before = offered(book)
+  for case in cases_in(book, 2027) {
+    book.decide(case.choice_of(case.options[pick % case.options.size].id))
+  }
+
+  expect offered(book) == before and picks(book, 2027).size == before.size
+  for choice in repeat_choices(cases_in(book, 2028), cases_in(book, 2027)) { book.decide(choice) }
+  expect picks(book, 2028) == picks(book, 2027)
 }
