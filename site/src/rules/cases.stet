@@ -110,8 +110,9 @@ fn options_among(claimants: [Entry]) -> List<Entry> {
     it => not claimants.any(other => other.rule != :optional and other.outranks(it))
   )
 
-  // A choice changes the order of turns, but the buttons should stay where they were.
-  options.sort_by(it => (it.level, it.name[..]))
+  // A choice changes the order of turns, but even namesakes have to stay where they were. The
+  // buttons are in this order, and so is the list by which the next year knows the case.
+  options.sort_by(it => (it.level, it.name[..], if it.id is :observance(id) { id } else { -1 }))
   options
 }
 
