@@ -31,6 +31,14 @@ test "a file with a wrong date, and then one that corrects it, lose no decision"
   expect decided(book) == ["parish: Novena, 4 July"]
 }
 
+test "a name that's only typed differently in a file keeps its decisions" {
+  var book = parish_with(["St Thérèse,4 July,Local feast,"])
+  rule_on(edit book, 0, :overriding(approval))
+  typed = each("St The\u{301}re\u{300}se", "St Thérèse\u{a0}", "ST THÉRÈSE")
+  load(edit book, :parish, ["{typed},4 July,Local feast,"])
+  expect decided(book).size == 1
+}
+
 // With two names and three dates, most files have namesakes, and share rows with the book.
 type Name = aidan | bede
 type Day = Int where 1 <= it <= 3

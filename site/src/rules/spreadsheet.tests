@@ -15,6 +15,11 @@ test "columns may come in any order and case, between semicolons" {
     == ["St Asaph, 1 May, white"]
 }
 
+test "a no-break space beside a heading or a cell changes nothing" {
+  file = "Name,Date,Rank,Color\u{a0}\nSt Alban\u{a0},\u{a0}22 June,Feast,Red\u{a0}\n"
+  expect read_calendar(Book(), :parish, file).map(it => (it.name, it.color)) == [("St Alban", :red)]
+}
+
 fn problem_with(rows: Str) -> Text {
   _ = read_calendar(Book(), :parish, "Name,Date,Rank,Color,Rule\n{rows}") catch error {
     return "{error.line}: {error.problem}"
