@@ -194,9 +194,11 @@ pub fn Book.replace_calendar(edit self, calendar: Calendar, incoming: [Observanc
   claim if fails { identical(self, old self) }
   claim only_changes(calendar, old self, self)
 
-  // What the file still lists doesn't go.
+  // What the file still lists doesn't go, or hand its decisions to a namesake on another date.
   claim every id, it in old @observances {
-    if is_still_listed(id, it, old self, incoming) { @observances.has(id) }
+    if is_still_listed(id, it, old self, incoming) {
+      @observances.get(id) is some(now) and reads_the_same(now, it)
+    }
   }
 
   // The calendar has what the file has, and nothing else.
@@ -260,11 +262,16 @@ fn Observance.is_same_as(self, other: Observance) -> Bool {
   @name == other.name and @when == other.when
 }
 
-// A row has its name and date, and can't be meant for an exact twin.
+// They have one date, and one name to a reader, whatever its capitals or the bytes of its accents.
+spec fn reads_the_same(one: Observance, other: Observance) -> Bool {
+  one.when == other.when and unicode.name_key(one.name) == unicode.name_key(other.name)
+}
+
+// A row has its name and date, and can't be meant for a twin.
 spec fn is_still_listed(id: Int, it: Observance, book: Book, rows: [Observance]) -> Bool {
-  is_listed = any row in rows { row.name == it.name and row.when == it.when }
+  is_listed = any row in rows { reads_the_same(row, it) }
   is_listed and every other, twin in book.observances {
-    other == id or twin.calendar != it.calendar or twin.name != it.name or twin.when != it.when
+    other == id or twin.calendar != it.calendar or not reads_the_same(twin, it)
   }
 }
 
