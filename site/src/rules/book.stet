@@ -101,8 +101,10 @@ pub fn Book.rank(self, id: Int) -> read Rank { @ranks[@level_of(id)] }
 
 // A spreadsheet names its ranks, so no two may be called the same.
 pub fn Book.rank_named(self, name: Str) -> read Rank? {
-  @ranks.first_where(rank => unicode.name_key(rank.name) == unicode.name_key(name))
+  @ranks.first_where(rank => is_same_name(rank.name, name))
 }
+
+fn is_same_name(one: Str, other: Str) -> Bool { unicode.name_key(one) == unicode.name_key(other) }
 
 // A new rank goes just above the lowest.
 pub fn Book.add_rank(edit self, name: Words) {
@@ -223,6 +225,12 @@ pub fn Book.replace_calendar(edit self, calendar: Calendar, incoming: [Observanc
         and not is_still_listed(id, it, old self, incoming[..done])
     }
 
+    invariant every id, it in old @observances {
+      if is_still_listed(id, it, old self, incoming) {
+        @observances.get(id) is some(now) and reads_the_same(now, it)
+      }
+    }
+
     invariant leaving.all_distinct(id => id)
     invariant every id in leaving { @observances.get(id)?.calendar == calendar }
     invariant every id, it in @observances {
@@ -234,7 +242,16 @@ pub fn Book.replace_calendar(edit self, calendar: Calendar, incoming: [Observanc
     }
 
     at = @find_predecessor(observance, leaving, incoming)
+    spec before = @observances
+    spec was_leaving = leaving
+    spec saved_as = if at is some(found) { leaving[found] } else { @next_id }
     @save_observance(if at is some(found) { leaving.remove(found) } else { none }, observance)
+
+    // The row is saved for good, and the earlier rows are left alone.
+    prove @observances.get(saved_as) == observance and not leaving.has(saved_as)
+    prove every id, it in before {
+      was_leaving.has(id) or (@observances.get(id) == it and not leaving.has(id))
+    }
   }
 
   @observances.retain((id, _) => not leaving.has(id))
@@ -244,7 +261,15 @@ pub fn Book.replace_calendar(edit self, calendar: Calendar, incoming: [Observanc
 // Namesakes go by their dates. One only takes a new date if the file no longer has its old one.
 fn Book.find_predecessor(self, new: Observance, ids: [Int], incoming: [Observance]) -> Size? {
   claim if result is some(at) {
-    at < ids.size and @observances.get(ids[at])?.name == new.name
+    at < ids.size
+      and @observances.get(ids[at]) is some(it)
+      and (reads_the_same(it, new) or not incoming.any(row => reads_the_same(row, it)))
+  }
+
+  claim every id in ids {
+    if @observances.get(id) is some(it) and reads_the_same(it, new) {
+      result is some(at) and @observances.get(ids[at]) is some(found) and reads_the_same(found, new)
+    }
   }
 
   if ids.find_where(id => @observances.get(id) is some(it) and it.is_same_as(new)) is some(at) {
@@ -253,13 +278,13 @@ fn Book.find_predecessor(self, new: Observance, ids: [Int], incoming: [Observanc
 
   ids.find_where(id => {
     @observances.get(id) is some(it)
-      and it.name == new.name
+      and is_same_name(it.name, new.name)
       and not incoming.any(row => row.is_same_as(it))
   })
 }
 
 fn Observance.is_same_as(self, other: Observance) -> Bool {
-  @name == other.name and @when == other.when
+  @when == other.when and is_same_name(@name, other.name)
 }
 
 // They have one date, and one name to a reader, whatever its capitals or the bytes of its accents.

@@ -1,5 +1,6 @@
 // A calendar as a CSV file, which is how a diocese can hand one to its parishes.
 import csv
+import unicode
 import ./book { Book, Calendar, Observance }
 import ./ranks { Rule, Words }
 import ./read_date { read_date_rule }
@@ -25,7 +26,7 @@ pub fn read_calendar(book: Book, calendar: Calendar, text: Str) -> List<Observan
   var found = List<Observance>()
   {
     var rows = csv.named_reader(text, csv.guess_separator(text))
-    rows.rename_columns(name => name.trim().lower_ascii())
+    rows.rename_columns(name => unicode.name_key(name))
     while rows.next() {
       if not rows.row.all(cell => cell.is_blank()) { found.push(read_row(book, calendar, rows)) }
     }
@@ -64,7 +65,7 @@ fn read_row(book: Book, calendar: Calendar, row: csv.Reader) -> Observance {
 }
 
 fn cell(row: csv.Reader, column: Str) -> Text {
-  csv.unescape_formula((row.get(column) else "").trim())
+  csv.unescape_formula(unicode.trim(row.get(column) else ""))
 }
 
 fn mistake(row: csv.Reader, problem: Str) -> Unreadable { Unreadable { line: row.line, problem } }
