@@ -48,3 +48,13 @@ test "her own question is added once, belongs to its year, and can be removed" {
   tab.click("Remove")
   expect tab.texts(count) == ["3"]
 }
+
+test "an answer that's still being typed isn't lost to the browser's Back button" {
+  tab = open_2027("collisions")
+  tab.click(css("nav a[href='?screen=questions']"))
+  field = in_row(harvest, "The pastor's answer")
+  tab.type(field, "Bless the produce after Mass")
+  tab.back()
+  expect tab.address() == "/?screen=questions"
+  expect tab.value(field) == "Bless the produce after Mass"
+}
