@@ -51,3 +51,41 @@ test "no run of clicks and typing makes the page fail" {
     tab.close()
   }
 }
+
+// One of each kind of field: its screen, the buttons that open it, and its selector.
+const places_to_type: List<(Text, List<Text>, Text)> = [
+  ("questions", [], "article:first-child input"),
+  ("questions", [], ".one-line input"),
+  ("calendars", [], ".tools input"),
+  ("calendars", ["Add an observance"], "dialog label:first-child input"),
+  ("ranks", [], ".ranks li:first-child .name"),
+  ("ranks", [], ".ranks li:first-child .reach input"),
+  ("ranks", [], ".one-line input"),
+  ("collisions", ["Review 3 October", "Override for Harvest Thanksgiving"], "form > label > input"),
+]
+
+test "the browser asks before a reload would lose what's being typed, in any field" {
+  set_time_limit(120s)
+  (place, buttons, field) = places_to_type[each(0..places_to_type.size)]
+  tab = open_2027(place)
+  for button in buttons { tab.click(button) }
+  tab.type(css(field), "12")
+  tab.reload()
+  expect tab.browser_messages() == ["Leave site?"]
+}
+
+test "it doesn't ask once the typing is saved or given up, or after a search" {
+  tab = open_2027("calendars")
+  tab.type("Name of the parish", "St Anne's")
+  tab.press("enter")
+  tab.reload()
+  tab.type("Search", "Hilda")
+  tab.reload()
+  tab.click("Add an observance")
+  tab.type("Name", "St Oswald")
+  tab.press("escape")
+  tab.reload()
+  tab.type("Name of the parish", "St Bede's")
+  tab.click("The year")
+  expect tab.texts(css("h1")) == ["St Bede's"] and tab.browser_messages().is_empty()
+}
