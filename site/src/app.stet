@@ -1,5 +1,6 @@
 // The frame of the page. The screens are in views/, and all that they show comes from rules/.
 import icons { Icon }
+import page
 import router
 import site
 import widgets/dialog
@@ -38,6 +39,15 @@ const commands = [
 // The screen is named in the query, so that any host of plain files can serve every address.
 live screen = Screen.from_name(router.query("screen") else "") else :year
 
+// A field is saved as it's left, or by Enter. Back and a reload do neither, so they ask first.
+var is_typing = false
+
+task guard_typing {
+  run while @is_typing
+
+  await router.ask_before_leaving("Leave without saving what you've typed?")
+}
+
 view Page() {
   var listener = shortcuts.Listener()
 
@@ -49,7 +59,15 @@ view Page() {
     }
   }
 
-  <div class="shell side" on.keydown={press(event)}>
+  <div
+    class="shell side"
+    on.keydown={press(event)}
+    on.input={@is_typing = not page.exists("[type=search]:focus")}
+    on.keydown.enter={@is_typing = false}
+    on.change={@is_typing = false}
+    on.focusin={@is_typing = false}
+    on.focusout={@is_typing = false}
+  >
     <title>"{@screen.label} · Ordo"</title>
     <header>
       <a class="brand" href="?screen=year"><Icon name={icons.church}/>"Ordo"</a>

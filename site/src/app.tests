@@ -61,7 +61,11 @@ const places_to_type: List<(Text, List<Text>, Text)> = [
   ("ranks", [], ".ranks li:first-child .name"),
   ("ranks", [], ".ranks li:first-child .reach input"),
   ("ranks", [], ".one-line input"),
-  ("collisions", ["Review 3 October", "Override for Harvest Thanksgiving"], "form > label > input"),
+  (
+    "collisions",
+    ["Review 3 October", "Override for Harvest Thanksgiving"],
+    "label + label > input",
+  ),
 ]
 
 test "the browser asks before a reload would lose what's being typed, in any field" {
