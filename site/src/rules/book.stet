@@ -109,6 +109,8 @@ fn is_same_name(one: Str, other: Str) -> Bool { unicode.name_key(one) == unicode
 // A new rank goes just above the lowest.
 pub fn Book.add_rank(edit self, name: Words) {
   claim @ranks.filter(it => it.id != old @next_id) == old @ranks
+  claim if succeeds { @ranks.any(it => it.id == old @next_id and it.name == name) }
+  claim identical(self, Book { ..old self, ranks: @ranks, next_id: @next_id })
 
   if @rank_named(name) is not none { fail NameTaken {} }
   @ranks.insert(@ranks.size - 1, Rank { id: @next_id, name, rule: :omit, landing: :open })
@@ -119,6 +121,8 @@ pub fn Book.update_rank(edit self, rank: Rank) {
   claim if succeeds {
     @ranks == (old @ranks).map(it => if it.id == rank.id { rank } else { it })
   }
+
+  claim identical(self, Book { ..old self, ranks: @ranks })
 
   if @rank_named(rank.name) is some(other) and other.id != rank.id { fail NameTaken {} }
   if @ranks.find_where(it => it.id == rank.id) is some(at) { @ranks[at] = rank }
@@ -133,6 +137,8 @@ pub fn Book.move_rank(edit self, id: Int, to: Size) {
     }
   }
 
+  claim identical(self, Book { ..old self, ranks: @ranks })
+
   from = @ranks.find_where(rank => rank.id == id) else return
   rank = @ranks.remove(from)
   @ranks.insert(min(to, @ranks.size), rank)
@@ -143,6 +149,9 @@ pub fn Book.can_remove_rank(self, id: Int) -> Bool {
 }
 
 pub fn Book.remove_rank(edit self, id: Int) {
+  claim every rank in old @ranks { rank.id == id or @ranks.has(rank) }
+  claim identical(self, Book { ..old self, ranks: @ranks })
+
   if @can_remove_rank(id) and @ranks.find_where(rank => rank.id == id) is some(at) {
     @ranks.remove(at)
   }
@@ -182,6 +191,8 @@ pub fn Book.remove_observance(edit self, id: Int) {
   claim every it: Decision {
     @decisions.has(it) == (old @decisions.has(it) and it.entry != :observance(id))
   }
+
+  claim identical(self, Book { ..old self, observances: @observances, decisions: @decisions })
 
   @observances.retain((other, _) => other != id)
   @decisions.retain(decision => decision.entry != :observance(id))
@@ -404,6 +415,8 @@ pub fn Book.ask(edit self, year: Year, question: Words) {
     note.year == year and note.question == question and note.is_own
   }
 
+  claim only_changes_note(year, question, old self, self)
+
   match @find_note(year, question) {
     some(at) => @notes[at].is_own = true
     none => @notes.push(Note { year, question, is_own: true })
@@ -416,6 +429,19 @@ pub fn Book.answer_to(self, year: Year, question: Str) -> Text? {
 
 // With no answer, the question is open again.
 pub fn Book.answer(edit self, year: Year, question: Words, answer: Words?) {
+  claim any note in @notes {
+    note.year == year and note.question == question and note.answer == answer
+  }
+
+  // To answer her own question doesn't take it off her list.
+  claim every was in old @notes {
+    if was.is_own {
+      @notes.any(it => it.is_own and it.year == was.year and it.question == was.question)
+    }
+  }
+
+  claim only_changes_note(year, question, old self, self)
+
   match @find_note(year, question) {
     some(at) => @notes[at].answer = answer
     none => @notes.push(Note { year, question, is_own: false, answer })
@@ -423,7 +449,18 @@ pub fn Book.answer(edit self, year: Year, question: Words, answer: Words?) {
 }
 
 pub fn Book.remove_question(edit self, year: Year, question: Str) {
+  claim only_changes_note(year, question, old self, self)
+
   if @find_note(year, question) is some(at) { @notes.remove(at) }
+}
+
+// Every other question and answer is still there, and the rest of the book is as it was.
+spec fn only_changes_note(year: Year, question: Str, was: Book, now: Book) -> Bool {
+  others_kept = every note in was.notes {
+    (note.year == year and note.question == question) or now.notes.has(note)
+  }
+
+  others_kept and identical(now, Book { ..was, notes: now.notes })
 }
 
 fn Book.find_note(self, year: Year, question: Str) -> Size? {

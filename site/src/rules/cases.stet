@@ -123,6 +123,18 @@ spec fn is_unbeaten(entry: Entry, claimants: [Entry]) -> Bool {
 pub fn accept_proposals(all: [Case]) -> List<Decision> {
   claim every decision in result { settles_an_open_case(decision, all) }
 
+  // Each open case goes to what was proposed, and to nothing else.
+  claim every decision in result {
+    any case in all {
+      case.date == decision.date and case.holder.id == decision.entry
+    }
+  }
+
+  claim every case in all {
+    is_picked(case.holder)
+      or any it in result { it.date == case.date and it.entry == case.holder.id }
+  }
+
   all.filter(case => not case.is_settled()).map(case => case.choice_of(case.holder.id))
 }
 
