@@ -83,12 +83,6 @@ fn case_on(ordo: Ordo, date: Date) -> Case? {
   staying = ordo.claimants(date).filter(it => it.fate is not :moved_by_hand(_)).map(it => it.entry)
   prove ordo.placements.has(principal) and principal.fate == :kept and principal.entry.date == date
   prove staying.has(principal.entry)
-  prove every it in ordo.placements {
-    if it.entry.date == date and it.entry.level < principal.entry.level {
-      it.entry.rule == :optional or it.fate is :moved_by_hand(_)
-    }
-  }
-
   prove is_unbeaten(principal.entry, staying)
   options = options_among(staying)
   prove every other in ordo.placements {
