@@ -16,8 +16,23 @@ pub fn approve(tab: BrowserTab, request: Str) {
   tab.click("Record the {request}")
 }
 
-pub fn add_observance(tab: BrowserTab, name: Str, date: Str, rank: Str) {
+// Goes to a screen without a reload, so that what was done can still be undone.
+pub fn go_to(tab: BrowserTab, screen: Str) { tab.click(css("nav a[href='?screen={screen}']")) }
+
+// Records an override that gives 17 November to St Hilda.
+pub fn override_for_hilda(tab: BrowserTab) {
+  go_to(tab, "collisions")
+  tab.click("Review 17 November")
+  tab.click("Override for St Hilda, Patron of the School")
+  tab.type("Approved by", "The pastor")
+  tab.type("Reason", "School jubilee")
+  tab.click("Record the override")
+  tab.click("Close")
+}
+
+pub fn add_observance(tab: BrowserTab, name: Str, date: Str, rank: Str, to_diocese: Bool = false) {
   tab.visit("/?screen=calendars")
+  if to_diocese { tab.click(css("[role=tab]:last-child")) }
   tab.click("Add an observance")
   tab.type("Name", name)
   tab.type("Date", date)
