@@ -1,0 +1,104 @@
+// Overrides under drawn edits, beside a plain record of what each was approved against.
+import time { Date }
+import ./book { Book, Decision, Observance }
+import ./books { approval }
+import ./cases { cases }
+import ./dates { MonthDay }
+import ./entries { Entry, EntryId }
+import ./ordo { Ordo }
+import ./questions { questions }
+import ./ranks { Rule, Standard }
+import ./year { settle_year }
+
+// In July 2027 these are a Saturday and a Sunday.
+type Day = Int where 3 <= it <= 4
+data Saint { day: Day, rank: Standard, rule: Rule? = none }
+
+type Edit =
+  | add(Saint)
+  | change(u8, Saint)
+  | remove(u8)
+  | reorder(Standard, Standard)
+  | override(Day, u8)
+
+// What the pastor saw when he approved it: who was above it, and each one's rank.
+data Approved { entry: EntryId, over: List<(EntryId, Int)> }
+data Office { book: Book = Book(), approved: Map<Int, Approved> = Map() }
+
+fn july(day: Int) -> Date { dates.date(2027, 7, day) }
+
+fn entries_on(ordo: Ordo, day: Int) -> List<Entry> { ordo.claimants(july(day)).map(it => it.entry) }
+
+fn Office.pick(self, pick: u8) -> Int? {
+  ids = @book.observances.keys()
+  if ids.is_empty() { none } else { ids[pick % ids.size] }
+}
+
+fn Office.save(edit self, id: Int?, saint: Saint) {
+  @book.save_observance(id, Observance {
+    name: "Saint {@book.observances.size}",
+    calendar: :diocese,
+    when: :fixed(MonthDay { month: 7, day: saint.day }),
+    rank_id: saint.rank.id(),
+    color: :white,
+    own_rule: saint.rule,
+  })
+}
+
+fn Office.apply(edit self, step: Edit) {
+  match step {
+    :add(saint) => @save(none, saint)
+    :change(pick, saint) => @save(@pick(pick), saint)
+    :remove(pick) => @book.remove_observance(@pick(pick) else return)
+    :reorder(rank, to) => @book.move_rank(rank.id(), Int(to))
+    :override(day, pick) => {
+      all = entries_on(settle_year(@book, 2027), day)
+      entry = all[pick % all.size]
+      over = all.filter(it => it.level < entry.level).map(it => (it.id, it.rank.id))
+      @approved[day] = Approved { entry: entry.id, over }
+      @book.decide(Decision { entry: entry.id, date: july(day), ruling: :overriding(approval) })
+    }
+  }
+}
+
+// The entry whose override should hold on this day, and what the pastor should be asked about it.
+fn Office.expected(self, ordo: Ordo, day: Int) -> (List<EntryId>, List<Text>) {
+  all = entries_on(ordo, day)
+  approved = @approved.get(day) else return ([], [])
+  entry = all.first_where(it => it.id == approved.entry) else return ([], [])
+  others = all.filter(it => it.level < entry.level and not approved.over.has((it.id, it.rank.id)))
+  if others.is_empty() { return ([entry.id], []) }
+  names = others.sorted_by(it => (it.level, it.name[..])).map(it => it.name).join(" and ")
+  ([], ["The override for {entry.name} wasn't approved against {names}. Should it be renewed?"])
+}
+
+fn Office.check(self) {
+  ordo = settle_year(@book, 2027)
+  asked = questions(@book, 2027, ordo, cases(ordo)).filter(it => it.text.contains("renewed"))
+  for day in 3..=4 {
+    (holding, renewals) = @expected(ordo, day)
+    expect entries_on(ordo, day).filter(it => it.is_overriding()).map(it => it.id) == holding
+    expect holding.all(id => ordo.principal(july(day))?.entry.id == id)
+
+    // Namesakes' questions end with their dates.
+    expect asked.filter(it => it.date == july(day)).map(it => it.text.replace(" ({day} July)", ""))
+      == renewals
+  }
+}
+
+test "after any edits, an override beats just what it was approved against, or is asked about" (
+  edits: List<Edit>,
+) {
+  set_time_limit(120s)
+  var office = Office {}
+  for day in [Day(3), 4] {
+    office.apply(:add(Saint { day, rank: :memorial }))
+    office.apply(:add(Saint { day, rank: :local_memorial, rule: :nearest }))
+    office.apply(:override(day, 1))
+  }
+
+  for step in edits {
+    office.apply(step)
+    office.check()
+  }
+}
