@@ -19,9 +19,13 @@ pub data Observance {
   own_rule: Rule? = none,
 }
 
-// A decision names the entry's own date, so it lapses if that date is edited, and says nothing
-// about another year.
-pub data Decision { entry: EntryId, date: Date, ruling: Ruling }
+// A celebration under one rank.
+pub data Rival { entry: EntryId, rank_id: Int }
+
+// A decision names the entry's own date, so it doesn't apply while that date is edited to another,
+// and says nothing about another year. `against` is what an override was approved against, which
+// the book fills in as it records one.
+pub data Decision { entry: EntryId, date: Date, ruling: Ruling, against: List<Rival>? = none }
 
 // A question that the secretary wrote, or the pastor's answer to one that the year raised.
 pub data Note { year: Year, question: Words, is_own: Bool, answer: Words? = none }
@@ -78,11 +82,19 @@ pub fn Book.new() -> Book {
   Book { ranks: table, observances: Map(), decisions: [], next_id: table.size }
 }
 
+// An override from an older page doesn't say what it was approved against. It's read as if it had
+// just been recorded, so it covers nothing that's added afterwards.
+pub fn Book.from_saved(text: Str) -> Book? {
+  book = try json.try_decode<Book>(text)
+  decisions = book.decisions.map(it => if it.against is none { book.as_recorded(it) } else { it })
+  Book { ..book, decisions }
+}
+
 // A backup may have been edited by hand.
 pub fn Book.from_backup(text: Str) -> Book? {
   claim if result is some(book) { are_consistent(book.decisions) }
 
-  book = try json.try_decode<Book>(text)
+  book = try Book.from_saved(text)
   if are_consistent(book.decisions) { book } else { none }
 }
 
@@ -354,7 +366,8 @@ pub fn Book.decide(edit self, decision: Decision) -> ignorable Bool {
   claim if result {
     every other: Decision {
       @decisions.has(other)
-        == (other == decision or (old @decisions.has(other) and not contradict(other, decision)))
+        == (other == (old self).as_recorded(decision)
+          or (old @decisions.has(other) and not contradict(other, decision)))
     }
   } else {
     @decisions == old @decisions
@@ -363,13 +376,38 @@ pub fn Book.decide(edit self, decision: Decision) -> ignorable Bool {
   claim identical(self, Book { ..old self, decisions: @decisions })
 
   if decision.ruling == :chosen and @has_move(decision.entry, decision.date) { return false }
+  recorded = @as_recorded(decision)
   @withdraw(decision.entry, decision.date)
   if decision.ruling is not :moved(_, _) {
     @decisions.retain(other => other.date != decision.date or other.ruling is :moved(_, _))
   }
 
-  @decisions.push(decision)
+  @decisions.push(recorded)
   true
+}
+
+fn Book.as_recorded(self, decision: Decision) -> Decision {
+  if decision.ruling is not :overriding(_) { return decision }
+  Decision { ..decision, against: @rivals_above(decision.entry, decision.date) }
+}
+
+// All that belongs to this date and outranks the entry, even if it's optional or has moved away.
+fn Book.rivals_above(self, entry: EntryId, date: Date) -> List<Rival> {
+  year = Year.of(date.year) else return []
+  season = Rival { entry: :season(date), rank_id: seasons.season_day(date, year).rank.id() }
+  level = @level_of(match entry {
+    :season(_) => season.rank_id
+    :observance(id) => @observances.get(id)?.rank_id else return []
+  })
+
+  var all: List<Rival> = [season]
+  for id, it in @observances {
+    if it.when.date_in(year) == date {
+      all.push(Rival { entry: :observance(id), rank_id: it.rank_id })
+    }
+  }
+
+  all.filter(it => @level_of(it.rank_id) < level)
 }
 
 fn Book.has_move(self, entry: EntryId, date: Date) -> Bool {

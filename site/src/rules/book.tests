@@ -85,3 +85,26 @@ test "a file replaces one calendar, and only the decisions on what it lacks stop
       == min(before.count(it => it == one), wanted.count(it => describe(it) == one))
   }
 }
+
+fn approved_against(book: Book) -> List<Text>? {
+  book.decisions[0].against.map(all => all.map(it => Text(book.rank(it.rank_id).name)))
+}
+
+test "an override records what outranks it on its date, and no equal, lower rank or other date" {
+  var book = parish_with([
+    "Aidan,4 July,Memorial,",
+    "Bede,4 July,Memorial,",
+    "Chad,4 July,Feast,optional",
+    "Dunstan,4 July,Local memorial,",
+    "Ebba,5 July,Solemnity,",
+  ])
+  rule_on(edit book, 0, :overriding(approval))
+  expect approved_against(book) == some(["Sunday", "Feast"])
+}
+
+test "an override that was approved against nothing isn't taken for one from an older page" {
+  var book = parish_with(["Aidan,6 July,Memorial,"])
+  rule_on(edit book, 0, :overriding(approval))
+  load(edit book, :diocese, ["Bede,6 July,Feast,"])
+  expect Book.from_saved(json.encode(book)) == book and approved_against(book) == some([])
+}
