@@ -46,3 +46,8 @@ pub fn celebrated(tab: BrowserTab, day: Int, month: Str) -> Text {
   tab.click(role(:button, month))
   tab.texts(css("tbody tr:nth-child({day}) .name")).join("")
 }
+
+pub fn choose_file(tab: BrowserTab, name: Str, bytes: [u8]) {
+  tab.add_file(name, "text/plain", bytes)
+  tab.type(css("input[type=file][accept='.{name.cut('.').1 else ""}']"), name)
+}

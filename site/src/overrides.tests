@@ -1,6 +1,8 @@
 // An override as the calendars change under it, read back from every screen that it shows on.
-import test_tabs { BrowserTab, css }
-import ./helpers { add_observance, celebrated, go_to, open_2027, override_for_hilda }
+import test_tabs { BrowserTab, css, in_row }
+import ./helpers {
+  add_observance, approve, celebrated, choose_file, go_to, open_2027, override_for_hilda,
+}
 
 with test_tabs
 
@@ -15,6 +17,13 @@ fn open_with_override() -> BrowserTab {
 
 fn add_hugh(tab: BrowserTab, rank: Str = "Local solemnity") {
   add_observance(tab, "St Hugh", "17 November", rank, to_diocese: true)
+}
+
+fn edit_in_diocese(tab: BrowserTab, name: Str) {
+  go_to(tab, "calendars")
+  tab.click(css("[role=tab]:last-child"))
+  tab.type("Search", name)
+  tab.click("Edit {name}")
 }
 
 fn renewal(others: Str) -> Text {
@@ -46,4 +55,83 @@ test "an override lapses when a solemnity is added to its date, and the pastor i
     renewal("St Hugh"),
     "{hilda} is omitted. Outranked by St Hugh (Local solemnity). Should it be kept in some way?",
   ]
+}
+
+test "a lapsed override holds again when the cause goes, and can be renewed" {
+  tab = open_with_override()
+  add_hugh(tab)
+  edit_in_diocese(tab, "St Hugh")
+  tab.click("Remove")
+  expect printed(tab, "overrides") == ["{hilda}. Override approved by The pastor: “School jubilee”"]
+  expect asked_about_hilda(tab).is_empty()
+
+  add_hugh(tab)
+  override_for_hilda(tab)
+  expect asked_about_hilda(tab).is_empty()
+  expect celebrated(tab, 17, "November") == hilda and celebrated(tab, 18, "November") == "St Hugh"
+}
+
+test "its day says that an override has lapsed, until it's withdrawn" {
+  tab = open_with_override()
+  add_hugh(tab)
+  go_to(tab, "questions")
+  tab.click(in_row(renewal("St Hugh"), "Review"))
+  expect tab.texts(css("dialog .alert"))
+    == ["Its override has lapsed, since it wasn't approved against St Hugh."]
+  tab.click("Withdraw the override")
+  expect tab.count(css("dialog .alert")) == 0
+  tab.click("Close")
+  expect not asked_about_hilda(tab).has(renewal("St Hugh"))
+}
+
+test "a new rank lapses an override, but a feast that would move onto its day passes on" {
+  tab = open_with_override()
+  edit_in_diocese(tab, elizabeth)
+  tab.type(css("dialog label:nth-of-type(3) select"), "Feast")
+  tab.click("Save")
+  expect asked_about_hilda(tab) == [
+    renewal(elizabeth),
+    "{hilda} is omitted. Outranked by {elizabeth} (Feast). Should it be kept in some way?",
+  ]
+
+  tab.click("Undo")
+  add_observance(tab, "St Margaret", "16 November", "Solemnity", to_diocese: true)
+  add_observance(tab, "St Hugh", "16 November", "Local solemnity", to_diocese: true)
+  expect asked_about_hilda(tab).is_empty()
+  expect celebrated(tab, 17, "November") == hilda and celebrated(tab, 18, "November") == "St Hugh"
+}
+
+test "an override that only an option has lapsed can be renewed, though its feast has the day" {
+  tab = open_with_override()
+  edit_in_diocese(tab, elizabeth)
+  tab.type(css("dialog label:nth-of-type(3) select"), "Feast")
+  tab.type("Rule", "Optional")
+  tab.click("Save")
+  expect celebrated(tab, 17, "November") == hilda and printed(tab, "overrides").is_empty()
+  expect asked_about_hilda(tab) == [renewal(elizabeth)]
+  tab.click(in_row(renewal(elizabeth), "Review"))
+  tab.click("Override for {hilda}")
+  approve(tab, "override")
+  tab.click("Close")
+  expect asked_about_hilda(tab).is_empty() and printed(tab, "overrides").size == 1
+}
+
+// The sample with St Hilda's override, as it was saved before one said what it's approved against.
+const old_book: Str = embed "old_book.json"
+
+test "an override from an older page covers what's in that book, and nothing added afterwards" {
+  tab = open_2027("calendars")
+  if each("browser", "backup") == "browser" {
+    tab.store(:local, "book", old_book)
+  } else {
+    tab.click("Restore a backup…")
+    choose_file(tab, "backup.json", old_book)
+    tab.click("Restore")
+  }
+
+  expect celebrated(tab, 17, "November") == hilda
+  add_hugh(tab)
+  tab.reload()
+  expect celebrated(tab, 17, "November") == "St Hugh"
+  expect asked_about_hilda(tab).has(renewal("St Hugh"))
 }

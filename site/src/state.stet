@@ -15,7 +15,13 @@ import ./rules/year { settle_year }
 var history = History<Book>.new(max_steps: 100)
 
 // Undo would erase what another tab has done, so a change from there clears the history.
-live saved_book = storage.slot("book", sample.book(), from_text: Book.from_saved, on.outside_change: @history.clear())
+live saved_book = storage.slot(
+  "book",
+  sample.book(),
+  from_text: Book.from_saved,
+  on.outside_change: @history.clear(),
+)
+
 live saved_year = storage.slot<Year?>("year", none)
 
 var today = locale.local_date(Clock.now()) else time.date(Clock.now())

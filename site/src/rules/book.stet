@@ -27,6 +27,10 @@ pub data Rival { entry: EntryId, rank_id: Int }
 // the book fills in as it records one.
 pub data Decision { entry: EntryId, date: Date, ruling: Ruling, against: List<Rival>? = none }
 
+pub fn Decision.is_about(self, entry: EntryId, date: Date) -> Bool {
+  @entry == entry and @date == date
+}
+
 // A question that the secretary wrote, or the pastor's answer to one that the year raised.
 pub data Note { year: Year, question: Words, is_own: Bool, answer: Words? = none }
 
@@ -438,14 +442,35 @@ pub fn Book.approvers(self) -> List<Text> {
   names
 }
 
+// The ruling that's in force, which a lapsed override isn't.
 pub fn Book.ruling(self, entry: EntryId, date: Date) -> Ruling? {
   // What's found is on record for this entry and this date, and no such record is missed.
-  claim if result is some(ruling) { @decisions.has(Decision { entry, date, ruling }) }
-  claim if result is none {
-    every other in @decisions { other.entry != entry or other.date != date }
+  claim if result is some(ruling) {
+    any it in @decisions {
+      it.is_about(entry, date) and it.ruling == ruling and not @has_lapsed(it)
+    }
   }
 
-  @decisions.first_where(decision => decision.entry == entry and decision.date == date)?.ruling
+  claim if result is none {
+    every it in @decisions { not it.is_about(entry, date) or @has_lapsed(it) }
+  }
+
+  @decisions.first_where(it => it.is_about(entry, date) and not @has_lapsed(it))?.ruling
+}
+
+// If this entry has an override, these are what outrank it and weren't approved against.
+pub fn Book.unapproved(self, entry: EntryId, date: Date) -> List<EntryId> {
+  override = @decisions.first_where(it => it.is_about(entry, date) and it.ruling is :overriding(_))
+  @uncovered_by(override else return []).map(rival => rival.entry)
+}
+
+pub fn Book.has_lapsed(self, decision: Decision) -> Bool {
+  decision.ruling is :overriding(_) and not @uncovered_by(decision).is_empty()
+}
+
+fn Book.uncovered_by(self, override: Decision) -> List<Rival> {
+  @rivals_above(override.entry, override.date)
+    .filter(rival => not (override.against is some(approved) and approved.has(rival)))
 }
 
 pub fn Book.ask(edit self, year: Year, question: Words) {

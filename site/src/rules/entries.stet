@@ -21,7 +21,9 @@ pub type Ruling =
   | moved(to: Date, approval: Approval)
 
 // `level` is the rank's place in the table, where 0 is the highest. `rule` is the rank's, unless
-// the observance has one of its own.
+// the observance has one of its own. If it has an override that has lapsed, that isn't its
+// `ruling`, and `unapproved` has the cause: those that outrank it, which it wasn't approved
+// against.
 pub data Entry {
   id: EntryId,
   name: Text,
@@ -33,11 +35,14 @@ pub data Entry {
   rule: Rule,
   is_plain_weekday: Bool = false,
   ruling: Ruling? = none,
+  unapproved: List<EntryId> = [],
 }
 
 pub fn Entry.outranks(self, other: Entry) -> Bool { @level < other.level }
 
 pub fn Entry.is_overriding(self) -> Bool { @ruling is some(:overriding(_)) }
+
+pub fn Entry.has_lapsed_override(self) -> Bool { not @unapproved.is_empty() }
 
 pub fn Entry.is_chosen(self) -> Bool { @ruling is some(:chosen) | some(:overriding(_)) }
 

@@ -76,6 +76,7 @@ fn raised_by(ordo: Ordo, cases: [Case]) -> List<Question> {
   claim every placement in ordo.placements { tells_of_loss(result, placement, ordo) }
 
   var raised = ordo.placements.filter_map(about_lapsed_move)
+    + ordo.placements.filter_map(it => about_lapsed_override(ordo, it))
     + ordo.placements.filter_map(it => about_loss(ordo, it))
     + cases.filter_map(about_tie)
   raised.sort_by(question => question.date?.day_number() else 0)
@@ -107,6 +108,14 @@ fn about_lapsed_move(placement: Placement) -> Question? {
   wanted = day_and_month(try entry.requested_date())
   text =
     "{entry.name} was to move to {wanted}, which is no longer open to it. Is there another day?"
+  Question { text, date: entry.date }
+}
+
+fn about_lapsed_override(ordo: Ordo, placement: Placement) -> Question? {
+  entry = placement.entry
+  if not entry.has_lapsed_override() { return none }
+  others = reasons.unapproved_names(ordo, entry)
+  text = "The override for {entry.name} wasn't approved against {others}. Should it be renewed?"
   Question { text, date: entry.date }
 }
 

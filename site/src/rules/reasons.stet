@@ -53,6 +53,13 @@ fn why_impeded(ordo: Ordo, entry: Entry) -> Text {
   }
 }
 
+// Names those that a lapsed override wasn't approved against, highest first. Equals go by name, so
+// that a choice between them doesn't reword the pastor's question.
+pub fn unapproved_names(ordo: Ordo, entry: Entry) -> Text {
+  others = ordo.placements.filter(it => entry.unapproved.has(it.entry.id)).map(it => it.entry)
+  others.sorted_by(it => (it.level, it.name[..])).map(it => it.name).join(" and ")
+}
+
 pub fn approved(approval: Approval) -> Text { "approved by {approval.by}: “{approval.reason}”" }
 
 // The rest is for the claims. It repeats the words, so that one slip can't change both.

@@ -46,7 +46,8 @@ fn is_contested(placement: Placement) -> Bool {
   }
 }
 
-// A plain weekday that has lost is only a party if it has the higher rank.
+// A plain weekday that has lost is only a party if it has the higher rank, or an override to renew
+// or withdraw.
 pub fn parties(ordo: Ordo, date: Date) -> List<Placement> {
   claim every it in ordo.placements {
     if it.day() == date { result.first() == it }
@@ -59,7 +60,9 @@ pub fn parties(ordo: Ordo, date: Date) -> List<Placement> {
   principal = ordo.principal(date) else return ordo.claimants(date)
   var found = ordo.claimants(date).filter(other => {
     other.fate != :kept
-      and (not other.entry.is_plain_weekday or other.entry.outranks(principal.entry))
+      and (not other.entry.is_plain_weekday
+        or other.entry.outranks(principal.entry)
+        or other.entry.has_lapsed_override())
   })
 
   found.insert(0, principal)

@@ -112,6 +112,7 @@ fn observance_entry(book: Book, id: Int, observance: Observance, year: Year) -> 
     level,
     rule: observance.own_rule else book.ranks[level].rule,
     ruling: if date is some(day) { book.ruling(:observance(id), day) } else { none },
+    unapproved: if date is some(day) { book.unapproved(:observance(id), day) } else { [] },
   }
 }
 
@@ -133,5 +134,6 @@ fn season_entry(book: Book, date: Date, year: Year) -> Entry {
     rule: if rank.rule.transfers() and not day.is_plain_weekday() { rank.rule } else { :omit },
     is_plain_weekday: day.is_plain_weekday(),
     ruling: book.ruling(:season(date), date),
+    unapproved: book.unapproved(:season(date), date),
   }
 }

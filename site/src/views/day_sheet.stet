@@ -4,6 +4,7 @@ import time { Date }
 import widgets/dialog
 import ../rules/dates { day_and_month, long_date }
 import ../rules/ordo { Placement }
+import ../rules/reasons
 import ../rules/report
 import ../state
 import ./approval_form { ApprovalForm, Request }
@@ -64,9 +65,14 @@ view Actions(party: Placement, date: Date, is_outranked: Bool) {
       "It was to move to {day_and_month(wanted)}, but that day is no longer open to it."
     </p>
   }
+  if entry.has_lapsed_override() {
+    <p class="alert warning">
+      "Its override has lapsed, since it wasn't approved against {reasons.unapproved_names(state.ordo, entry)}."
+    </p>
+  }
   <div class="row actions">
     if party.is_moved() and party.day() is some(to) { <GoTo date={to} words="Follow to"/> }
-    if is_outranked and party.fate != :kept {
+    if (is_outranked and party.fate != :kept) or entry.has_lapsed_override() {
       <button class="small" aria-label="Override for {entry.name}" on.click={@request = :override}>
         "Override…"
       </button>
@@ -76,9 +82,9 @@ view Actions(party: Placement, date: Date, is_outranked: Bool) {
         "Move…"
       </button>
     }
-    if entry.ruling is some(:overriding(_)) | some(:moved(_, _)) {
+    if entry.ruling is some(:overriding(_)) | some(:moved(_, _)) or entry.has_lapsed_override() {
       <button class="small" on.click={state.withdraw(entry.id, date)}>
-        if entry.is_overriding() { "Withdraw the override" } else { "Withdraw the move" }
+        if entry.requested_date() is none { "Withdraw the override" } else { "Withdraw the move" }
       </button>
     }
   </div>

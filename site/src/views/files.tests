@@ -1,12 +1,7 @@
-import test_tabs { BrowserTab, css, open_tab }
-import ../helpers { approve, celebrated, open_2027 }
+import test_tabs { css, open_tab }
+import ../helpers { approve, celebrated, choose_file, open_2027 }
 
 with test_tabs
-
-fn choose_file(tab: BrowserTab, name: Str, bytes: [u8]) {
-  tab.add_file(name, "text/plain", bytes)
-  tab.type(css("input[type=file][accept='.{name.cut('.').1 else ""}']"), name)
-}
 
 test "a spreadsheet replaces one calendar, and what remains keeps its decisions" {
   tab = open_2027("collisions")
