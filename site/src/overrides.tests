@@ -116,6 +116,60 @@ test "an override that only an option has lapsed can be renewed, though its feas
   expect asked_about_hilda(tab).is_empty() and printed(tab, "overrides").size == 1
 }
 
+test "a lapsed override outlasts a choice on its day, and then holds again" {
+  tab = open_with_override()
+  add_hugh(tab, "Memorial")
+  go_to(tab, "cases")
+  expect tab.texts(css("[aria-label$='17 November'] .option:has(.warning) b")) == [elizabeth]
+  tab.click("Accept the remaining proposals")
+  expect tab.is_visible("14 of 14 settled") and celebrated(tab, 17, "November") == elizabeth
+  expect asked_about_hilda(tab).has(renewal("St Hugh"))
+
+  edit_in_diocese(tab, "St Hugh")
+  tab.click("Remove")
+  expect celebrated(tab, 17, "November") == hilda
+}
+
+// St Hilda has her override, and a rule that lets her move.
+fn open_with_movable_hilda() -> BrowserTab {
+  tab = open_with_override()
+  go_to(tab, "calendars")
+  tab.click("Edit {hilda}")
+  tab.type("Rule", "Move to a later day")
+  tab.click("Save")
+  tab
+}
+
+fn move_hilda(tab: BrowserTab) {
+  go_to(tab, "collisions")
+  tab.click("Review 17 November")
+  tab.click("Move {hilda}")
+  tab.type("Move to", "Friday 19 November (Friday, week 33 of Ordinary Time)")
+  approve(tab, "move")
+}
+
+test "a move by hand replaces an override that holds" {
+  tab = open_with_movable_hilda()
+  move_hilda(tab)
+  expect tab.is_visible("Withdraw the move") and not tab.is_visible("Withdraw the override")
+}
+
+test "a move by hand leaves a lapsed override on record, and stands until it's withdrawn" {
+  tab = open_with_movable_hilda()
+  add_hugh(tab)
+  move_hilda(tab)
+  expect tab.is_visible("Withdraw the move") and tab.is_visible("Withdraw the override")
+  expect celebrated(tab, 19, "November") == hilda and asked_about_hilda(tab) == [renewal("St Hugh")]
+
+  edit_in_diocese(tab, "St Hugh")
+  tab.click("Remove")
+  expect celebrated(tab, 19, "November") == hilda
+  tab.click("Wednesday 17 November")
+  expect tab.is_visible("Its override will hold again if the move is withdrawn.")
+  tab.click("Withdraw the move")
+  expect celebrated(tab, 17, "November") == hilda
+}
+
 // The sample with St Hilda's override, as it was saved before one said what it's approved against.
 const old_book: Str = embed "old_book.json"
 

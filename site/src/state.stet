@@ -5,7 +5,7 @@ import time { Date }
 import extra/undo { History }
 import ./rules/book { Book, Decision, Observance }
 import ./rules/cases
-import ./rules/entries { EntryId }
+import ./rules/entries { EntryId, Kind }
 import ./rules/questions
 import ./rules/report
 import ./rules/dates { Year }
@@ -86,4 +86,6 @@ pub fn decide(decisions: [Decision]) {
   change(book => for decision in decisions { book.decide(decision) })
 }
 
-pub fn withdraw(entry: EntryId, date: Date) { change(book => book.withdraw(entry, date)) }
+pub fn withdraw(entry: EntryId, date: Date, kind: Kind) {
+  change(book => book.withdraw(entry, date, kind))
+}

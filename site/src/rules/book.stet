@@ -3,7 +3,7 @@ import json { Json }
 import time { Date }
 import unicode
 import ./dates { DateRule, Year }
-import ./entries { EntryId, Ruling, Source }
+import ./entries { EntryId, Kind, Ruling, Source }
 import ./ranks { Rank, Rule, Standard, Words }
 import ./seasons { Color }
 
@@ -72,11 +72,14 @@ pub fn are_consistent(decisions: [Decision]) -> Bool {
   }
 }
 
-// On one date, an entry has one decision, and only one entry is picked by a choice or an override.
+// A date has one override and one choice, and an entry isn't both chosen and moved, or moved twice.
+// An override can stand beside a choice or a move, since those are made while it has lapsed.
 fn contradict(one: Decision, other: Decision) -> Bool {
-  one.date == other.date
-    and (one.entry == other.entry
-      or (one.ruling is not :moved(_, _) and other.ruling is not :moved(_, _)))
+  one.date == other.date and match (one.ruling.kind(), other.ruling.kind()) {
+    (:override, :override) | (:choice, :choice) => true
+    (:override, _) | (_, :override) => false
+    else => one.entry == other.entry
+  }
 }
 
 pub fn Book.new() -> Book {
@@ -352,12 +355,18 @@ spec fn only_changes(calendar: Calendar, was: Book, now: Book) -> Bool {
     and now.diocese == was.diocese
 }
 
-// Only one entry can be picked for a day, so a choice or an override replaces the one before it.
 // Returns false for the choice of a feast whose move by hand has to be withdrawn first.
 pub fn Book.decide(edit self, decision: Decision) -> ignorable Bool {
-  // Nobody approves a choice, so it never erases a move by hand, even one that has lapsed.
+  // Nobody approves a choice, so it never erases a move by hand or an override, even a lapsed one.
   claim every other in old @decisions {
-    if decision.ruling == :chosen and other.ruling is :moved(_, _) { @decisions.has(other) }
+    if decision.ruling == :chosen and other.ruling != :chosen { @decisions.has(other) }
+  }
+
+  // A lapsed override only gives way to another override for that day.
+  claim every other in old @decisions {
+    if (old self).has_lapsed(other) and not @decisions.has(other) {
+      decision.ruling is :overriding(_) and decision.date == other.date
+    }
   }
 
   // Nothing else is refused.
@@ -366,12 +375,12 @@ pub fn Book.decide(edit self, decision: Decision) -> ignorable Bool {
       other.ruling is :moved(_, _) and contradict(other, decision)
     })
 
-  // It's recorded, and the only records that go are those that it contradicts.
+  // It's recorded, and the only records that go are those that it replaces.
   claim if result {
     every other: Decision {
       @decisions.has(other)
         == (other == (old self).as_recorded(decision)
-          or (old @decisions.has(other) and not contradict(other, decision)))
+          or (old @decisions.has(other) and not (old self).replaces(decision, other)))
     }
   } else {
     @decisions == old @decisions
@@ -379,15 +388,23 @@ pub fn Book.decide(edit self, decision: Decision) -> ignorable Bool {
 
   claim identical(self, Book { ..old self, decisions: @decisions })
 
-  if decision.ruling == :chosen and @has_move(decision.entry, decision.date) { return false }
-  recorded = @as_recorded(decision)
-  @withdraw(decision.entry, decision.date)
-  if decision.ruling is not :moved(_, _) {
-    @decisions.retain(other => other.date != decision.date or other.ruling is :moved(_, _))
+  if decision.ruling == :chosen and @decision(decision.entry, decision.date, :move) is not none {
+    return false
   }
 
-  @decisions.push(recorded)
+  @decisions = @decisions.filter(other => not @replaces(decision, other)) + [@as_recorded(decision)]
   true
+}
+
+// Besides what it contradicts, an override replaces its day's choice and its own feast's move. A
+// move replaces its feast's override, unless that has lapsed.
+fn Book.replaces(self, new: Decision, other: Decision) -> Bool {
+  new.date == other.date and match (new.ruling.kind(), other.ruling.kind()) {
+    (:override, :choice) => true
+    (:override, :move) => new.entry == other.entry
+    (:move, :override) => new.entry == other.entry and not @has_lapsed(other)
+    else => contradict(other, new)
+  }
 }
 
 fn Book.as_recorded(self, decision: Decision) -> Decision {
@@ -414,19 +431,20 @@ fn Book.rivals_above(self, entry: EntryId, date: Date) -> List<Rival> {
   all.filter(it => @level_of(it.rank_id) < level)
 }
 
-fn Book.has_move(self, entry: EntryId, date: Date) -> Bool {
-  @decisions.any(it => it.entry == entry and it.date == date and it.ruling is :moved(_, _))
+pub fn Book.decision(self, entry: EntryId, date: Date, kind: Kind) -> read Decision? {
+  @decisions.first_where(it => it.is_about(entry, date) and it.ruling.kind() == kind)
 }
 
-pub fn Book.withdraw(edit self, entry: EntryId, date: Date) {
+pub fn Book.withdraw(edit self, entry: EntryId, date: Date, kind: Kind) {
   claim every other: Decision {
     @decisions.has(other)
-      == (old @decisions.has(other) and (other.entry, other.date) != (entry, date))
+      == (old @decisions.has(other)
+        and (other.entry, other.date, other.ruling.kind()) != (entry, date, kind))
   }
 
   claim identical(self, Book { ..old self, decisions: @decisions })
 
-  @decisions.retain(other => other.entry != entry or other.date != date)
+  @decisions.retain(other => not other.is_about(entry, date) or other.ruling.kind() != kind)
 }
 
 // Everyone who has approved something, each named once.
@@ -442,7 +460,8 @@ pub fn Book.approvers(self) -> List<Text> {
   names
 }
 
-// The ruling that's in force, which a lapsed override isn't.
+// The ruling that's in force, which a lapsed override isn't. One that holds again goes before a
+// choice that was made meanwhile, but not before a move by hand, which is the later approval.
 pub fn Book.ruling(self, entry: EntryId, date: Date) -> Ruling? {
   // What's found is on record for this entry and this date, and no such record is missed.
   claim if result is some(ruling) {
@@ -455,13 +474,18 @@ pub fn Book.ruling(self, entry: EntryId, date: Date) -> Ruling? {
     every it in @decisions { not it.is_about(entry, date) or @has_lapsed(it) }
   }
 
-  @decisions.first_where(it => it.is_about(entry, date) and not @has_lapsed(it))?.ruling
+  if @decision(entry, date, :move) is some(move) { return move.ruling }
+  if @decision(entry, date, :override) is some(override) and not @has_lapsed(override) {
+    return override.ruling
+  }
+
+  @decision(entry, date, :choice)?.ruling
 }
 
 // If this entry has an override, these are what outrank it and weren't approved against.
 pub fn Book.unapproved(self, entry: EntryId, date: Date) -> List<EntryId> {
-  override = @decisions.first_where(it => it.is_about(entry, date) and it.ruling is :overriding(_))
-  @uncovered_by(override else return []).map(rival => rival.entry)
+  override = @decision(entry, date, :override) else return []
+  @uncovered_by(override).map(rival => rival.entry)
 }
 
 pub fn Book.has_lapsed(self, decision: Decision) -> Bool {

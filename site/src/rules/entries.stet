@@ -20,6 +20,16 @@ pub type Ruling =
   | overriding(Approval)
   | moved(to: Date, approval: Approval)
 
+pub type Kind = choice | override | move
+
+pub fn Ruling.kind(self) -> Kind {
+  match self {
+    :chosen => :choice
+    :overriding(_) => :override
+    :moved(_, _) => :move
+  }
+}
+
 // `level` is the rank's place in the table, where 0 is the highest. `rule` is the rank's, unless
 // the observance has one of its own. If it has an override that has lapsed, that isn't its
 // `ruling`, and `unapproved` has the cause: those that outrank it, which it wasn't approved

@@ -1,13 +1,15 @@
 // Overrides under drawn edits, beside a plain record of what each was approved against.
+import json
 import time { Date }
 import ./book { Book, Decision, Observance }
-import ./books { approval }
+import ./books { approval, load, parish_with, rule_on }
 import ./cases { cases }
 import ./dates { MonthDay }
-import ./entries { Entry, EntryId }
-import ./ordo { Ordo }
+import ./entries { Entry, EntryId, Ruling }
+import ./ordo { Fate, Ordo }
 import ./questions { questions }
 import ./ranks { Rule, Standard }
+import ./report
 import ./year { settle_year }
 
 // In July 2027 these are a Saturday and a Sunday.
@@ -20,6 +22,9 @@ type Edit =
   | remove(u8)
   | reorder(Standard, Standard)
   | override(Day, u8)
+  | choose(Day, u8)
+  | reopen(Day, u8)
+  | withdraw(Day)
 
 // What the pastor saw when he approved it: who was above it, and each one's rank.
 data Approved { entry: EntryId, over: List<(EntryId, Int)> }
@@ -32,6 +37,11 @@ fn entries_on(ordo: Ordo, day: Int) -> List<Entry> { ordo.claimants(july(day)).m
 fn Office.pick(self, pick: u8) -> Int? {
   ids = @book.observances.keys()
   if ids.is_empty() { none } else { ids[pick % ids.size] }
+}
+
+fn Office.entry(self, day: Day, pick: u8) -> Entry {
+  all = entries_on(settle_year(@book, 2027), day)
+  all[pick % all.size]
 }
 
 fn Office.save(edit self, id: Int?, saint: Saint) {
@@ -51,9 +61,13 @@ fn Office.apply(edit self, step: Edit) {
     :change(pick, saint) => @save(@pick(pick), saint)
     :remove(pick) => @book.remove_observance(@pick(pick) else return)
     :reorder(rank, to) => @book.move_rank(rank.id(), Int(to))
+    :choose(day, pick) =>
+      @book.decide(Decision { entry: @entry(day, pick).id, date: july(day), ruling: :chosen })
+    :reopen(day, pick) => @book.withdraw(@entry(day, pick).id, july(day), :choice)
+    :withdraw(day) =>
+      @book.withdraw(@approved.swap_remove(day)?.entry else return, july(day), :override)
     :override(day, pick) => {
-      all = entries_on(settle_year(@book, 2027), day)
-      entry = all[pick % all.size]
+      (all, entry) = (entries_on(settle_year(@book, 2027), day), @entry(day, pick))
       over = all.filter(it => it.level < entry.level).map(it => (it.id, it.rank.id))
       @approved[day] = Approved { entry: entry.id, over }
       @book.decide(Decision { entry: entry.id, date: july(day), ruling: :overriding(approval) })
@@ -83,8 +97,19 @@ fn Office.check(self) {
     // Namesakes' questions end with their dates.
     expect asked.filter(it => it.date == july(day)).map(it => it.text.replace(" ({day} July)", ""))
       == renewals
+
+    // A lapsed override does nothing to the year.
+    if not renewals.is_empty() and @approved.get(day) is some(lapsed) {
+      var without = copy @book
+      without.withdraw(lapsed.entry, july(day), :override)
+      expect fates(settle_year(without, 2027)) == fates(ordo)
+    }
   }
+
+  expect Book.from_backup(json.encode(@book)) == @book
 }
+
+fn fates(ordo: Ordo) -> List<(EntryId, Fate)> { ordo.placements.map(it => (it.entry.id, it.fate)) }
 
 test "after any edits, an override beats just what it was approved against, or is asked about" (
   edits: List<Edit>,
@@ -101,4 +126,27 @@ test "after any edits, an override beats just what it was approved against, or i
     office.apply(step)
     office.check()
   }
+}
+
+test "the others are named highest first, and a choice between equals doesn't reorder them" {
+  var book = parish_with(["Aidan,6 July,Local memorial,optional"])
+  rule_on(edit book, 0, :overriding(approval))
+  load(edit book, :diocese, [
+    "Bede,6 July,Memorial,",
+    "Ebba,6 July,Solemnity,",
+    "Chad,6 July,Solemnity,",
+  ])
+  rule_on(edit book, each(2, 3), each(Ruling.chosen, :moved(july(8), approval)))
+  ordo = settle_year(book, 2027)
+  expect questions(book, 2027, ordo, cases(ordo)).map(it => it.text) == [
+    "The override for Aidan wasn't approved against Chad and Ebba and Bede. Should it be renewed?",
+  ]
+}
+
+test "a weekday whose override has lapsed is still shown on its day" {
+  var book = parish_with(["Aidan,6 July,Memorial,"])
+  book.decide(Decision { entry: :season(july(6)), date: july(6), ruling: :overriding(approval) })
+  load(edit book, :diocese, ["Bede,6 July,Feast,"])
+  expect report.parties(settle_year(book, 2027), july(6)).map(it => it.entry.name)
+    == ["Bede", "Aidan", "Tuesday, week 14 of Ordinary Time"]
 }

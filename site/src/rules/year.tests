@@ -32,7 +32,7 @@ test "a patron replaces a green Sunday, and gives way to a Sunday of Easter" {
   expect principal(book, 2027, 10, 17) == "St Luke"
 }
 
-test "an override is for one date, and a later choice for that date replaces it" {
+test "an override is for one date, and a later choice for that date waits until it's withdrawn" {
   var book = Book()
   book.save_observance(none, local("St David", 3, 1, :local_memorial))
   (david, day) = (book.observances.keys()[0], date(2027, 3, 1))
@@ -46,6 +46,8 @@ test "an override is for one date, and a later choice for that date replaces it"
   expect principal(edited, 2027, 3, 2) == "Tuesday, week 3 of Lent"
 
   book.decide(Decision { entry: :season(day), date: day, ruling: :chosen })
+  expect principal(book, 2027, 3, 1) == "St David"
+  book.withdraw(:observance(david), day, :override)
   expect principal(book, 2027, 3, 1) == "Monday, week 3 of Lent"
   expect book.decisions.size == 1
 }

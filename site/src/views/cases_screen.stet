@@ -85,7 +85,7 @@ pub view Options(case: Case) {
         aria-pressed={is_chosen}
         on.click={
           if is_chosen {
-            state.withdraw(option.id, case.date)
+            state.withdraw(option.id, case.date, :choice)
           } else {
             choose([case.choice_of(option.id)])
           }

@@ -3,6 +3,7 @@ import icons { Icon }
 import time { Date }
 import widgets/dialog
 import ../rules/dates { day_and_month, long_date }
+import ../rules/entries { Kind }
 import ../rules/ordo { Placement }
 import ../rules/reasons
 import ../rules/report
@@ -69,6 +70,9 @@ view Actions(party: Placement, date: Date, is_outranked: Bool) {
     <p class="alert warning">
       "Its override has lapsed, since it wasn't approved against {reasons.unapproved_names(state.ordo, entry)}."
     </p>
+  } else if not entry.is_overriding()
+      and state.book.decision(entry.id, date, :override) is not none {
+    <p class="alert">"Its override will hold again if the move is withdrawn."</p>
   }
   <div class="row actions">
     if party.is_moved() and party.day() is some(to) { <GoTo date={to} words="Follow to"/> }
@@ -82,9 +86,10 @@ view Actions(party: Placement, date: Date, is_outranked: Bool) {
         "Move…"
       </button>
     }
-    if entry.ruling is some(:overriding(_)) | some(:moved(_, _)) or entry.has_lapsed_override() {
-      <button class="small" on.click={state.withdraw(entry.id, date)}>
-        if entry.requested_date() is none { "Withdraw the override" } else { "Withdraw the move" }
+    for kind in [Kind.override, :move] {
+      if state.book.decision(entry.id, date, kind) is none { continue }
+      <button class="small" on.click={state.withdraw(entry.id, date, kind)}>
+        "Withdraw the {kind.name}"
       </button>
     }
   </div>
