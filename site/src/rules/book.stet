@@ -413,22 +413,53 @@ fn Book.as_recorded(self, decision: Decision) -> Decision {
 }
 
 // All that belongs to this date and outranks the entry, even if it's optional or has moved away.
-fn Book.rivals_above(self, entry: EntryId, date: Date) -> List<Rival> {
+pub fn Book.rivals_above(self, entry: EntryId, date: Date) -> List<Rival> {
+  claim every rank_id: Int {
+    every rival: Rival {
+      if @is_on(Rival { entry, rank_id }, date) {
+        result.has(rival) == (@is_on(rival, date) and @level_of(rival.rank_id) < @level_of(rank_id))
+      }
+    }
+  }
+
   year = Year.of(date.year) else return []
-  season = Rival { entry: :season(date), rank_id: seasons.season_day(date, year).rank.id() }
   level = @level_of(match entry {
-    :season(_) => season.rank_id
+    :season(_) => seasons.season_day(date, year).rank.id()
     :observance(id) => @observances.get(id)?.rank_id else return []
   })
 
+  @all_on(date, year).filter(it => @level_of(it.rank_id) < level)
+}
+
+fn Book.all_on(self, date: Date, year: Year) -> List<Rival> {
+  proved require date.year == year
+  claim every rival: Rival { result.has(rival) == @is_on(rival, date) }
+
+  season = Rival { entry: :season(date), rank_id: seasons.season_day(date, year).rank.id() }
   var all: List<Rival> = [season]
   for id, it in @observances {
+    invariant every rival: Rival {
+      all.has(rival)
+        == (@is_on(rival, date) and not (rival.entry is :observance(later) and _rest.has(later)))
+    }
+
     if it.when.date_in(year) == date {
       all.push(Rival { entry: :observance(id), rank_id: it.rank_id })
     }
   }
 
-  all.filter(it => @level_of(it.rank_id) < level)
+  all
+}
+
+// The book has this celebration on this date, under this rank.
+pub spec fn Book.is_on(self, rival: Rival, date: Date) -> Bool {
+  year = Year.of(date.year) else return false
+  match rival.entry {
+    :season(day) => day == date and rival.rank_id == seasons.season_day(date, year).rank.id()
+    :observance(id) => @observances.get(id) is some(it)
+      and it.when.date_in(year) == date
+      and it.rank_id == rival.rank_id
+  }
 }
 
 pub fn Book.decision(self, entry: EntryId, date: Date, kind: Kind) -> read Decision? {
@@ -470,16 +501,18 @@ pub fn Book.ruling(self, entry: EntryId, date: Date) -> Ruling? {
     }
   }
 
-  claim if result is none {
-    every it in @decisions { not it.is_about(entry, date) or @has_lapsed(it) }
+  claim every it in @decisions {
+    if it.is_about(entry, date) and not @has_lapsed(it) {
+      match it.ruling {
+        :moved(_, _) => result is some(:moved(_, _))
+        :overriding(_) => result is some(:moved(_, _)) | some(:overriding(_))
+        :chosen => result is not none
+      }
+    }
   }
 
-  if @decision(entry, date, :move) is some(move) { return move.ruling }
-  if @decision(entry, date, :override) is some(override) and not @has_lapsed(override) {
-    return override.ruling
-  }
-
-  @decision(entry, date, :choice)?.ruling
+  standing = @decisions.filter(it => it.is_about(entry, date) and not @has_lapsed(it))
+  standing.max_by(it => Int(it.ruling.kind()))?.ruling
 }
 
 // If this entry has an override, these are what outrank it and weren't approved against.
@@ -492,7 +525,7 @@ pub fn Book.has_lapsed(self, decision: Decision) -> Bool {
   decision.ruling is :overriding(_) and not @uncovered_by(decision).is_empty()
 }
 
-fn Book.uncovered_by(self, override: Decision) -> List<Rival> {
+pub fn Book.uncovered_by(self, override: Decision) -> List<Rival> {
   @rivals_above(override.entry, override.date)
     .filter(rival => not (override.against is some(approved) and approved.has(rival)))
 }

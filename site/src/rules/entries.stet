@@ -20,6 +20,7 @@ pub type Ruling =
   | overriding(Approval)
   | moved(to: Date, approval: Approval)
 
+// If an entry has rulings of several kinds, the one that's last here is in force.
 pub type Kind = choice | override | move
 
 pub fn Ruling.kind(self) -> Kind {

@@ -42,7 +42,7 @@ pub fn settle(days: [Date], take entries: List<Entry>) -> Ordo {
   // Every entry gets exactly one fate.
   claim is_permutation(result.placements.map(it => it.entry), old entries)
   claim result.days == days
-  claim if promises.one_pick_to_a_day(old entries) {
+  claim if promises.no_picks_clash(old entries) {
     promises.picks_are_carried_out(result.placements)
   }
 
@@ -60,7 +60,7 @@ pub fn settle(days: [Date], take entries: List<Entry>) -> Ordo {
     invariant promises.no_nearer_day_is_free(placements, entries, days)
     invariant promises.rank_prevails(placements)
     invariant promises.moves_are_carried_out(placements, entries, days)
-    invariant if promises.one_pick_to_a_day(entries) { promises.picks_are_carried_out(placements) }
+    invariant if promises.no_picks_clash(entries) { promises.picks_are_carried_out(placements) }
 
     invariant if promises.in_order_of_seniority(old entries) {
       promises.ties_are_broken_in_order(placements)
@@ -84,7 +84,7 @@ fn decide(entry: Entry, days: [Date], entries: [Entry], earlier: [Placement]) ->
     if can_land(entry, to, true, entries, earlier) { return :moved_by_hand(to) }
   }
 
-  holder = earlier.first_where(other => other.day() == date)
+  holder: read Placement? = earlier.first_where(other => other.day() == date)
   if entry.is_left_unchosen() and not (holder is some(other) and other.entry.outranks(entry)) {
     return :omitted(:not_chosen)
   }

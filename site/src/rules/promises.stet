@@ -25,7 +25,7 @@ pub spec fn rank_prevails(all: [Placement]) -> Bool {
   }
 }
 
-spec fn stood_aside(placement: Placement) -> Bool {
+pub spec fn stood_aside(placement: Placement) -> Bool {
   match placement.fate {
     :moved_by_hand(to) => placement.entry.ruling is some(:moved(approved, _)) and approved == to
     :omitted(:not_chosen) => is_unchosen_option(placement.entry)
@@ -107,17 +107,22 @@ pub spec fn reasons_are_true(all: [Placement]) -> Bool {
   }
 }
 
-// An override keeps its entry on its own date. So does a choice, unless a higher rank has the day.
+// An override keeps its entry on its own date. So does a choice, unless a higher rank or an
+// override has the day.
 pub spec fn picks_are_carried_out(all: [Placement]) -> Bool {
   every placement in all {
     if is_picked(placement.entry)
         and placement.entry.date is some(date)
         and placement.fate != :kept {
       placement.entry.ruling is some(:chosen) and any holder in all {
-        holder.day() == date and holder.entry.level < placement.entry.level
+        holder.day() == date and beats_a_choice(holder.entry, placement.entry)
       }
     }
   }
+}
+
+pub spec fn beats_a_choice(holder: Entry, chosen: Entry) -> Bool {
+  holder.level < chosen.level or holder.ruling is some(:overriding(_))
 }
 
 // A move by hand to a day that the table allows is made, unless something else has a better right.
@@ -171,10 +176,12 @@ spec fn has_precedence(holder: Entry, other: Entry) -> Bool {
 }
 
 // These two are what `settle` needs of its entries, to keep its promises on overrides and ties.
-pub spec fn one_pick_to_a_day(entries: [Entry]) -> Bool {
+pub spec fn no_picks_clash(entries: [Entry]) -> Bool {
   every i in 0..entries.size {
     every j in 0..i {
-      not (is_picked(entries[i]) and is_picked(entries[j]) and entries[i].date == entries[j].date)
+      if is_picked(entries[i]) and is_picked(entries[j]) and entries[i].date == entries[j].date {
+        (entries[i].ruling is some(:chosen)) != (entries[j].ruling is some(:chosen))
+      }
     }
   }
 }

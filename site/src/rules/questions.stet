@@ -16,6 +16,7 @@ pub fn questions(book: Book, year: Year, ordo: Ordo, cases: [Case]) -> List<Ques
   }
 
   claim every placement in ordo.placements { tells_of_failed_move(result, placement) }
+  claim every placement in ordo.placements { tells_of_lapsed_override(result, placement, ordo) }
   claim every placement in ordo.placements { tells_of_loss(result, placement, ordo) }
 
   // So is each of her own for this year.
@@ -54,6 +55,14 @@ spec fn tells_of_failed_move(all: [Question], placement: Placement) -> Bool {
   }
 }
 
+spec fn tells_of_lapsed_override(all: [Question], placement: Placement, ordo: Ordo) -> Bool {
+  entry = placement.entry
+  if not entry.unapproved.is_empty() {
+    others = reasons.unapproved_names(ordo, entry)
+    is_asked(all, "The override for {entry.name} wasn't approved against {others}.", entry.date)
+  }
+}
+
 spec fn tells_of_loss(all: [Question], placement: Placement, ordo: Ordo) -> Bool {
   entry = placement.entry
   if is_a_loss(placement) {
@@ -73,6 +82,7 @@ fn raised_by(ordo: Ordo, cases: [Case]) -> List<Question> {
   }
 
   claim every placement in ordo.placements { tells_of_failed_move(result, placement) }
+  claim every placement in ordo.placements { tells_of_lapsed_override(result, placement, ordo) }
   claim every placement in ordo.placements { tells_of_loss(result, placement, ordo) }
 
   var raised = ordo.placements.filter_map(about_lapsed_move)

@@ -41,17 +41,22 @@ pub fn settle_year(book: Book, year: Year) -> Ordo {
     year_promises.picks_have_their_day(result.placements, book)
   }
 
+  // An override goes no further than its approval, and the year shows each one that has lapsed.
+  claim year_promises.overrides_beat_only_what_was_approved(result.placements, book)
+  claim if are_consistent(book.decisions) {
+    year_promises.lapses_are_marked(result.placements, book)
+  }
+
   days = dates.dates_of(year)
   settled = ordo.settle(days, all_entries(book, days, year))
   prove settled.placements.map(it => it.entry).all_distinct(entry => entry.id)
-
-  proof year_promises.picks_are_the_books(settled.placements, book)
 
   // Each day has an entry of the season, which only leaves it if something else has the day.
   prove every day in days {
     any placement in settled.placements { anchors(placement.entry, book, day, year) }
   }
 
+  proof year_promises.picks_are_the_books(settled, book, year)
   settled
 }
 
@@ -68,7 +73,7 @@ fn all_entries(book: Book, days: [Date], year: Year) -> List<Entry> {
   claim every entry in result { is_from_book(entry, book, year) }
   claim result.all_distinct(entry => entry.id)
   claim promises.in_order_of_seniority(result)
-  claim if are_consistent(book.decisions) { promises.one_pick_to_a_day(result) }
+  claim if are_consistent(book.decisions) { promises.no_picks_clash(result) }
 
   of_seasons = days.map(day => season_entry(book, day, year))
   prove every i, entry in of_seasons { anchors(entry, book, days[i], year) }

@@ -1,10 +1,10 @@
 // What ties a settled year to the book that it came from. The claims in promises.stet take each
 // entry at its word, and these say that its word is the book's.
 import time { Date }
-import ./book { Book, Decision, Observance, are_consistent }
+import ./book { Book, Decision, Observance, Rival, are_consistent }
 import ./dates { Year }
 import ./entries { Entry }
-import ./ordo { Placement }
+import ./ordo { Ordo, Placement }
 import ./promises
 import ./seasons
 
@@ -54,26 +54,70 @@ pub spec fn anchors(entry: Entry, book: Book, day: Date, year: Year) -> Bool {
     and ruling_is_recorded(entry, book)
 }
 
-// An entry has a ruling just if the book records one for it, on its date in this year.
+// An entry has the ruling that's in force for it, on its date in this year.
 pub spec fn ruling_is_recorded(entry: Entry, book: Book) -> Bool {
-  match entry.ruling {
-    some(ruling) =>
-      entry.date is some(date) and book.decisions.has(Decision { entry: entry.id, date, ruling })
-    none => every decision in book.decisions {
-      decision.entry != entry.id or decision.date != entry.date
+  date = entry.date else return entry.ruling is none and entry.unapproved.is_empty()
+  entry.ruling == book.ruling(entry.id, date)
+    and entry.unapproved == book.unapproved(entry.id, date)
+}
+
+// A lower rank displaces a higher one only by an override that was recorded against that very
+// celebration, under the rank that it has now.
+pub spec fn overrides_beat_only_what_was_approved(all: [Placement], book: Book) -> Bool {
+  every lower in all {
+    every higher in all {
+      if lower.day() is some(day)
+          and higher.entry.date == day
+          and higher.entry.level < lower.entry.level
+          and not promises.stood_aside(higher) {
+        any decision in book.decisions {
+          is_override_for(decision, lower.entry)
+            and decision.date == day
+            and covers(decision, higher.entry)
+        }
+      }
     }
   }
 }
 
-// What the book has an override for is kept. So is what's chosen, unless a higher rank has the day.
+// Each override that has lapsed is marked, with all of its causes and nothing else.
+pub spec fn lapses_are_marked(all: [Placement], book: Book) -> Bool {
+  every decision in book.decisions {
+    every own in all {
+      if is_override_for(decision, own.entry) {
+        every other in all {
+          own.entry.unapproved.has(other.entry.id) == lapses(other.entry, decision, own.entry)
+        }
+      }
+    }
+  }
+}
+
+spec fn is_override_for(decision: Decision, entry: Entry) -> Bool {
+  decision.ruling is :overriding(_) and decision.entry == entry.id and decision.date == entry.date
+}
+
+spec fn covers(override: Decision, other: Entry) -> Bool {
+  override.against is some(approved) and approved.has(as_rival(other))
+}
+
+// Whether `other` makes the override for `own` lapse.
+spec fn lapses(other: Entry, override: Decision, own: Entry) -> Bool {
+  other.date == own.date and other.level < own.level and not covers(override, other)
+}
+
+// What the book has an override for is kept, unless that has lapsed or it has since been moved by
+// hand. So is what's chosen, unless a higher rank or an override has the day.
 pub spec fn picks_have_their_day(all: [Placement], book: Book) -> Bool {
   every decision in book.decisions {
     every placement in all {
       if placement.entry.id == decision.entry and placement.entry.date == decision.date {
         match decision.ruling {
           :overriding(_) => placement.fate == :kept
+            or placement.entry.ruling is some(:moved(_, _))
+            or any other in all { lapses(other.entry, decision, placement.entry) }
           :chosen => placement.fate == :kept or any holder in all {
-            holder.day() == decision.date and holder.entry.level < placement.entry.level
+            holder.day() == decision.date and promises.beats_a_choice(holder.entry, placement.entry)
           }
           :moved(_, _) => placement.entry.ruling == decision.ruling
         }
@@ -82,10 +126,124 @@ pub spec fn picks_have_their_day(all: [Placement], book: Book) -> Bool {
   }
 }
 
-// If no two records contradict, the ruling that an entry carries is the only one on record for it.
-pub proof fn picks_are_the_books(all: [Placement], book: Book) {
-  require every placement in all { ruling_is_recorded(placement.entry, book) }
-  claim if are_consistent(book.decisions) and promises.picks_are_carried_out(all) {
-    picks_have_their_day(all, book)
+// The year has an entry for all that's in the book, and for nothing else.
+spec fn is_whole(all: [Placement], book: Book, year: Year) -> Bool {
+  has_observances = every id, observance in book.observances {
+    any it in all { stands_for(it.entry, book, id, observance, year) }
+  }
+
+  has_seasons = every day: Date {
+    if day.year == year {
+      any it in all { anchors(it.entry, book, day, year) }
+    }
+  }
+
+  has_observances and has_seasons and every it in all { is_from_book(it.entry, book, year) }
+}
+
+spec fn as_rival(entry: Entry) -> Rival { Rival { entry: entry.id, rank_id: entry.rank.id } }
+
+// What the book finds above an entry is just what outranks it on its date in the settled year.
+spec fn rivals_agree(all: [Placement], own: Entry, book: Book) -> Bool {
+  date = own.date else return true
+  none_added = every rival in book.rivals_above(own.id, date) {
+    any other in all { as_rival(other.entry) == rival }
+  }
+
+  none_added and every other in all {
+    book.rivals_above(own.id, date).has(as_rival(other.entry))
+      == (other.entry.date == date and other.entry.level < own.level)
+  }
+}
+
+proof fn rivals_are_the_years(all: [Placement], own: Entry, book: Book, year: Year) {
+  require is_whole(all, book, year) and is_from_book(own, book, year)
+  claim rivals_agree(all, own, book)
+
+  date = own.date else return
+  prove date.year == year
+  prove book.is_on(as_rival(own), date) and book.level_of(own.rank.id) == own.level
+  prove every it in all { book.level_of(it.entry.rank.id) == it.entry.level }
+  prove every it in all {
+    book.is_on(as_rival(it.entry), date) == (it.entry.date == date)
+  }
+
+  prove every rival: Rival {
+    if book.is_on(rival, date) {
+      any it in all { as_rival(it.entry) == rival }
+    }
+  }
+}
+
+// So the book finds that an override has lapsed just if the year shows a cause.
+spec fn lapse_agrees(all: [Placement], decision: Decision, own: Entry, book: Book) -> Bool {
+  if not is_override_for(decision, own) { return true }
+  has_cause = any other in all { lapses(other.entry, decision, own) }
+  book.has_lapsed(decision) == has_cause
+    and if are_consistent(book.decisions) {
+      every other in all {
+        own.unapproved.has(other.entry.id) == lapses(other.entry, decision, own)
+      }
+    }
+}
+
+proof fn lapse_is_the_years(
+  all: [Placement],
+  decision: Decision,
+  own: Entry,
+  book: Book,
+  year: Year,
+) {
+  require is_whole(all, book, year) and all.all_distinct(it => it.entry.id)
+  require is_from_book(own, book, year) and book.decisions.has(decision)
+  claim lapse_agrees(all, decision, own, book)
+
+  if not is_override_for(decision, own) { return }
+  rivals_are_the_years(all, own, book, year)
+  causes = book.uncovered_by(decision)
+  prove every rival in causes {
+    any other in all {
+      as_rival(other.entry) == rival and lapses(other.entry, decision, own)
+    }
+  }
+
+  prove every other in all {
+    causes.has(as_rival(other.entry)) == lapses(other.entry, decision, own)
+  }
+
+  prove causes.is_empty() or causes.has(causes[0])
+  prove book.has_lapsed(decision) == any other in all { lapses(other.entry, decision, own) }
+  if not are_consistent(book.decisions) { return }
+  prove book.decision(own.id, decision.date, :override) == decision
+  prove own.unapproved == causes.map(rival => rival.entry)
+}
+
+// The promises that `settle` keeps of its entries are then true of the book's decisions.
+pub proof fn picks_are_the_books(settled: Ordo, book: Book, year: Year) {
+  require is_whole(settled.placements, book, year)
+  require settled.placements.all_distinct(it => it.entry.id)
+  claim overrides_beat_only_what_was_approved(settled.placements, book)
+  claim if are_consistent(book.decisions) { lapses_are_marked(settled.placements, book) }
+  claim if are_consistent(book.decisions) and promises.picks_are_carried_out(settled.placements) {
+    picks_have_their_day(settled.placements, book)
+  }
+
+  all = settled.placements
+  prove every it in all { ruling_is_recorded(it.entry, book) }
+  prove every decision in book.decisions {
+    every own in all { lapse_agrees(all, decision, own.entry, book) }
+  } by {
+    lapse_is_the_years(all, decision, own.entry, book, year)
+  }
+
+  // A feast never moves onto a higher rank's date, so an override only counts on its own.
+  prove every lower in all {
+    every higher in all {
+      if lower.day() is some(day)
+          and higher.entry.date == day
+          and higher.entry.level < lower.entry.level {
+        lower.fate == :kept
+      }
+    }
   }
 }
