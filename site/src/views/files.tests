@@ -1,5 +1,5 @@
 import test_tabs { css, open_tab }
-import ../helpers { approve, celebrated, choose_file, open_2027 }
+import ../helpers { approve, celebrated, choose_file, go_to, open_2027, override_for_hilda }
 
 with test_tabs
 
@@ -79,4 +79,37 @@ test "a backup with two overrides for one day is refused, since only one could b
   expect backup.contains("2027-10-17")
   choose_file(tab, "backup.json", backup.replace("2027-10-17", "2027-10-03"))
   expect tab.is_visible("That isn't a backup from this page. Nothing was changed.")
+}
+
+const respelled = """
+  Name,Date,Rank,Colour,Notes
+  "St. Hilda, Patron of the School",17 November,Local memorial,White,
+  "St Mark, Patron of the Parish",25 April,Local solemnity,Red,Procession
+  """
+
+test "a column that's headed Colour gives the colors" {
+  tab = open_2027("calendars")
+  choose_file(tab, "ours.csv", respelled)
+  tab.click("Replace")
+  expect tab.attribute(css("[aria-label^='Edit St Mark'] .swatch"), "aria-label") == "Red"
+}
+
+test "the question before replacing names what's ignored and what's removed" {
+  tab = open_2027()
+  override_for_hilda(tab)
+  go_to(tab, "calendars")
+  before = tab.stored(:local, "book")
+  choose_file(tab, "ours.csv", respelled)
+  expect tab.texts(css("#ignored li")) == ["Notes"]
+  expect tab.texts(css("#removed li")) == [
+    "St Hilda, Patron of the School (17 November), with 1 decision",
+    "Mass for Christian Unity (18 January)",
+    "Anniversary of the Church's Dedication (30 March)",
+    "Rogation Procession (Easter + 36)",
+    "Our Lady of Walsingham (24 September)",
+    "Harvest Thanksgiving (first Sunday of October)",
+    "Mass for Departed Parishioners (second Saturday of November)",
+  ]
+  tab.click("Cancel")
+  expect tab.stored(:local, "book") == before
 }
