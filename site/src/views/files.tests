@@ -1,5 +1,6 @@
-import test_tabs { css, open_tab }
+import test_tabs { BrowserTab, css, open_tab }
 import ../helpers { approve, celebrated, choose_file, go_to, open_2027, override_for_hilda }
+import ../rules/sample
 
 with test_tabs
 
@@ -112,4 +113,52 @@ test "the question before replacing names what's ignored and what's removed" {
   ]
   tab.click("Cancel")
   expect tab.stored(:local, "book") == before
+}
+
+// Rows that the sample has, as they are there or with a new name or date.
+const rows: List<Text> = [
+  "Our Lady of Walsingham,24 September",
+  "Our Lady of Walsingham,25 September",
+  "OUR LADY OF WALSINGHAM,24 September",
+  "Harvest Thanksgiving,3 October",
+  "Harvest Festival,3 October",
+  "Rogation Procession,Easter + 36",
+]
+
+const extras: List<Text> = ["Color", "Colour", " COLOUR", "Colors", "Vestments", ""]
+
+// Replaces the parish's calendar with red feasts, and checks the question against what then
+// happens.
+fn replace_and_compare(tab: BrowserTab, picks: [u8], heading: Str) {
+  lines = picks.map(pick => "{rows[pick % rows.size]},Feast,Red\n").join("")
+  before = observances_in(tab)
+  choose_file(tab, "ours.csv", "Name,Date,Rank,{heading}\nSt Ebba,25 August,Feast,Red\n{lines}")
+  (named, ignored) = (tab.texts(css("#removed li")), tab.count(css("#ignored li")))
+  tab.click("Replace")
+
+  after = observances_in(tab)
+  var gone = List<Text>()
+  for id, it in before {
+    if not after.has(id) { gone.push("{it.name} ({it.when.label()})") }
+  }
+
+  expect named.sorted() == gone.sorted()
+  is_read = after.all((_, it) => it.calendar != :parish or it.color == :red)
+  expect ignored == if is_read { 0 } else { 1 }
+}
+
+fn observances_in(tab: BrowserTab) -> Map<Int, Observance> {
+  saved = tab.stored(:local, "book") else return sample.book().observances
+  json.decode<Book>(saved).observances
+}
+
+test "whatever a file removes or ignores was named first, and nothing else was" (
+  first: List<u8>,
+  second: List<u8>,
+  extra: u8,
+) {
+  set_time_limit(240s)
+  tab = open_2027("calendars")
+  replace_and_compare(tab, first, "Color")
+  replace_and_compare(tab, second, extras[extra % extras.size])
 }
