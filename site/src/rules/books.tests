@@ -8,7 +8,7 @@ pub const approval = Approval { by: "The bishop", reason: "A jubilee" }
 // Each row is a name, a date, a rank and a rule, as a CSV file has them.
 pub fn load(edit book: Book, calendar: Calendar, rows: [Str]) {
   file = "Name,Date,Rank,Rule\n{rows.join("\n")}"
-  book.replace_calendar(calendar, read_calendar(book, calendar, file))
+  book.replace_calendar(calendar, read_calendar(book, calendar, file).observances)
 }
 
 pub fn parish_with(rows: [Str]) -> Book {

@@ -19,7 +19,7 @@ pub fn book() -> Book {
 
 fn add(edit sample: Book, calendar: Calendar, file: Str) {
   {
-    for observance in spreadsheet.read_calendar(sample, calendar, file) {
+    for observance in spreadsheet.read_calendar(sample, calendar, file).observances {
       sample.save_observance(none, observance)
     }
   } catch _ {

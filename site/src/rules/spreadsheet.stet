@@ -8,9 +8,14 @@ import ./seasons { Color }
 
 pub data Unreadable { line: Int, problem: Text }
 
+// `ignored` names the columns that weren't read.
+pub data Sheet { observances: List<Observance>, ignored: List<Text> }
+
+const columns: List<Text> = ["Name", "Date", "Rank", "Color", "Rule"]
+
 pub fn write_calendar(book: Book, calendar: Calendar) -> Text {
   var out = csv.Writer.for_people(',')
-  out.write_row(["Name", "Date", "Rank", "Color", "Rule"])
+  out.write_row(columns)
   for _, it in book.observances {
     if it.calendar != calendar { continue }
     rank = book.rank(it.rank_id)
@@ -22,23 +27,56 @@ pub fn write_calendar(book: Book, calendar: Calendar) -> Text {
 }
 
 // Reads the whole file, or fails at its first mistake. Color and Rule may be left out.
-pub fn read_calendar(book: Book, calendar: Calendar, text: Str) -> List<Observance> {
-  var found = List<Observance>()
-  {
-    var rows = csv.named_reader(text, csv.guess_separator(text))
-    rows.rename_columns(name => unicode.name_key(name))
-    while rows.next() {
-      if not rows.row.all(cell => cell.is_blank()) { found.push(read_row(book, calendar, rows)) }
-    }
-  } catch csv.ParseError(error) {
+pub fn read_calendar(book: Book, calendar: Calendar, text: Str) -> Sheet {
+  sheet = read_sheet(book, calendar, text) catch csv.ParseError(error) {
     fail Unreadable { line: error.line, problem: error.kind.message().text() }
   }
 
-  if found.is_empty() {
+  if sheet.observances.is_empty() {
     fail Unreadable { line: 1, problem: "there are no observances in it" }
   }
 
-  found
+  sheet
+}
+
+fn read_sheet(book: Book, calendar: Calendar, text: Str) -> Sheet {
+  var rows = csv.named_reader(text, csv.guess_separator(text))
+  headings = rows.names.map(name => Text(unicode.trim(name)))
+  keys = headings.map(heading => unicode.name_key(heading))
+  if keys.has("color") and keys.has("colour") {
+    fail mistake(rows, "it has both a Color and a Colour column")
+  }
+
+  rows.rename_columns(column_key)
+  var observances = List<Observance>(), filled = Set<Int>()
+  while rows.next() {
+    if rows.row.all(it => it.is_blank()) { continue }
+    observances.push(read_row(book, calendar, rows))
+    for at, it in rows.row {
+      if not it.is_blank() { filled.add(at) }
+    }
+  }
+
+  Sheet { observances, ignored: ignored_columns(headings, filled) }
+}
+
+fn column_key(heading: Str) -> Text {
+  key = unicode.name_key(heading)
+  if key == "colour" { "color" } else { key }
+}
+
+// Spreadsheets pad their rows, so a column with no heading only counts if something is in it.
+fn ignored_columns(headings: [Text], filled: Set<Int>) -> List<Text> {
+  var ignored = List<Text>()
+  for at, heading in headings {
+    if heading.is_empty() {
+      if filled.has(at) { ignored.push("Column {at + 1}, which has no heading") }
+    } else if not columns.any(known => column_key(known) == column_key(heading)) {
+      ignored.push(heading)
+    }
+  }
+
+  ignored
 }
 
 fn read_row(book: Book, calendar: Calendar, row: csv.Reader) -> Observance {

@@ -4,20 +4,35 @@ import ./sample
 test "each calendar reads back as it was written" {
   book = sample.book()
   for calendar in [Calendar(:diocese), :parish] {
-    expect read_calendar(book, calendar, write_calendar(book, calendar))
+    expect read_calendar(book, calendar, write_calendar(book, calendar)).observances
       == book.observances.values().filter(it => it.calendar == calendar)
   }
 }
 
 test "columns may come in any order and case, between semicolons" {
   found = read_calendar(Book(), :parish, "RANK; date ;Name\nlocal feast;1 May;St Asaph\n;;\n")
-  expect found.map(it => "{it.name}, {it.when.label()}, {it.color.name}")
+  expect found.observances.map(it => "{it.name}, {it.when.label()}, {it.color.name}")
     == ["St Asaph, 1 May, white"]
 }
 
 test "a no-break space beside a heading or a cell changes nothing" {
   file = "Name,Date,Rank,Color\u{a0}\nSt Alban\u{a0},\u{a0}22 June,Feast,Red\u{a0}\n"
-  expect read_calendar(Book(), :parish, file).map(it => (it.name, it.color)) == [("St Alban", :red)]
+  expect read_calendar(Book(), :parish, file).observances.map(it => (it.name, it.color))
+    == [("St Alban", :red)]
+}
+
+test "a file with both Color and Colour is refused" {
+  expect read_calendar(
+    Book(),
+    :parish,
+    "Name,Date,Rank,COLOUR ,Color\nA,1 May,Feast,Red,Red\n",
+  ) fails Unreadable { line: 1, problem: "it has both a Color and a Colour column" }
+}
+
+test "a column that isn't read is named, unless it has no heading and is empty" {
+  file = "Name, Our Notes ,Date,Rank,,Rule,,Hymn\nA,,1 May,Feast,,,,\nB,,2 May,Feast,,,Red,\n"
+  expect read_calendar(Book(), :parish, file).ignored
+    == ["Our Notes", "Column 7, which has no heading", "Hymn"]
 }
 
 fn problem_with(rows: Str) -> Text {
@@ -52,6 +67,6 @@ test "any calendar reads back as it was written" (rows: List<(List<u8>, Observan
   for calendar in [Calendar(:diocese), :parish] {
     own = book.observances.values().filter(it => it.calendar == calendar)
     if own.is_empty() { continue }
-    expect read_calendar(book, calendar, write_calendar(book, calendar)) == own
+    expect read_calendar(book, calendar, write_calendar(book, calendar)).observances == own
   }
 }

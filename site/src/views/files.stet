@@ -4,12 +4,13 @@ import json
 import uploads { FileButton }
 import widgets/dialog
 import widgets/toasts
-import ../rules/book { Book, Calendar, Observance }
-import ../rules/spreadsheet
+import ../rules/book { Book, Calendar, UnknownRank }
+import ../rules/removals { NotNamed, Removal }
+import ../rules/spreadsheet { Sheet }
 import ../state
 
 // A spreadsheet that has been read, and is waiting for a yes or a no.
-var incoming: (Calendar, List<Observance>)? = none
+var incoming: (Calendar, Sheet)? = none
 
 pub view FileTools(calendar: Calendar) {
   <section class="columns">
@@ -71,23 +72,52 @@ action open_calendar(calendar: Calendar, file: File) {
   @incoming = (calendar, found)
 }
 
-view ReplaceDialog(calendar: Calendar, found: [Observance]) {
+view ReplaceDialog(calendar: Calendar, found: Sheet) {
+  live removed = removals.removals(state.book, calendar, found.observances)
+
   <dialog.AlertDialog class="confirm" aria-label="Replace the calendar" on.close={@incoming = none}>
     <h2>"Replace the {calendar.name}'s calendar?"</h2>
-    <p>
-      "The file has {found.size.with_noun("observance", "observances")}. Those that it lacks are removed, with the decisions about them."
-    </p>
+    <p>"The file has {found.observances.size.with_noun("observance", "observances")}."</p>
+    if not found.ignored.is_empty() {
+      <p>"{found.ignored.size.with_noun("column", "columns")} will be ignored:"</p>
+      <ul id="ignored" class="losses">
+        for at, column in found.ignored key at { <li>{column}</li> }
+      </ul>
+    }
+    if @removed.is_empty() {
+      <p>"Nothing will be removed."</p>
+    } else {
+      <p>"{@removed.size.with_noun("observance", "observances")} will be removed:"</p>
+      <ul id="removed" class="losses">
+        for it in @removed {
+          <li>
+            "{it.observance.name} ({it.observance.when.label()})"
+            if it.decisions > 0 {
+              ", with "
+              <strong class="danger">{it.decisions.with_noun("decision", "decisions")}</strong>
+            }
+          </li>
+        }
+      </ul>
+    }
     <div class="confirm-buttons">
-      <button on.click={@incoming = none}>"Cancel"</button>
-      <button class="primary" on.click={replace_calendar(calendar, found)}>"Replace"</button>
+      <button autofocus on.click={@incoming = none}>"Cancel"</button>
+      <button class="primary" on.click={replace_calendar(calendar, found, @removed)}>
+        "Replace"
+      </button>
     </div>
   </dialog.AlertDialog>
 }
 
-fn replace_calendar(calendar: Calendar, found: [Observance]) {
+fn replace_calendar(calendar: Calendar, found: Sheet, named: [Removal]) {
   @incoming = none
-  state.change(book => book.replace_calendar(calendar, found)) catch _ {
-    refuse("One of its ranks has just been removed.")
+  state.change(
+    book => removals.replace_as_named(edit book, calendar, found.observances, named)
+  ) catch error {
+    refuse(match error {
+      UnknownRank(_) => "One of its ranks has just been removed."
+      NotNamed(_) => "The calendar has just changed, so choose the file again."
+    })
   }
 }
 
@@ -101,7 +131,7 @@ action empty_calendar(calendar: Calendar) {
     accept: "Empty",
     is_destructive: true,
   ) {
-    replace_calendar(calendar, [])
+    state.change(book => book.replace_calendar(calendar, []))
   }
 }
 

@@ -1,5 +1,7 @@
 import test_tabs { BrowserTab, css, open_tab }
-import ../helpers { approve, celebrated, choose_file, go_to, open_2027, override_for_hilda }
+import ../helpers {
+  add_observance, approve, celebrated, choose_file, go_to, open_2027, override_for_hilda,
+}
 import ../rules/sample
 
 with test_tabs
@@ -147,7 +149,7 @@ fn replace_and_compare(tab: BrowserTab, picks: [u8], heading: Str) {
   expect ignored == if is_read { 0 } else { 1 }
 }
 
-fn observances_in(tab: BrowserTab) -> Map<Int, Observance> {
+fn observances_in(tab: BrowserTab) -> Map<Int, book.Observance> {
   saved = tab.stored(:local, "book") else return sample.book().observances
   json.decode<Book>(saved).observances
 }
@@ -161,4 +163,13 @@ test "whatever a file removes or ignores was named first, and nothing else was" 
   tab = open_2027("calendars")
   replace_and_compare(tab, first, "Color")
   replace_and_compare(tab, second, extras[extra % extras.size])
+}
+
+test "what another tab adds while the question is open is named too" {
+  tab = open_2027("calendars")
+  choose_file(tab, "ours.csv", respelled)
+  add_observance(open_tab("/"), "St Ebba", "25 August", "Feast")
+  expect tab.texts(css("#removed li")).last() == "St Ebba (25 August)"
+  tab.click("Replace")
+  expect tab.is_visible("Parish (2)")
 }
