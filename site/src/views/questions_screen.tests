@@ -1,5 +1,5 @@
-import test_tabs { css, in_row }
-import ../helpers { approve, open_2027 }
+import test_tabs { BrowserTab, css, in_row }
+import ../helpers { approve, go_to, open_2027 }
 
 with test_tabs
 
@@ -57,4 +57,31 @@ test "an answer that's still being typed isn't lost to the browser's Back button
   tab.back()
   expect tab.address() == "/?screen=questions"
   expect tab.value(field) == "Bless the produce after Mass"
+}
+
+fn answer_the_tie_and_settle_it() -> BrowserTab {
+  tab = open_2027("questions")
+  tab.type(in_row(tie, "The pastor's answer"), "St Boniface, please")
+  tab.click(in_row(tie, "Review"))
+  tab.click("St Boniface")
+  tab.click("Close")
+  tab
+}
+
+test "an answer that's been carried out is an earlier answer, until its question comes back" {
+  tab = answer_the_tie_and_settle_it()
+  tab.reload()
+  expect tab.texts(css(".earlier p")) == [tie, "St Boniface, please"]
+  expect tab.is_visible("Earlier answers") and tab.texts(count) == ["2"]
+  tab.click("Next year")
+  expect not tab.is_visible("Earlier answers")
+  tab.click("Previous year")
+  go_to(tab, "print")
+  expect tab.texts(css(".questions b")) == ["Sunday 3 October.", "Wednesday 17 November."]
+
+  go_to(tab, "cases")
+  tab.click("St Boniface")
+  go_to(tab, "questions")
+  expect tab.value(in_row(tie, "The pastor's answer")) == "St Boniface, please"
+  expect not tab.is_visible("Earlier answers")
 }
