@@ -1,5 +1,5 @@
 import test_tabs { BrowserTab, css, in_row }
-import ../helpers { approve, go_to, open_2027 }
+import ../helpers { add_observance, approve, go_to, open_2027, override_for_hilda }
 
 with test_tabs
 
@@ -84,4 +84,55 @@ test "an answer that's been carried out is an earlier answer, until its question
   go_to(tab, "questions")
   expect tab.value(in_row(tie, "The pastor's answer")) == "St Boniface, please"
   expect not tab.is_visible("Earlier answers")
+}
+
+// The ways in which a question can go, or be reworded.
+type Change = accept | override | add_rival | add_higher | rename_saint | rename_rank | empty
+
+fn make(tab: BrowserTab, change: Change) {
+  match change {
+    :accept => {
+      go_to(tab, "cases")
+      tab.click("Accept the remaining proposals")
+    }
+    :override => override_for_hilda(tab)
+    :add_rival => add_observance(tab, "St Ebba", "5 June", "Memorial")
+    :add_higher => add_observance(tab, "St Ebba", "3 October", "Solemnity")
+    :rename_saint => {
+      go_to(tab, "calendars")
+      tab.click("Edit Harvest Thanksgiving")
+      tab.type("Name", "Harvest Festival")
+      tab.click("Save")
+    }
+    :rename_rank => {
+      go_to(tab, "ranks")
+      tab.type(css(".ranks li:nth-child(10) .name"), "Obligatory memorial")
+      tab.press("enter")
+    }
+    :empty => {
+      go_to(tab, "calendars")
+      tab.click("Empty it")
+      tab.click("Empty")
+    }
+  }
+}
+
+test "whatever becomes of its question, each answer is shown once" {
+  set_time_limit(120s)
+  tab = open_2027("questions")
+  answers: List<Text> = ["A", "B", "C"]
+  for at, answer in answers {
+    tab.type(css("article:nth-child({at + 1}) input"), answer)
+    tab.press("enter")
+  }
+
+  make(tab, each(Change.all))
+  go_to(tab, "questions")
+  earlier = tab.texts(css(".earlier .answer"))
+  in_fields = List.filled_by(
+    tab.count(css("article input")),
+    at => tab.value(css("article:nth-child({at + 1}) input")),
+  )
+  expect (in_fields + earlier).filter(it => not it.is_empty()).sorted() == answers
+  expect not earlier.is_empty()
 }
