@@ -1,6 +1,6 @@
 // The questions for the pastor: those that the year raises by itself, and the secretary's own.
 import time { Date }
-import ./book { Book }
+import ./book { Book, Note }
 import ./cases { Case, is_open_tie }
 import ./dates { Year, day_and_month }
 import ./ordo { Ordo, Placement }
@@ -33,6 +33,9 @@ pub fn questions(book: Book, year: Year, ordo: Ordo, cases: [Case]) -> List<Ques
     }
   }
 
+  // A question that's asked, or comes back, has the answer that's saved for it.
+  claim every question in result { question.answer == book.answer_to(year, question.text) }
+
   var all = tell_apart(raised_by(ordo, cases))
   for note in book.notes {
     if note.is_own and note.year == year and not all.any(it => it.text == note.question) {
@@ -41,6 +44,20 @@ pub fn questions(book: Book, year: Year, ordo: Ordo, cases: [Case]) -> List<Ques
   }
 
   all.map(question => Question { ..question, answer: book.answer_to(year, question.text) })
+}
+
+pub fn earlier_answers(book: Book, year: Year, asked: [Question]) -> List<Note> {
+  // Each of the year's answers is here unless its question is asked, and nothing else is.
+  claim every note in book.notes {
+    if note.year == year and note.answer is some(_) {
+      result.has(note) != any question in asked { question.text == note.question }
+    }
+  }
+
+  claim every note in result { book.notes.has(note) and note.year == year and note.answer is some(_) }
+
+  answered = book.notes.filter(note => note.year == year and note.answer is not none)
+  answered.filter(note => not asked.any(question => question.text == note.question))
 }
 
 spec fn is_asked(all: [Question], words: Str, date: Date?) -> Bool {

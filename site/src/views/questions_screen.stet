@@ -19,17 +19,18 @@ pub view QuestionsScreen() {
     }
   </div>
   <NewQuestion/>
+  <EarlierAnswers/>
+}
+
+fn remove(question: Str) {
+  year = state.year
+  state.change(book => book.remove_question(year, question))
 }
 
 view QuestionRow(question: Question) {
   fn answer(typed: Str) {
     (year, text) = (state.year, Words.of(question.text) else panic("a question has words"))
     state.change(book => book.answer(year, text, Words.of(unicode.trim(typed))))
-  }
-
-  fn remove() {
-    (year, text) = (state.year, copy question.text)
-    state.change(book => book.remove_question(year, text))
   }
 
   <article class="dated" class.answered={question.answer is not none}>
@@ -48,7 +49,7 @@ view QuestionRow(question: Question) {
       />
     </div>
     if question.is_own {
-      <button class="ghost small" on.click={remove()}>"Remove"</button>
+      <button class="ghost small" on.click={remove(question.text)}>"Remove"</button>
     } else if question.date is some(date) {
       <button class="ghost small" on.click={state.show_day(date)}>"Review"</button>
     }
@@ -68,4 +69,24 @@ view NewQuestion() {
     <label>"A question of your own" <input value={edit @typed}/></label>
     <button class="primary" disabled={@typed.is_blank()}>"Add the question"</button>
   </form>
+}
+
+view EarlierAnswers() {
+  if state.earlier_answers.is_empty() { return }
+  <section>
+    <h2>"Earlier answers"</h2>
+    <p class="muted">
+      "These questions are no longer asked. If one comes back, so does its answer."
+    </p>
+    for at, note in state.earlier_answers key at {
+      <article class="dated earlier">
+        <span class="undated"><Icon name={icons.check}/></span>
+        <div class="stack">
+          <p class="was-asked">{note.question}</p>
+          if note.answer is some(answer) { <p class="answer">{answer}</p> }
+        </div>
+        <button class="ghost small" on.click={remove(note.question)}>"Remove"</button>
+      </article>
+    }
+  </section>
 }

@@ -86,6 +86,14 @@ test "an answer that's been carried out is an earlier answer, until its question
   expect not tab.is_visible("Earlier answers")
 }
 
+test "an earlier answer can be removed, and that can be undone" {
+  tab = answer_the_tie_and_settle_it()
+  tab.click(in_row(tie, "Remove"))
+  expect not tab.is_visible("Earlier answers")
+  tab.click("Undo")
+  expect tab.texts(css(".earlier p")) == [tie, "St Boniface, please"]
+}
+
 // The ways in which a question can go, or be reworded.
 type Change = accept | override | add_rival | add_higher | rename_saint | rename_rank | empty
 
