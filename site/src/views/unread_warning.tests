@@ -1,5 +1,7 @@
-import test_tabs { BrowserTab, css }
-import ../helpers { go_to, open_2027 }
+import json
+import test_tabs { BrowserTab, css, open_tab }
+import ../helpers { choose_file, go_to, open_2027 }
+import ../rules/book { Book }
 
 with test_tabs
 
@@ -32,4 +34,30 @@ test "the warning about an unreadable book outlasts an edit, and downloads its t
   tab.click("St Blaise")
   tab.reload()
   expect tab.count(warning) == 1 and offered(tab) == [cut]
+}
+
+type Step = choose | choose_and_undo | choose_in_other_tab | restore | reload | damage_again
+
+test "after any two steps, each text that couldn't be read is still offered, once" {
+  set_time_limit(240s)
+  tab = open_2027()
+  var lost: List<Text> = [damage(tab)]
+  for step in [each(Step.all), each(Step.all)] {
+    go_to(tab, "cases")
+    match step {
+      :choose => tab.click("St Blaise")
+      :choose_and_undo => for button in ["St Blaise", "Undo"] { tab.click(button) }
+      :choose_in_other_tab => open_tab("/?screen=cases").click("St Blaise")
+      :restore => {
+        go_to(tab, "calendars")
+        choose_file(tab, "backup.json", json.encode(Book()))
+        tab.click("Restore")
+        tab.click("Undo")
+      }
+      :reload => tab.reload()
+      :damage_again => lost.push(damage(tab, by: 5 + lost.size))
+    }
+
+    expect offered(tab).sorted() == lost.sorted()
+  }
 }
