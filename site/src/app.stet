@@ -8,6 +8,7 @@ import widgets/shortcuts { Command }
 import widgets/toasts
 import widgets/tooltips
 import ./state
+import ./unread
 import ./views/calendars_screen { CalendarsScreen }
 import ./views/cases_screen { CasesScreen }
 import ./views/collisions_screen { CollisionsScreen }
@@ -15,9 +16,13 @@ import ./views/day_sheet { DaySheet }
 import ./views/print_screen { PrintScreen }
 import ./views/questions_screen { QuestionsScreen }
 import ./views/ranks_screen { RanksScreen }
+import ./views/unread_warning { UnreadWarning }
 import ./views/year_screen { YearScreen }
 
 const config = site.Config { base: "./" }
+
+// Unreadable work is only erased after she has said yes.
+claim before unread.dismiss(_) { dialog.confirm returned true }
 
 table Screen | label: Str {
   year       | "The year"
@@ -87,11 +92,7 @@ view Page() {
       <UndoButtons/>
     </header>
     <main class="flow">
-      if state.is_unreadable {
-        <p class="alert danger" role="alert">
-          "What was saved in this browser can't be read, so this is the sample. If you have a backup, restore it under Calendars."
-        </p>
-      }
+      for text in unread.texts { <UnreadWarning text={text}/> }
       match @screen {
         :year => <YearScreen/>
         :collisions => <CollisionsScreen/>

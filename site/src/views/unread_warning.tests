@@ -61,3 +61,55 @@ test "after any two steps, each text that couldn't be read is still offered, onc
     expect offered(tab).sorted() == lost.sorted()
   }
 }
+
+test "a dismissed warning stays away, in every tab, and the edits since are kept" {
+  tab = open_2027()
+  cut = damage(tab)
+  tab.reload()
+  edits = each(0, 1)
+  if edits == 1 { tab.click("St Blaise") }
+  other = open_tab("/")
+  tab.click("Dismiss")
+  tab.click("Cancel")
+  expect offered(tab) == [cut] and offered(other) == [cut]
+
+  tab.click("Dismiss")
+  tab.click("Erase it")
+  expect tab.count(warning) == 0 and other.count(warning) == 0
+  tab.reload()
+  expect tab.is_visible("{edits} of 13 settled")
+  other.click(css("nav a[href='?screen=cases']"))
+  other.click("St George")
+  tab.reload()
+  expect tab.count(warning) == 0
+}
+
+test "an edit straight after a dismissal doesn't bring the warning back" {
+  tab = open_2027()
+  _ = damage(tab)
+  for button in ["Dismiss", "Erase it", "St Blaise"] { tab.click(button) }
+  tab.reload()
+  expect tab.count(warning) == 0 and tab.is_visible("1 of 13 settled")
+}
+
+test "what an older page set aside is offered too, and is dismissed by itself" {
+  tab = open_2027()
+  tab.store(:local, "book.unread", "an older book")
+  cut = damage(tab)
+  expect offered(tab) == ["an older book", cut]
+  tab.click(css("main > .alert:first-child button", text: "Dismiss"))
+  tab.click("Erase it")
+  tab.click("St Blaise")
+  tab.reload()
+  expect offered(tab) == [cut]
+}
+
+test "the text is offered even if there's no room to copy it" {
+  tab = open_2027()
+  tab.set_storage_full(true)
+  tab.store(:local, "book", "not a book")
+  tab.visit("/?screen=cases")
+  tab.click("St Blaise")
+  tab.reload()
+  expect offered(tab) == ["not a book"]
+}
