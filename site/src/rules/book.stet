@@ -92,6 +92,10 @@ pub fn Book.new() -> Book {
 // An override from an older page doesn't say what it was approved against. It's read as if it had
 // just been recorded, so it covers nothing that's added afterwards.
 pub fn Book.from_saved(text: Str) -> Book? {
+  claim every saved: Book {
+    if json.means(text, saved) { result is some(book) and has_all_of(book, saved) }
+  }
+
   book = try json.try_decode<Book>(text)
   decisions = book.decisions.map(it => if it.against is none { book.as_recorded(it) } else { it })
   Book { ..book, decisions }
@@ -101,8 +105,25 @@ pub fn Book.from_saved(text: Str) -> Book? {
 pub fn Book.from_backup(text: Str) -> Book? {
   claim if result is some(book) { are_consistent(book.decisions) }
 
+  // A sound backup is accepted, with all that was backed up.
+  claim every saved: Book {
+    if json.means(text, saved) and are_consistent(saved.decisions) {
+      result is some(book) and has_all_of(book, saved)
+    }
+  }
+
   book = try Book.from_saved(text)
   if are_consistent(book.decisions) { book } else { none }
+}
+
+// Nothing differs, except that a decision which lacked `against` may have gained it.
+spec fn has_all_of(book: Book, saved: Book) -> Bool {
+  book == Book { ..saved, decisions: book.decisions }
+    and book.decisions.size == saved.decisions.size
+    and every at, was in saved.decisions {
+      now = book.decisions[at]
+      now == Decision { ..was, against: now.against } and (was.against is none or now == was)
+    }
 }
 
 pub fn Book.name_of(self, calendar: Calendar) -> Text {

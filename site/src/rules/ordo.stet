@@ -119,6 +119,15 @@ pub fn Ordo.days_open_to(self, feast: Entry) -> List<Date> {
     @days.has(to) and promises.allows(feast, to, true, @placements.map(it => it.entry))
   }
 
+  // Every allowed day is offered, unless an override or a moved feast has it.
+  claim every to in @days {
+    if feast.source != :season and promises.allows(feast, to, true, @placements.map(it => it.entry)) {
+      result.has(to) != any holder in @placements {
+        holder.day() == to and (holder.fate != :kept or holder.entry.ruling is some(:overriding(_)))
+      }
+    }
+  }
+
   entries = @placements.map(placement => placement.entry)
   fixed = @placements.filter(placement => placement.is_moved() or placement.entry.is_overriding())
   @days.filter(to => can_land(feast, to, true, entries, fixed))

@@ -71,6 +71,17 @@ test "a move by hand offers only the days that the table allows" {
     == "Outranked by Sts Peter and Paul, moved from 29 June."
 }
 
+test "a day with a chosen option is still offered for a move by hand" {
+  tab = open_2027("cases")
+  tab.click("St George")
+  tab.click("Collisions")
+  tab.click("Review 25 April")
+  tab.click("Move St Mark, Patron of the Parish")
+  days = tab.texts(css("dialog option")).map(label => label.cut_text(" (").0)
+  expect days.size == 1 + 30 and days[1] == "Wednesday 7 April" and days[30] == "Saturday 15 May"
+  expect days.has("Friday 23 April")
+}
+
 test "each override is marked in the month, and its approver is offered once" {
   tab = open_2027("collisions")
   for (day, name) in [

@@ -1,4 +1,4 @@
-import test_tabs { BrowserTab, css, open_tab }
+import test_tabs { BrowserTab, css, in_row, open_tab }
 import ../helpers {
   add_observance, approve, celebrated, choose_file, go_to, open_2027, override_for_hilda,
 }
@@ -51,6 +51,25 @@ test "a backup carries the work to another browser" {
   other.type("Year", "2027")
   other.press("enter")
   expect celebrated(other, 3, "February") == "St Blaise"
+}
+
+test "a backup carries the questions and their answers" {
+  question = "Who preaches at Harvest?"
+  tab = open_2027("questions")
+  tab.type("A question of your own", question)
+  tab.click("Add the question")
+  tab.type(in_row(question, "The pastor's answer"), "The deacon")
+  tab.click("Calendars")
+  tab.click("Download a backup")
+
+  other = open_tab("/?screen=calendars", browser: "laptop")
+  other.type("Year", "2027")
+  other.click("Restore a backup…")
+  choose_file(other, "backup.json", tab.downloads()[0].body)
+  other.click("Restore")
+  go_to(other, "questions")
+  expect other.value(in_row(question, "The pastor's answer")) == "The deacon"
+  expect other.stored(:local, "book") == tab.stored(:local, "book")
 }
 
 test "a saved override with no reason isn't loaded, and the page says so" {
