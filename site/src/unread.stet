@@ -14,7 +14,9 @@ task gather_at_start { gather() }
 
 fn gather() {
   var found = Set.of(keys_aside().filter_map(key => Storage.get(:local, key)))
-  if Storage.get(:local, "book") is some(text) and Book.from_saved(text) is none and not found.has(text) {
+  if Storage.get(:local, "book") is some(text)
+      and Book.from_saved(text) is none
+      and not found.has(text) {
     // With no room for a copy, it's still offered from where it is.
     _ = Storage.set(:local, free_key(), text)
     found.add(text)

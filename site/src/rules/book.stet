@@ -390,6 +390,23 @@ pub fn Book.decide(edit self, decision: Decision) -> ignorable Bool {
     }
   }
 
+  // No decision erases one for another date, or another feast's move. A move erases only its own.
+  claim every other in old @decisions {
+    @decisions.has(other)
+      or (other.date == decision.date
+        and (other.entry == decision.entry
+          or (other.ruling is not :moved(_, _) and decision.ruling is not :moved(_, _))))
+  }
+
+  // It's saved as it was given, and an override against just what outranks it now.
+  claim if result {
+    any it in @decisions {
+      it == Decision { ..decision, against: it.against }
+        and (it.ruling is not :overriding(_)
+          or it.against == (old self).rivals_above(it.entry, it.date))
+    }
+  }
+
   // Nothing else is refused.
   claim result
     or (decision.ruling == :chosen and any other in old @decisions {

@@ -121,7 +121,8 @@ pub fn Ordo.days_open_to(self, feast: Entry) -> List<Date> {
 
   // Every allowed day is offered, unless an override or a moved feast has it.
   claim every to in @days {
-    if feast.source != :season and promises.allows(feast, to, true, @placements.map(it => it.entry)) {
+    if feast.source != :season
+        and promises.allows(feast, to, true, @placements.map(it => it.entry)) {
       result.has(to) != any holder in @placements {
         holder.day() == to and (holder.fate != :kept or holder.entry.ruling is some(:overriding(_)))
       }

@@ -49,12 +49,14 @@ pub fn questions(book: Book, year: Year, ordo: Ordo, cases: [Case]) -> List<Ques
 pub fn earlier_answers(book: Book, year: Year, asked: [Question]) -> List<Note> {
   // Each of the year's answers is here unless its question is asked, and nothing else is.
   claim every note in book.notes {
-    if note.year == year and note.answer is some(_) {
+    if note.year == year and note.answer is not none {
       result.has(note) != any question in asked { question.text == note.question }
     }
   }
 
-  claim every note in result { book.notes.has(note) and note.year == year and note.answer is some(_) }
+  claim every note in result {
+    book.notes.has(note) and note.year == year and note.answer is not none
+  }
 
   answered = book.notes.filter(note => note.year == year and note.answer is not none)
   answered.filter(note => not asked.any(question => question.text == note.question))
