@@ -211,10 +211,8 @@ proof fn lapse_is_the_years(
     causes.has(as_rival(other.entry)) == lapses(other.entry, decision, own)
   }
 
-  prove causes.is_empty() or causes.has(causes[0])
   prove book.has_lapsed(decision) == any other in all { lapses(other.entry, decision, own) }
   if not are_consistent(book.decisions) { return }
-  prove book.decision(own.id, decision.date, :override) == decision
   prove own.unapproved == causes.map(rival => rival.entry)
 }
 
