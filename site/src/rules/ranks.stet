@@ -5,6 +5,9 @@ pub type Words = Text where not it.is_blank(), "can't be blank"
 // How far a celebration may be carried from its own date.
 pub type Reach = Int where 1 <= it <= 365, "must be from 1 to 365 days"
 
+// How many commemorations a celebration admits beside it.
+pub type Places = Int where 0 <= it <= 3
+
 // What becomes of a celebration that can't have its own day. An optional one is also left out of a
 // day that it could have, unless somebody chooses it.
 pub table Rule | label: Str {
@@ -24,23 +27,35 @@ pub table Landing | label: Str {
   open            | "Open to moves"
 }
 
-// A rank's precedence is its place in the table, and its id never changes.
-pub data Rank { key id: Int, name: Words, rule: Rule, landing: Landing, reach: Reach = 21 }
+// A rank's precedence is its place in the table, and its id never changes. `admits` is none until
+// she sets it, as it is throughout an older book.
+pub data Rank {
+  key id: Int,
+  name: Words,
+  rule: Rule,
+  landing: Landing,
+  reach: Reach = 21,
+  admits: Places? = none,
+}
 
-pub table Standard | label: Str           | rule: Rule | landing: Landing {
-  triduum          | "Paschal Triduum"    | :omit      | :closed
-  principal_day    | "Privileged day"     | :omit      | :closed
-  solemnity        | "Solemnity"          | :later     | :closed
-  local_solemnity  | "Local solemnity"    | :later     | :closed
-  lords_feast      | "Feast of the Lord"  | :omit      | :closed
-  sunday           | "Sunday"             | :omit      | :by_hand
-  feast            | "Feast"              | :omit      | :closed
-  local_feast      | "Local feast"        | :omit      | :closed
-  major_weekday    | "Privileged weekday" | :omit      | :open
-  memorial         | "Memorial"           | :omit      | :open
-  local_memorial   | "Local memorial"     | :omit      | :open
-  optional         | "Optional memorial"  | :optional  | :open
-  weekday          | "Weekday"            | :omit      | :open
+pub fn Rank.places(self) -> Places {
+  @admits else (Standard.all.first_where(it => it.id() == @id)?.places else 0)
+}
+
+pub table Standard | label: Str           | rule: Rule | landing: Landing | places: Places {
+  triduum          | "Paschal Triduum"    | :omit      | :closed | 0
+  principal_day    | "Privileged day"     | :omit      | :closed | 0
+  solemnity        | "Solemnity"          | :later     | :closed | 0
+  local_solemnity  | "Local solemnity"    | :later     | :closed | 0
+  lords_feast      | "Feast of the Lord"  | :omit      | :closed | 0
+  sunday           | "Sunday"             | :omit      | :by_hand | 1
+  feast            | "Feast"              | :omit      | :closed | 1
+  local_feast      | "Local feast"        | :omit      | :closed | 1
+  major_weekday    | "Privileged weekday" | :omit      | :open | 1
+  memorial         | "Memorial"           | :omit      | :open | 1
+  local_memorial   | "Local memorial"     | :omit      | :open | 1
+  optional         | "Optional memorial"  | :optional  | :open | 0
+  weekday          | "Weekday"            | :omit      | :open | 0
 }
 
 pub fn Standard.id(self) -> Int { Int(self) }

@@ -4,7 +4,7 @@
 .fields {
   display: grid;
   flex: 1;
-  grid-template-columns: 1.5rem minmax(7rem, 1fr) 13rem 5.5rem 13rem 2.2rem;
+  grid-template-columns: 1.5rem minmax(7rem, 1fr) 13rem 5.5rem 13rem 4rem 2.2rem;
   align-items: center;
   gap: 0 0.5rem;
 }
@@ -30,4 +30,5 @@
   .fields { grid-template-columns: 1.5rem minmax(0, 1fr) 5.5rem }
   .name { grid-column: span 2 }
   .fields select { grid-column: 2 }
+  .fields .admits { grid-column: 3 }
 }

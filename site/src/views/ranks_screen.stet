@@ -17,6 +17,7 @@ pub view RanksScreen() {
   <Summary/>
   <div class="fields captions" aria-hidden="true">
     <span></span><span>"Rank"</span><span>"Rule"</span><span>"Reach"</span><span>"Landing"</span>
+    <span>"Admits"</span>
   </div>
   <Sortable
     class="ranks"
@@ -81,6 +82,14 @@ view RankFields(rank: Rank) {
     >
       for landing in Landing.all { <option value={landing.name}>{landing.label}</option> }
     </select>
+    <select
+      class="admits"
+      aria-label="Commemorations that {rank.name} admits"
+      value={rank.places()}
+      on.change={update(Rank { ..rank, admits: value })}
+    >
+      for places in 0..=3 { <option value="{places}">"{places}"</option> }
+    </select>
     if state.book.can_remove_rank(rank.id) {
       <button class="ghost icon" aria-label="Remove {rank.name}" on.click={remove(rank.id)}>
         <Icon name={icons.x}/>
@@ -120,6 +129,10 @@ view Guide() {
     <p>
       <b>"Landing"</b>
       " says whether a moved feast may take this rank's day. Everything on that date has to allow it, and rank below the feast."
+    </p>
+    <p>
+      <b>"Admits"</b>
+      " is how many commemorations may stand beside a celebration of this rank, on whichever day it's kept."
     </p>
   </section>
 }

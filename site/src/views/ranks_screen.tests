@@ -52,3 +52,22 @@ test "a rank of her own can be removed, but not while it's in use" {
   tab.click("Ranks")
   expect tab.count(css(".ranks li")) == 14 and not tab.is_visible("Remove Votive Mass")
 }
+
+fn admitted(tab: BrowserTab) -> Text {
+  List
+    .filled_by(tab.count(css(".admits")), at => {
+      tab.value(css(".ranks li:nth-child({at + 1}) .admits"))
+    })
+    .join(" ")
+}
+
+test "six ranks start by admitting a commemoration, whatever they're called, and that can be changed" {
+  tab = open_2027("ranks")
+  expect admitted(tab) == "0 0 0 0 0 1 1 1 1 1 1 0 0"
+  enter(tab, "Name of Feast", "Festival")
+  enter(tab, "A rank of your own", "Feast")
+  tab.type("Commemorations that Solemnity admits", "3")
+  tab.type("Commemorations that Memorial admits", "0")
+  tab.reload()
+  expect admitted(tab) == "0 0 3 0 0 1 1 1 1 0 1 0 0 0"
+}
