@@ -73,11 +73,13 @@ pub fn are_consistent(decisions: [Decision]) -> Bool {
 }
 
 // A date has one override and one choice, and an entry isn't both chosen and moved, or moved twice.
-// An override can stand beside a choice or a move, since those are made while it has lapsed.
+// An override can stand beside a choice or a move, since those are made while it has lapsed. A
+// commemoration can stand beside anything but a copy of itself.
 fn contradict(one: Decision, other: Decision) -> Bool {
   one.date == other.date and match (one.ruling.kind(), other.ruling.kind()) {
     (:override, :override) | (:choice, :choice) => true
-    (:override, _) | (_, :override) => false
+    (:commemoration, :commemoration) => one.entry == other.entry
+    (:override | :commemoration, _) | (_, :override | :commemoration) => false
     else => one.entry == other.entry
   }
 }
@@ -383,6 +385,13 @@ pub fn Book.decide(edit self, decision: Decision) -> ignorable Bool {
     if decision.ruling == :chosen and other.ruling != :chosen { @decisions.has(other) }
   }
 
+  // A commemoration erases no other kind of decision, and none erases it.
+  claim every other in old @decisions {
+    if (decision.ruling == :commemorated) != (other.ruling == :commemorated) {
+      @decisions.has(other)
+    }
+  }
+
   // A lapsed override only gives way to another override for that day.
   claim every other in old @decisions {
     if (old self).has_lapsed(other) and not @decisions.has(other) {
@@ -533,6 +542,7 @@ pub fn Book.approvers(self) -> List<Text> {
 // choice that was made meanwhile, but not before a move by hand, which is the later approval.
 pub fn Book.ruling(self, entry: EntryId, date: Date) -> Ruling? {
   // What's found is on record for this entry and this date, and no such record is missed.
+  claim result is not some(:commemorated)
   claim if result is some(ruling) {
     any it in @decisions {
       it.is_about(entry, date) and it.ruling == ruling and not @has_lapsed(it)
@@ -545,12 +555,21 @@ pub fn Book.ruling(self, entry: EntryId, date: Date) -> Ruling? {
         :moved(_, _) => result is some(:moved(_, _))
         :overriding(_) => result is some(:moved(_, _)) | some(:overriding(_))
         :chosen => result is not none
+        :commemorated => true
       }
     }
   }
 
-  standing = @decisions.filter(it => it.is_about(entry, date) and not @has_lapsed(it))
-  standing.max_by(it => Int(it.ruling.kind()))?.ruling
+  in_force = @decisions.filter(it => {
+    it.is_about(entry, date) and it.ruling != :commemorated and not @has_lapsed(it)
+  })
+
+  in_force.max_by(it => Int(it.ruling.kind()))?.ruling
+}
+
+// Whether she wants this entry commemorated if it loses its date.
+pub fn Book.commemorates(self, entry: EntryId, date: Date) -> Bool {
+  @decision(entry, date, :commemoration) is not none
 }
 
 // If this entry has an override, these are what outrank it and weren't approved against.

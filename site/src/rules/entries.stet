@@ -19,15 +19,17 @@ pub type Ruling =
   | chosen  // It's picked from among equals or options, which gives it no power over a higher rank.
   | overriding(Approval)
   | moved(to: Date, approval: Approval)
+  | commemorated  // It stands beside any other ruling, and has no say in who gets a day.
 
-// If an entry has rulings of several kinds, the one that's last here is in force.
-pub type Kind = choice | override | move
+// If an entry has rulings of the first three kinds, the one that's last here is in force.
+pub type Kind = choice | override | move | commemoration
 
 pub fn Ruling.kind(self) -> Kind {
   match self {
     :chosen => :choice
     :overriding(_) => :override
     :moved(_, _) => :move
+    :commemorated => :commemoration
   }
 }
 

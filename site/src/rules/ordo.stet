@@ -4,7 +4,7 @@
 // free, and otherwise follows its rule. A transferred feast only lands among lower ranks, whose
 // turns are still to come, so a chain of displacements needs no second pass.
 import time { Date }
-import ./entries { Entry, detour }
+import ./entries { Entry, EntryId, detour }
 import ./promises
 
 pub type Omission = no_date | not_chosen | impeded | no_day_allowed
@@ -29,8 +29,13 @@ pub fn Placement.has_lapsed_move(self) -> Bool {
   @entry.requested_date() is not none and @fate is not :moved_by_hand(_)
 }
 
-// Only `settle` can make an Ordo, so these hold of every year that the page shows.
-pub type Ordo { pub readonly days: List<Date>, pub readonly placements: List<Placement> }
+// Only `settle` can make an Ordo, so these hold of every year that the page shows. It isn't
+// told what she wants commemorated, which is filled in once every entry has its fate.
+pub type Ordo {
+  pub readonly days: List<Date>,
+  pub readonly placements: List<Placement>,
+  pub to_commemorate: List<EntryId> = [],
+}
   claim promises.one_to_a_day(@placements)
   claim promises.rank_prevails(@placements)
   claim promises.transfers_are_allowed(@placements, @placements.map(it => it.entry), @days)

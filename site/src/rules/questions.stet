@@ -2,6 +2,7 @@
 import time { Date }
 import ./book { Book, Note }
 import ./cases { Case, is_open_tie }
+import ./commemorations { is_commemorated }
 import ./dates { Year, day_and_month }
 import ./ordo { Ordo, Placement }
 import ./reasons
@@ -84,12 +85,13 @@ spec fn tells_of_lapsed_override(all: [Question], placement: Placement, ordo: Or
 
 spec fn tells_of_loss(all: [Question], placement: Placement, ordo: Ordo) -> Bool {
   entry = placement.entry
-  if is_a_loss(placement) {
+  if is_a_loss(placement, ordo) {
     is_asked(all, "{entry.name} is omitted. {reasons.explain(ordo, placement)}", entry.date)
   }
 }
 
-spec fn is_a_loss(placement: Placement) -> Bool {
+spec fn is_a_loss(placement: Placement, ordo: Ordo) -> Bool {
+  if is_commemorated(ordo, placement) { return false }
   entry = placement.entry
   placement.fate == :omitted(:no_day_allowed)
     or (placement.day() is none and entry.source == :parish and entry.rule != :optional)
@@ -149,7 +151,7 @@ fn about_lapsed_override(ordo: Ordo, placement: Placement) -> Question? {
 }
 
 fn about_loss(ordo: Ordo, placement: Placement) -> Question? {
-  claim if ordo.placements.has(placement) { (result is not none) == is_a_loss(placement) }
+  claim if ordo.placements.has(placement) { (result is not none) == is_a_loss(placement, ordo) }
 
   // The diocese's memorials give way every year, but the parish will notice the loss of its own.
   entry = placement.entry
@@ -159,7 +161,7 @@ fn about_loss(ordo: Ordo, placement: Placement) -> Question? {
     else => false
   }
 
-  if not is_missed { return none }
+  if not is_missed or is_commemorated(ordo, placement) { return none }
   text =
     "{entry.name} is omitted. {reasons.explain(ordo, placement)} Should it be kept in some way?"
   Question { text, date: entry.date }

@@ -43,19 +43,19 @@ pub fn Rank.places(self) -> Places {
 }
 
 pub table Standard | label: Str           | rule: Rule | landing: Landing | places: Places {
-  triduum          | "Paschal Triduum"    | :omit      | :closed | 0
-  principal_day    | "Privileged day"     | :omit      | :closed | 0
-  solemnity        | "Solemnity"          | :later     | :closed | 0
-  local_solemnity  | "Local solemnity"    | :later     | :closed | 0
-  lords_feast      | "Feast of the Lord"  | :omit      | :closed | 0
-  sunday           | "Sunday"             | :omit      | :by_hand | 1
-  feast            | "Feast"              | :omit      | :closed | 1
-  local_feast      | "Local feast"        | :omit      | :closed | 1
-  major_weekday    | "Privileged weekday" | :omit      | :open | 1
-  memorial         | "Memorial"           | :omit      | :open | 1
-  local_memorial   | "Local memorial"     | :omit      | :open | 1
-  optional         | "Optional memorial"  | :optional  | :open | 0
-  weekday          | "Weekday"            | :omit      | :open | 0
+  triduum          | "Paschal Triduum"    | :omit      | :closed          | 0
+  principal_day    | "Privileged day"     | :omit      | :closed          | 0
+  solemnity        | "Solemnity"          | :later     | :closed          | 0
+  local_solemnity  | "Local solemnity"    | :later     | :closed          | 0
+  lords_feast      | "Feast of the Lord"  | :omit      | :closed          | 0
+  sunday           | "Sunday"             | :omit      | :by_hand         | 1
+  feast            | "Feast"              | :omit      | :closed          | 1
+  local_feast      | "Local feast"        | :omit      | :closed          | 1
+  major_weekday    | "Privileged weekday" | :omit      | :open            | 1
+  memorial         | "Memorial"           | :omit      | :open            | 1
+  local_memorial   | "Local memorial"     | :omit      | :open            | 1
+  optional         | "Optional memorial"  | :optional  | :open            | 0
+  weekday          | "Weekday"            | :omit      | :open            | 0
 }
 
 pub fn Standard.id(self) -> Int { Int(self) }

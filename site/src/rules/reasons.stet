@@ -1,4 +1,5 @@
 // Puts each entry's fate into words.
+import ./commemorations
 import ./dates { day_and_month, long_date }
 import ./entries { Approval, Entry }
 import ./ordo { Ordo, Placement }
@@ -23,10 +24,18 @@ pub fn explain(ordo: Ordo, placement: Placement) -> Text {
       some(:moved(_, approval)) = entry.ruling else panic("a move by hand has an approval")
       "Moved to {long_date(to)}, as {approved(approval)}"
     }
-    :omitted(:impeded) => why_impeded(ordo, entry)
-    :omitted(:no_day_allowed) => "{why_impeded(ordo, entry)} The table allows no free day this year within {entry.rank.reach.with_noun("day", "days")}."
+    :omitted(:impeded) => "{why_impeded(ordo, entry)}{about_room(ordo, placement)}"
+    :omitted(:no_day_allowed) => "{why_impeded(ordo, entry)} The table allows no free day this year within {entry.rank.reach.with_noun("day", "days")}.{about_room(ordo, placement)}"
     :omitted(:not_chosen) => "Optional, and not chosen."
     :omitted(:no_date) => "Its date doesn't occur this year."
+  }
+}
+
+fn about_room(ordo: Ordo, placement: Placement) -> Str {
+  if commemorations.has_no_room(ordo, placement) {
+    " There's no room to commemorate it."
+  } else {
+    ""
   }
 }
 
@@ -65,6 +74,10 @@ pub fn approved(approval: Approval) -> Text { "approved by {approval.by}: “{ap
 // The rest is for the claims. It repeats the words, so that one slip can't change both.
 spec fn is_explanation(words: Str, placement: Placement, ordo: Ordo) -> Bool {
   entry = placement.entry
+  is_crowded_out = entry.source != :season
+    and ordo.to_commemorate.has(entry.id)
+    and not commemorations.is_commemorated(ordo, placement)
+  room: Str = if is_crowded_out { " There's no room to commemorate it." } else { "" }
   match placement.fate {
     :kept => match entry.ruling {
       some(:overriding(it)) => words == "Override approved by {it.by}: “{it.reason}”"
@@ -74,13 +87,13 @@ spec fn is_explanation(words: Str, placement: Placement, ordo: Ordo) -> Bool {
       and words == "Moved to {long_date(to)}, as approved by {it.by}: “{it.reason}”"
     :omitted(:no_date) => words == "Its date doesn't occur this year."
     :omitted(:not_chosen) => words == "Optional, and not chosen."
-    :omitted(:impeded) => gives_true_cause(words, "", entry, ordo)
+    :omitted(:impeded) => gives_true_cause(words, room, entry, ordo)
     :transferred(to) => gives_true_cause(words, " Moved to {long_date(to)}.", entry, ordo)
     :omitted(:no_day_allowed) => {
       reach = entry.rank.reach.with_noun("day", "days")
       gives_true_cause(
         words,
-        " The table allows no free day this year within {reach}.",
+        " The table allows no free day this year within {reach}.{room}",
         entry,
         ordo,
       )

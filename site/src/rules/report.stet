@@ -1,5 +1,6 @@
 // What a settled year has to report: its collisions, its omissions and the path of each transfer.
 import time { Date }
+import ./commemorations { is_commemorated }
 import ./entries { Entry, detour }
 import ./ordo { Ordo, Placement }
 
@@ -69,14 +70,16 @@ pub fn parties(ordo: Ordo, date: Date) -> List<Placement> {
   found
 }
 
-// Every observance that isn't celebrated this year, by date.
+// Every observance that is neither celebrated nor commemorated this year, by date.
 pub fn omitted(ordo: Ordo) -> List<Placement> {
-  claim is_permutation(
-    result,
-    ordo.placements.filter(it => it.day() is none and not it.entry.is_plain_weekday),
-  )
+  claim is_permutation(result, ordo.placements.filter(it => {
+    it.day() is none and not it.entry.is_plain_weekday and not is_commemorated(ordo, it)
+  }))
 
-  var found = ordo.placements.filter(it => it.fate is :omitted(_) and not it.entry.is_plain_weekday)
+  var found = ordo.placements.filter(it => {
+    it.fate is :omitted(_) and not it.entry.is_plain_weekday and not is_commemorated(ordo, it)
+  })
+
   found.sort_by(it => it.entry.date?.day_number() else 0)
   found
 }

@@ -48,7 +48,7 @@ pub fn settle_year(book: Book, year: Year) -> Ordo {
   }
 
   days = dates.dates_of(year)
-  settled = ordo.settle(days, all_entries(book, days, year))
+  var settled = ordo.settle(days, all_entries(book, days, year))
   prove settled.placements.map(it => it.entry).all_distinct(entry => entry.id)
 
   // Each day has an entry of the season, which only leaves it if something else has the day.
@@ -57,6 +57,9 @@ pub fn settle_year(book: Book, year: Year) -> Ordo {
   }
 
   proof year_promises.picks_are_the_books(settled, book, year)
+  settled.to_commemorate = settled.placements
+    .filter(it => it.entry.date is some(date) and book.commemorates(it.entry.id, date))
+    .map(it => it.entry.id)
   settled
 }
 

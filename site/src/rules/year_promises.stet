@@ -120,6 +120,7 @@ pub spec fn picks_have_their_day(all: [Placement], book: Book) -> Bool {
             holder.day() == decision.date and promises.beats_a_choice(holder.entry, placement.entry)
           }
           :moved(_, _) => placement.entry.ruling == decision.ruling
+          :commemorated => true
         }
       }
     }
