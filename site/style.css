@@ -37,6 +37,8 @@ del { color: var(--muted-foreground) }
   background: color-mix(in srgb, var(--moved) 12%, transparent);
 }
 
+.also { display: block; flex-basis: 100%; font-style: italic }
+
 .year-picker { display: flex; align-items: center; gap: 0.25rem }
 .year-picker input { width: 5rem; text-align: center; font: 700 1.25rem var(--font-heading) }
 

@@ -51,3 +51,37 @@ pub fn choose_file(tab: BrowserTab, name: Str, bytes: [u8]) {
   tab.add_file(name, "text/plain", bytes)
   tab.type(css("input[type=file][accept='.{name.cut('.').1 else ""}']"), name)
 }
+
+pub fn show_year(tab: BrowserTab, year: Int) {
+  go_to(tab, "year")
+  tab.type("Year", "{year}")
+  tab.press("enter")
+}
+
+// Opens a day of the year that's being planned, without a reload.
+pub fn open_day(tab: BrowserTab, day: Int, month: Str) {
+  go_to(tab, "year")
+  tab.click(role(:button, month))
+  tab.click(css("tbody tr:nth-child({day}) .day-label"))
+}
+
+// What the month shows as celebrated on a day, and then each commemoration under it.
+pub fn shown_on(tab: BrowserTab, day: Int, month: Str) -> List<Text> {
+  go_to(tab, "year")
+  tab.click(role(:button, month))
+  tab.texts(css("tbody tr:nth-child({day}) .name, tbody tr:nth-child({day}) .also"))
+}
+
+// The lines of one of the printout's lists that are about this observance.
+pub fn printed_about(tab: BrowserTab, list: Str, name: Str) -> List<Text> {
+  go_to(tab, "print")
+  tab.texts(css("#{list} span:last-child"))
+    .filter_map(it => it.strip_prefix("{name}. ").map(rest => Text(rest)))
+}
+
+pub fn asked_about(tab: BrowserTab, name: Str) -> List<Text> {
+  go_to(tab, "questions")
+  tab.texts(css(".question")).filter(it => {
+    it.starts_with(name) or it.starts_with("The override for {name}")
+  })
+}

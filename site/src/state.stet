@@ -5,6 +5,7 @@ import time { Date }
 import extra/undo { History }
 import ./rules/book { Book, Decision, Observance }
 import ./rules/cases
+import ./rules/commemorations
 import ./rules/entries { EntryId, Kind }
 import ./rules/questions
 import ./rules/report
@@ -31,6 +32,7 @@ pub live year: Year = @saved_year.value else Year.of(@today.year) else 2000
 pub live ordo = settle_year(@book, @year)
 pub live collisions = report.collisions(@ordo)
 pub live omitted = report.omitted(@ordo)
+pub live commemorated = commemorations.of_year(@ordo)
 pub live all_cases = cases.cases(@ordo)
 pub live open_cases = @all_cases.count(case => not case.is_settled())
 pub live all_questions = questions.questions(@book, @year, @ordo, @all_cases)

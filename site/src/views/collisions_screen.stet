@@ -4,15 +4,17 @@ import extra/data_table { DataTable }
 import widgets/tabs
 import ../rules/report { Collision }
 import ../rules/dates { day_and_month, short_date }
+import ../rules/ordo { Placement }
 import ../rules/reasons
 import ../state
 import ./parts { DateBlock, Heading, YearPicker }
 import ./verdict { Verdict }
 
-table Listing | label: Str {
-  all_days    | "Every collision"
-  moves       | "Moves"
-  omitted     | "Omitted"
+table Listing  | label: Str {
+  all_days     | "Every collision"
+  moves        | "Moves"
+  omitted      | "Omitted"
+  commemorated | "Commemorations"
 }
 
 pub view CollisionsScreen() {
@@ -24,6 +26,7 @@ pub view CollisionsScreen() {
       :all_days => state.collisions.size
       :moves => @moves.size
       :omitted => state.omitted.size
+      :commemorated => state.commemorated.size
     }
   }
 
@@ -46,7 +49,16 @@ pub view CollisionsScreen() {
     match @listing {
       :all_days => <CollisionList items={state.collisions} empty="Nothing collides this year."/>
       :moves => <CollisionList items={@moves} empty="Nothing moves this year."/>
-      :omitted => <OmittedTable/>
+      :omitted => <LossTable
+        items={state.omitted}
+        label="Omitted observances"
+        empty="Nothing is omitted this year."
+      />
+      :commemorated => <LossTable
+        items={state.commemorated}
+        label="Commemorations"
+        empty="Nothing is commemorated this year."
+      />
     }
   </tabs.Panel>
 }
@@ -72,8 +84,8 @@ view CollisionList(items: [Collision], empty: Str) {
   }
 }
 
-data OmittedRow { place: Int, date: Date?, name: Text, calendar: Text, reason: Text }
-OmittedRow is fields.Fields
+data LossRow { place: Int, date: Date?, name: Text, calendar: Text, reason: Text }
+LossRow is fields.Fields
 
 const columns = [
   data_table.column("date", "Date"),
@@ -82,10 +94,11 @@ const columns = [
   data_table.column("reason", "Reason", sortable: false, cell_class: "wrap"),
 ]
 
-view OmittedTable() {
-  live rows = List.filled_by(state.omitted.size, place => {
-    placement = state.omitted[place]
-    OmittedRow {
+// Observances that aren't celebrated, each with the reason.
+view LossTable(items: [Placement], label: Str, empty: Str) {
+  live rows = List.filled_by(items.size, place => {
+    placement = items[place]
+    LossRow {
       place,
       date: placement.entry.date,
       name: placement.entry.name,
@@ -96,7 +109,7 @@ view OmittedTable() {
 
   live table = data_table.table(@rows, row => "{row.place}", columns)
 
-  <DataTable table={@table} label="Omitted observances" empty="Nothing is omitted this year.">
+  <DataTable table={@table} label={label} empty={empty}>
     view cell(row, field) {
       if field == "date" and row.date is some(date) {
         "{short_date(date)}"

@@ -22,7 +22,8 @@ test "each move is listed with its reason, and the days that it passed over" {
 
 test "every collision of 2027 is listed" {
   tab = open_2027("collisions")
-  expect tab.texts(css("[role=tab]")) == ["Every collision (31)", "Moves (3)", "Omitted (43)"]
+  expect tab.texts(css("[role=tab]"))
+    == ["Every collision (31)", "Moves (3)", "Omitted (43)", "Commemorations (0)"]
   expect tab.texts(css(".date-block b")).join(" ")
     == "10 17 24 31 10 11 14 23 7 17 25 30 11 25 2 3 30 5 13 11 25 1 8 15 22 29 3 17 17 21 26"
 }

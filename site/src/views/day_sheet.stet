@@ -2,8 +2,10 @@
 import icons { Icon }
 import time { Date }
 import widgets/dialog
+import ../rules/book { Decision }
+import ../rules/commemorations
 import ../rules/dates { day_and_month, long_date }
-import ../rules/entries { Kind }
+import ../rules/entries { Entry, Kind }
 import ../rules/ordo { Placement }
 import ../rules/reasons
 import ../rules/report
@@ -86,13 +88,28 @@ view Actions(party: Placement, date: Date, is_outranked: Bool) {
         "Move…"
       </button>
     }
-    for kind in [Kind.override, :move] {
+    if commemorations.is_allowed(state.ordo, party) { <Commemorate entry={entry} date={date}/> }
+    for kind in [Kind.override, :move, :commemoration] {
       if state.book.decision(entry.id, date, kind) is none { continue }
       <button class="small" on.click={state.withdraw(entry.id, date, kind)}>
         "Withdraw the {kind.name}"
       </button>
     }
   </div>
+}
+
+view Commemorate(entry: Entry, date: Date) {
+  live decision = Decision { entry: entry.id, date, ruling: :commemorated }
+
+  if not state.book.commemorates(entry.id, date) {
+    <button
+      class="small"
+      aria-label="Commemorate {entry.name}"
+      on.click={state.decide([@decision])}
+    >
+      "Commemorate"
+    </button>
+  }
 }
 
 view GoTo(date: Date, words: Str) {

@@ -12,6 +12,7 @@
 
 .principal { display: flex; flex-wrap: wrap; align-items: baseline; gap: 0 0.5rem }
 .principal .name { margin-inline-start: 0.5rem; font-weight: 600 }
+.principal :global(.also) { padding-inline-start: calc(0.7em + 0.5rem) }
 .principal small { color: var(--muted-foreground) }
 .plain-day .name { font-weight: 400; color: var(--muted-foreground) }
 

@@ -5,7 +5,7 @@ import extra/data_table
 import ../rules/dates { long_date, month_name, short_date, weekday_of }
 import ../rules/ordo { Placement }
 import ../state
-import ./parts { Provenance, Swatch }
+import ./parts { Also, Provenance, Swatch }
 
 data Line { date: Date }
 Line is fields.Fields
@@ -76,7 +76,9 @@ view Claimants(date: Date, of_parish: Bool) {
 }
 
 view Claimant(placement: Placement) {
-  <div class="claimant" class.kept={placement.fate == :kept}>
+  live is_commemorated = state.commemorated.has(placement)
+
+  <div class="claimant" class.kept={placement.fate == :kept or @is_commemorated}>
     match placement.fate {
       :kept => "{placement.entry.name}"
       :transferred(to) | :moved_by_hand(to) => {
@@ -84,6 +86,7 @@ view Claimant(placement: Placement) {
         <span class="badge moved">"to {short_date(to)}"</span>
       }
       :omitted(:not_chosen) => <i class="muted">"{placement.entry.name} (optional)"</i>
+      :omitted(_) if @is_commemorated => "{placement.entry.name}"
       :omitted(_) => <del>{placement.entry.name}</del>
     }
   </div>
@@ -101,5 +104,6 @@ view Principal(date: Date) {
     if state.all_cases.any(case => case.date == date and not case.is_settled()) {
       <span class="badge warning">"To settle"</span>
     }
+    <Also date={date}/>
   </div>
 }

@@ -53,6 +53,13 @@ pub view Provenance(principal: Placement) {
   }
 }
 
+// The commemorations that go under a day's celebration.
+pub view Also(date: Date) {
+  for it in state.commemorated key it.entry.id {
+    if it.entry.date == date { <span class="also">"Also: {it.entry.name}"</span> }
+  }
+}
+
 // A date as a leaf from a tear-off calendar.
 pub view DateBlock(date: Date) {
   <h2 class="date-block" aria-label={long_date(date)}>

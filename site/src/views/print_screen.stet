@@ -5,7 +5,7 @@ import ../rules/dates { long_date, month_name, short_date, weekday_of }
 import ../rules/ordo { Placement }
 import ../rules/reasons
 import ../state
-import ./parts { Heading, Swatch, YearPicker }
+import ./parts { Also, Heading, Swatch, YearPicker }
 
 pub view PrintScreen() {
   var has_weekdays = false
@@ -33,6 +33,7 @@ pub view PrintScreen() {
       title="Overrides"
       items={state.ordo.placements.filter(it => it.fate == :kept and it.entry.is_overriding())}
     />
+    <Appendix id="commemorations" title="Commemorations" items={state.commemorated}/>
     <Appendix id="omitted" title="Omitted" items={state.omitted}/>
   </article>
   <PastorsSheet/>
@@ -52,7 +53,8 @@ view Month(month: time.Month, has_weekdays: Bool) {
       for date in state.ordo.days.filter(day => day.month == month) key date {
         principal = state.ordo.principal(date) else continue
         entry = principal.entry
-        if entry.is_plain_weekday and not has_weekdays { continue }
+        has_commemoration = state.commemorated.any(it => it.entry.date == date)
+        if entry.is_plain_weekday and not has_weekdays and not has_commemoration { continue }
         <li class.sunday={weekday_of(date) == :sunday} class.parish={entry.source == :parish}>
           <span class="day">"{weekday_of(date).label.first_bytes(3)} {date.day}"</span>
           <Swatch color={entry.color}/>
@@ -60,6 +62,7 @@ view Month(month: time.Month, has_weekdays: Bool) {
             <span class="name">{entry.name}</span>
             " "
             <small>{remarks(principal)}</small>
+            <Also date={date}/>
           </span>
         </li>
       }

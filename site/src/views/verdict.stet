@@ -6,7 +6,7 @@ import ../rules/dates { long_date, short_date }
 import ../rules/ordo { Placement }
 import ../rules/reasons
 import ../state
-import ./parts { Swatch }
+import ./parts { Also, Swatch }
 
 pub view Verdict(party: Placement, date: Date, children: view()) {
   live reason = reasons.explain(state.ordo, party)
@@ -18,6 +18,8 @@ pub view Verdict(party: Placement, date: Date, children: view()) {
       <span class="badge moved">"Arrives"</span>
     } else if party.is_moved() {
       <span class="badge moved">"Moves"</span>
+    } else if state.commemorated.has(party) {
+      <span class="badge success">"Also"</span>
     } else {
       <span class="badge">"Omitted"</span>
     }
@@ -27,6 +29,7 @@ pub view Verdict(party: Placement, date: Date, children: view()) {
         <b>{party.entry.name}</b>
         <small>"{party.entry.rank.name} · {party.entry.source.label}"</small>
       </p>
+      if party.day() == date { <Also date={date}/> }
       if party.entry.date is some(from) and from != date {
         <p class="reason">"Its own date is {long_date(from)}."</p>
       } else if not @reason.is_empty() {
