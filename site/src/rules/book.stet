@@ -6,6 +6,7 @@ import ./dates { DateRule, Year }
 import ./entries { EntryId, Kind, Ruling, Source }
 import ./ranks { Rank, Rule, Standard, Words }
 import ./seasons { Color }
+import ./standing { Lasting, Standing, are_apart }
 
 pub type Calendar = Source where it != :season
 
@@ -40,6 +41,7 @@ pub type Book {
   pub readonly ranks: List<Rank>,
   pub readonly observances: Map<Int, Observance>,
   pub readonly decisions: List<Decision>,
+  pub readonly standing: List<Standing> = [],  // These are in the order that they were recorded.
   pub readonly notes: List<Note> = [],
   next_id: Int,
 }
@@ -57,6 +59,9 @@ pub type Book {
   // in the browser, which would then be lost whole.
   claim every method {
     if are_consistent(old @decisions) { are_consistent(@decisions) }
+  }
+  claim every method {
+    if are_apart(old @standing) { are_apart(@standing) }
   }
 
 pub Book is Json
@@ -85,7 +90,7 @@ fn contradict(one: Decision, other: Decision) -> Bool {
 }
 
 pub fn Book.new() -> Book {
-  claim result.decisions.is_empty()
+  claim result.decisions.is_empty() and result.standing.is_empty()
 
   table = ranks.standard_ranks()
   Book { ranks: table, observances: Map(), decisions: [], next_id: table.size }
@@ -105,17 +110,17 @@ pub fn Book.from_saved(text: Str) -> Book? {
 
 // A backup may have been edited by hand.
 pub fn Book.from_backup(text: Str) -> Book? {
-  claim if result is some(book) { are_consistent(book.decisions) }
+  claim if result is some(book) { are_consistent(book.decisions) and are_apart(book.standing) }
 
   // A sound backup is accepted, with all that was backed up.
   claim every saved: Book {
-    if json.means(text, saved) and are_consistent(saved.decisions) {
+    if json.means(text, saved) and are_consistent(saved.decisions) and are_apart(saved.standing) {
       result is some(book) and has_all_of(book, saved)
     }
   }
 
   book = try Book.from_saved(text)
-  if are_consistent(book.decisions) { book } else { none }
+  if are_consistent(book.decisions) and are_apart(book.standing) { book } else { none }
 }
 
 // Nothing differs, except that a decision which lacked `against` may have gained it.
@@ -234,10 +239,17 @@ pub fn Book.remove_observance(edit self, id: Int) {
     @decisions.has(it) == (old @decisions.has(it) and it.entry != :observance(id))
   }
 
-  claim identical(self, Book { ..old self, observances: @observances, decisions: @decisions })
+  claim @standing == (old @standing).filter(it => it.observance != id)
+  claim identical(self, Book {
+    ..old self,
+    observances: @observances,
+    decisions: @decisions,
+    standing: @standing,
+  })
 
   @observances.retain((other, _) => other != id)
   @decisions.retain(decision => decision.entry != :observance(id))
+  @standing.retain(it => it.observance != id)
 }
 
 // An observance whose name is still there keeps its id, and so the decisions about it.
@@ -271,6 +283,7 @@ pub fn Book.replace_calendar(edit self, calendar: Calendar, incoming: [Observanc
   var leaving = @observances.keys().filter(id => @observances.get(id)?.calendar == calendar)
   for done, observance in incoming {
     invariant only_changes(calendar, old self, self) and @decisions == old @decisions
+    invariant @standing == old @standing
     invariant every id, _ in old @observances { @observances.has(id) }
     invariant every id in leaving {
       (old @observances).get(id) is some(it)
@@ -309,6 +322,7 @@ pub fn Book.replace_calendar(edit self, calendar: Calendar, incoming: [Observanc
 
   @observances.retain((id, _) => not leaving.has(id))
   @decisions.retain(it => not (it.entry is :observance(id) and leaving.has(id)))
+  @standing.retain(it => not leaving.has(it.observance))
 }
 
 // Namesakes go by their dates. One only takes a new date if the file no longer has its old one.
@@ -368,9 +382,16 @@ spec fn only_changes(calendar: Calendar, was: Book, now: Book) -> Bool {
       or (it.entry is :observance(id) and was.observances.has(id) and not now.observances.has(id))
   }
 
+  standing_kept = every it in was.standing {
+    now.standing.has(it)
+      != (was.observances.has(it.observance) and not now.observances.has(it.observance))
+  }
+
   none_lost
     and none_added
     and decisions_kept
+    and standing_kept
+    and now.standing.all(it => was.standing.has(it))
     and now.decisions.all(it => was.decisions.has(it))
     and now.ranks == was.ranks
     and now.notes == was.notes
@@ -525,12 +546,37 @@ pub fn Book.withdraw(edit self, entry: EntryId, date: Date, kind: Kind) {
   @decisions.retain(other => not other.is_about(entry, date) or other.ruling.kind() != kind)
 }
 
+// Records a commemoration or an override for every year from this one. If the observance has no
+// date in this year, there's nothing to record it against.
+pub fn Book.decide_every_year(edit self, id: Int, year: Year, ruling: Lasting) {
+  observance = @observances.get(id) else return
+  date = observance.when.date_in(year) else return
+  this_year = @as_recorded(Decision { entry: :observance(id), date, ruling })
+  new = Standing { observance: id, ruling, against: this_year.against else [], first: year }
+  @decisions = @decisions.filter(other => not @replaces(this_year, other))
+  @standing = @standing.filter_map(it => {
+    if it.is_for(:observance(id), ruling.kind()) { it.before(year) } else { some(it) }
+  }) + [new]
+}
+
+pub fn Book.set_skipped(edit self, which: Standing, year: Year, is_skipped: Bool) {
+  @standing = @standing.map(it => if it == which { it.with_skip(year, is_skipped) } else { it })
+}
+
+pub fn Book.end_standing(edit self, which: Standing, year: Year) {
+  @standing = @standing.filter_map(it => if it == which { it.before(year) } else { some(it) })
+}
+
+// The standing decisions that apply in this year, with nothing in them about any other.
+pub fn Book.standing_in(self, year: Year) -> List<Standing> {
+  @standing.filter(it => it.applies_in(year)).map(it => Standing { ..it, last: none, skips: [] })
+}
+
 // Everyone who has approved something, each named once.
 pub fn Book.approvers(self) -> List<Text> {
   var names = List<Text>()
-  for decision in @decisions {
-    if decision.ruling is :overriding(approval) | :moved(_, approval)
-        and not names.has(approval.by) {
+  for ruling in @decisions.map(it => it.ruling) + @standing.map(it => it.ruling) {
+    if ruling is :overriding(approval) | :moved(_, approval) and not names.has(approval.by) {
       names.push(approval.by)
     }
   }
@@ -569,7 +615,12 @@ pub fn Book.ruling(self, entry: EntryId, date: Date) -> Ruling? {
 
 // Whether she wants this entry commemorated if it loses its date.
 pub fn Book.commemorates(self, entry: EntryId, date: Date) -> Bool {
-  @decision(entry, date, :commemoration) is not none
+  @decision(entry, date, :commemoration) is not none or @commemorates_every_year(entry, date)
+}
+
+pub fn Book.commemorates_every_year(self, entry: EntryId, date: Date) -> Bool {
+  year = Year.of(date.year) else return false
+  @standing.any(it => it.is_for(entry, :commemoration) and it.applies_in(year))
 }
 
 // If this entry has an override, these are what outrank it and weren't approved against.

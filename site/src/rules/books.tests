@@ -1,7 +1,9 @@
 // Small books for the tests of the rules.
 import ./book { Book, Calendar, Decision }
+import ./dates { Year }
 import ./entries { Approval, Ruling }
 import ./spreadsheet { read_calendar }
+import ./standing { Lasting }
 
 pub const approval = Approval { by: "The bishop", reason: "A jubilee" }
 
@@ -22,4 +24,9 @@ pub fn rule_on(edit book: Book, place: Size, ruling: Ruling) {
   (id, observance) = (book.observances.keys()[place], book.observances.values()[place])
   date = observance.when.date_in(2027) else panic("it has a date in 2027")
   book.decide(Decision { entry: :observance(id), date, ruling })
+}
+
+// Records a standing decision about the observance at this place in the book.
+pub fn rule_from(edit book: Book, place: Size, year: Year, ruling: Lasting) {
+  book.decide_every_year(book.observances.keys()[place], year, ruling)
 }

@@ -1,7 +1,7 @@
 // What a file would take out of a calendar, which she is told before it replaces one.
 import ./book { Book, Calendar, Observance }
 
-// `decisions` counts those of every year.
+// `decisions` counts those of every year, and each standing decision once.
 pub data Removal { key id: Int, observance: Observance, decisions: Int }
 
 pub data NotNamed {}
@@ -41,7 +41,8 @@ fn lost_between(before: Book, after: Book) -> List<Removal> {
   all = before.observances.map((id, observance) => Removal {
     id,
     observance,
-    decisions: before.decisions.count(it => it.entry == :observance(id)),
+    decisions: before.decisions.count(it => it.entry == :observance(id))
+      + before.standing.count(it => it.observance == id),
   })
 
   all.filter(removal => not after.observances.has(removal.id))
