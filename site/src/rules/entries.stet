@@ -1,5 +1,6 @@
 // An entry is one claimant to a day: a day of the season, or an observance from either calendar.
 import time { Date }
+import ./dates { Year }
 import ./ranks { Rank, Rule, Words }
 import ./seasons { Color }
 
@@ -36,7 +37,8 @@ pub fn Ruling.kind(self) -> Kind {
 // `level` is the rank's place in the table, where 0 is the highest. `rule` is the rank's, unless
 // the observance has one of its own. If it has an override that has lapsed, that isn't its
 // `ruling`, and `unapproved` has the cause: those that outrank it, which it wasn't approved
-// against.
+// against. `standing_unapproved` says the same of a standing override, and `since` is the first
+// year of one that holds, which is then the `ruling`.
 pub data Entry {
   id: EntryId,
   name: Text,
@@ -49,13 +51,17 @@ pub data Entry {
   is_plain_weekday: Bool = false,
   ruling: Ruling? = none,
   unapproved: List<EntryId> = [],
+  standing_unapproved: List<EntryId> = [],
+  since: Year? = none,
 }
 
 pub fn Entry.outranks(self, other: Entry) -> Bool { @level < other.level }
 
 pub fn Entry.is_overriding(self) -> Bool { @ruling is some(:overriding(_)) }
 
-pub fn Entry.has_lapsed_override(self) -> Bool { not @unapproved.is_empty() }
+pub fn Entry.has_lapsed_override(self) -> Bool {
+  not @unapproved.is_empty() or not @standing_unapproved.is_empty()
+}
 
 pub fn Entry.is_chosen(self) -> Bool { @ruling is some(:chosen) | some(:overriding(_)) }
 

@@ -4,6 +4,7 @@ import ./book { Book, Note }
 import ./cases { Case, is_open_tie }
 import ./commemorations { is_commemorated }
 import ./dates { Year, day_and_month }
+import ./entries { Entry, EntryId }
 import ./ordo { Ordo, Placement }
 import ./reasons
 
@@ -77,8 +78,13 @@ spec fn tells_of_failed_move(all: [Question], placement: Placement) -> Bool {
 
 spec fn tells_of_lapsed_override(all: [Question], placement: Placement, ordo: Ordo) -> Bool {
   entry = placement.entry
-  if not entry.unapproved.is_empty() {
-    others = reasons.unapproved_names(ordo, entry)
+  tells_of_lapse(all, entry, entry.unapproved, ordo)
+    and tells_of_lapse(all, entry, entry.standing_unapproved, ordo)
+}
+
+spec fn tells_of_lapse(all: [Question], entry: Entry, unapproved: [EntryId], ordo: Ordo) -> Bool {
+  if not unapproved.is_empty() {
+    others = reasons.unapproved_names(ordo, unapproved)
     is_asked(all, "The override for {entry.name} wasn't approved against {others}.", entry.date)
   }
 }
@@ -107,7 +113,10 @@ fn raised_by(ordo: Ordo, cases: [Case]) -> List<Question> {
   claim every placement in ordo.placements { tells_of_loss(result, placement, ordo) }
 
   var raised = ordo.placements.filter_map(about_lapsed_move)
-    + ordo.placements.filter_map(it => about_lapsed_override(ordo, it))
+    + ordo.placements.filter_map(it => about_lapsed_override(ordo, it.entry, it.entry.unapproved))
+    + ordo.placements.filter_map(
+      it => about_lapsed_override(ordo, it.entry, it.entry.standing_unapproved)
+    )
     + ordo.placements.filter_map(it => about_loss(ordo, it))
     + cases.filter_map(about_tie)
   raised.sort_by(question => question.date?.day_number() else 0)
@@ -142,10 +151,9 @@ fn about_lapsed_move(placement: Placement) -> Question? {
   Question { text, date: entry.date }
 }
 
-fn about_lapsed_override(ordo: Ordo, placement: Placement) -> Question? {
-  entry = placement.entry
-  if not entry.has_lapsed_override() { return none }
-  others = reasons.unapproved_names(ordo, entry)
+fn about_lapsed_override(ordo: Ordo, entry: Entry, unapproved: [EntryId]) -> Question? {
+  if unapproved.is_empty() { return none }
+  others = reasons.unapproved_names(ordo, unapproved)
   text = "The override for {entry.name} wasn't approved against {others}. Should it be renewed?"
   Question { text, date: entry.date }
 }

@@ -1,7 +1,7 @@
 // Puts each entry's fate into words.
 import ./commemorations
 import ./dates { day_and_month, long_date }
-import ./entries { Approval, Entry }
+import ./entries { Approval, Entry, EntryId }
 import ./ordo { Ordo, Placement }
 
 // It's empty for an entry that simply has its own day.
@@ -15,7 +15,7 @@ pub fn explain(ordo: Ordo, placement: Placement) -> Text {
   entry = placement.entry
   match placement.fate {
     :kept => if entry.ruling is some(:overriding(approval)) {
-      "Override {approved(approval)}"
+      "Override {approved(approval)}{since_when(entry)}"
     } else {
       ""
     }
@@ -56,7 +56,7 @@ fn why_impeded(ordo: Ordo, entry: Entry) -> Text {
   if winner.outranks(entry) { return "Outranked by {winner.name} ({winner.rank.name})." }
   match winner.ruling {
     some(:overriding(approval)) =>
-      "Set aside for {winner.name}, by an override {approved(approval)}"
+      "Set aside for {winner.name}, by an override {approved(approval)}{since_when(winner)}"
     some(:chosen) => "{winner.name}, of the same rank, was chosen."
     else => "{winner.name} has the same rank, and is proposed until one is chosen."
   }
@@ -64,12 +64,16 @@ fn why_impeded(ordo: Ordo, entry: Entry) -> Text {
 
 // Names those that a lapsed override wasn't approved against, highest first. Equals go by name, so
 // that a choice between them doesn't reword the pastor's question.
-pub fn unapproved_names(ordo: Ordo, entry: Entry) -> Text {
-  others = ordo.placements.filter(it => entry.unapproved.has(it.entry.id)).map(it => it.entry)
+pub fn unapproved_names(ordo: Ordo, unapproved: [EntryId]) -> Text {
+  others = ordo.placements.filter(it => unapproved.has(it.entry.id)).map(it => it.entry)
   others.sorted_by(it => (it.level, it.name[..])).map(it => it.name).join(" and ")
 }
 
 pub fn approved(approval: Approval) -> Text { "approved by {approval.by}: “{approval.reason}”" }
+
+fn since_when(entry: Entry) -> Text {
+  if entry.since is some(year) { " (every year since {year})" } else { "" }
+}
 
 // The rest is for the claims. It repeats the words, so that one slip can't change both.
 spec fn is_explanation(words: Str, placement: Placement, ordo: Ordo) -> Bool {
@@ -80,7 +84,7 @@ spec fn is_explanation(words: Str, placement: Placement, ordo: Ordo) -> Bool {
   room: Str = if is_crowded_out { " There's no room to commemorate it." } else { "" }
   match placement.fate {
     :kept => match entry.ruling {
-      some(:overriding(it)) => words == "Override approved by {it.by}: “{it.reason}”"
+      some(:overriding(it)) => words == "Override {approval_words(it, entry)}"
       else => words == ""
     }
     :moved_by_hand(to) => entry.ruling is some(:moved(_, it))
@@ -101,6 +105,13 @@ spec fn is_explanation(words: Str, placement: Placement, ordo: Ordo) -> Bool {
   }
 }
 
+spec fn approval_words(it: Approval, overriding: Entry) -> Text {
+  match overriding.since {
+    some(year) => "approved by {it.by}: “{it.reason}” (every year since {year})"
+    none => "approved by {it.by}: “{it.reason}”"
+  }
+}
+
 spec fn gives_true_cause(words: Str, ending: Str, entry: Entry, ordo: Ordo) -> Bool {
   any holder in ordo.placements {
     true_cause(holder, entry) is some(cause) and words == "{cause}{ending}"
@@ -118,7 +129,7 @@ spec fn true_cause(holder: Placement, entry: Entry) -> Text? {
 
   match winner.ruling {
     some(:overriding(it)) =>
-      "Set aside for {winner.name}, by an override approved by {it.by}: “{it.reason}”"
+      "Set aside for {winner.name}, by an override {approval_words(it, winner)}"
     _ if winner.level != entry.level => none
     some(:chosen) => "{winner.name}, of the same rank, was chosen."
     else => "{winner.name} has the same rank, and is proposed until one is chosen."

@@ -6,6 +6,7 @@ import ./entries { Entry }
 import ./ordo { Ordo }
 import ./promises
 import ./seasons
+import ./standing_overrides
 import ./year_promises { anchors, is_from_book, stands_for }
 
 pub fn settle_year(book: Book, year: Year) -> Ordo {
@@ -48,7 +49,8 @@ pub fn settle_year(book: Book, year: Year) -> Ordo {
   }
 
   days = dates.dates_of(year)
-  var settled = ordo.settle(days, all_entries(book, days, year))
+  entries = standing_overrides.lay_over(all_entries(book, days, year), book.standing_in(year))
+  var settled = ordo.settle(days, entries)
   prove settled.placements.map(it => it.entry).all_distinct(entry => entry.id)
 
   // Each day has an entry of the season, which only leaves it if something else has the day.

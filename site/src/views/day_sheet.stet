@@ -5,7 +5,7 @@ import widgets/dialog
 import ../rules/book { Decision }
 import ../rules/commemorations
 import ../rules/dates { day_and_month, long_date }
-import ../rules/entries { Entry, Kind }
+import ../rules/entries { Entry, EntryId, Kind }
 import ../rules/ordo { Placement }
 import ../rules/reasons
 import ../rules/report
@@ -68,13 +68,14 @@ view Actions(party: Placement, date: Date, is_outranked: Bool) {
       "It was to move to {day_and_month(wanted)}, but that day is no longer open to it."
     </p>
   }
-  if entry.has_lapsed_override() {
-    <p class="alert warning">
-      "Its override has lapsed, since it wasn't approved against {reasons.unapproved_names(state.ordo, entry)}."
-    </p>
+  if not entry.unapproved.is_empty() {
+    <Lapse what="override" unapproved={entry.unapproved}/>
   } else if not entry.is_overriding()
       and state.book.decision(entry.id, date, :override) is not none {
     <p class="alert">"Its override will hold again if the move is withdrawn."</p>
+  }
+  if not entry.standing_unapproved.is_empty() {
+    <Lapse what="standing override" unapproved={entry.standing_unapproved}/>
   }
   <div class="row actions">
     if party.is_moved() and party.day() is some(to) { <GoTo date={to} words="Follow to"/> }
@@ -96,6 +97,12 @@ view Actions(party: Placement, date: Date, is_outranked: Bool) {
       </button>
     }
   </div>
+}
+
+view Lapse(what: Str, unapproved: [EntryId]) {
+  <p class="alert warning">
+    "Its {what} has lapsed, since it wasn't approved against {reasons.unapproved_names(state.ordo, unapproved)}."
+  </p>
 }
 
 view Commemorate(entry: Entry, date: Date) {
