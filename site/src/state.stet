@@ -11,6 +11,7 @@ import ./rules/questions
 import ./rules/report
 import ./rules/dates { Year }
 import ./rules/sample
+import ./rules/standing { Lasting, Standing }
 import ./rules/year { settle_year }
 
 var history = History<Book>.new(max_steps: 100)
@@ -91,4 +92,20 @@ pub fn decide(decisions: [Decision]) {
 
 pub fn withdraw(entry: EntryId, date: Date, kind: Kind) {
   change(book => book.withdraw(entry, date, kind))
+}
+
+// These three start from the year on show.
+pub fn decide_every_year(id: Int, ruling: Lasting) {
+  from = @year
+  change(book => book.decide_every_year(id, from, ruling))
+}
+
+pub fn set_skipped(which: Standing, is_skipped: Bool) {
+  shown = @year
+  change(book => book.set_skipped(which, shown, is_skipped))
+}
+
+pub fn end_standing(which: Standing) {
+  from = @year
+  change(book => book.end_standing(which, from))
 }

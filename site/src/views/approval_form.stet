@@ -15,6 +15,7 @@ pub view ApprovalForm(entry: Entry, date: Date, request: Request, on.close) {
   var to: Date? = none
   var by = ""
   var reason = ""
+  var is_standing = entry.is_overriding() and entry.since is none
   var problem: Text? = none
   live open_days = state.ordo.days_open_to(entry)
   live approvers = state.book.approvers().filter(name => text_search.contains(name, @by))
@@ -29,8 +30,13 @@ pub view ApprovalForm(entry: Entry, date: Date, request: Request, on.close) {
       reason: Words.of(unicode.trim(@reason)) else return refuse("Give the reason."),
     }
 
-    ruling = if @to is some(day) { Ruling.moved(day, approval) } else { :overriding(approval) }
-    state.decide([Decision { entry: entry.id, date, ruling }])
+    if request == :override and @is_standing and entry.id is :observance(id) {
+      state.decide_every_year(id, :overriding(approval))
+    } else {
+      ruling = if @to is some(day) { Ruling.moved(day, approval) } else { :overriding(approval) }
+      state.decide([Decision { entry: entry.id, date, ruling }])
+    }
+
     on.close()
   }
 
@@ -57,6 +63,9 @@ pub view ApprovalForm(entry: Entry, date: Date, request: Request, on.close) {
       </Combobox>
     </label>
     <label>"Reason" <input value={edit @reason}/></label>
+    if request == :override and entry.source != :season {
+      <label><input type="checkbox" checked={edit @is_standing}/>"Every year from this one"</label>
+    }
     if @problem is some(message) { <p class="danger" role="alert">{message}</p> }
     <footer>
       <button type="button" on.click={on.close()}>"Cancel"</button>

@@ -12,6 +12,7 @@ import ../rules/report
 import ../state
 import ./approval_form { ApprovalForm, Request }
 import ./cases_screen { Options }
+import ./standing_row { StandingRow }
 import ./verdict { Verdict }
 
 pub view DaySheet(date: Date) {
@@ -83,6 +84,11 @@ view Actions(party: Placement, date: Date, is_outranked: Bool) {
       <button class="small" aria-label="Override for {entry.name}" on.click={@request = :override}>
         "Override…"
       </button>
+    } else if is_outranked
+        and entry.is_overriding()
+        and entry.since is none
+        and entry.source != :season {
+      <button class="small" on.click={@request = :override}>"Override every year…"</button>
     }
     if entry.can_move_by_hand() {
       <button class="small" aria-label="Move {entry.name}" on.click={@request = :move}>
@@ -97,6 +103,11 @@ view Actions(party: Placement, date: Date, is_outranked: Bool) {
       </button>
     }
   </div>
+  for at, it in state.book.standing key at {
+    if entry.id == :observance(it.observance) and it.spans(state.year) {
+      <StandingRow decision={it} title="Standing {it.ruling.kind().name}"/>
+    }
+  }
 }
 
 view Lapse(what: Str, unapproved: [EntryId]) {
@@ -114,7 +125,16 @@ view Commemorate(entry: Entry, date: Date) {
       aria-label="Commemorate {entry.name}"
       on.click={state.decide([@decision])}
     >
-      "Commemorate"
+      "Commemorate this year"
+    </button>
+  }
+  if not state.book.commemorates_every_year(entry.id, date) and entry.id is :observance(id) {
+    <button
+      class="small"
+      aria-label="Commemorate {entry.name} every year from this one"
+      on.click={state.decide_every_year(id, :commemorated)}
+    >
+      "Commemorate every year from this one"
     </button>
   }
 }

@@ -4,6 +4,7 @@ import ../rules/questions { Question }
 import ../rules/ranks { Words }
 import ../state
 import ./parts { DateBlock, Heading, YearPicker }
+import ./standing_row { StandingRow }
 
 pub view QuestionsScreen() {
   <Heading
@@ -19,6 +20,7 @@ pub view QuestionsScreen() {
     }
   </div>
   <NewQuestion/>
+  <StandingDecisions/>
   <EarlierAnswers/>
 }
 
@@ -69,6 +71,21 @@ view NewQuestion() {
     <label>"A question of your own" <input value={edit @typed}/></label>
     <button class="primary" disabled={@typed.is_blank()}>"Add the question"</button>
   </form>
+}
+
+view StandingDecisions() {
+  if state.book.standing.is_empty() { return }
+  <section>
+    <h2>"Standing decisions"</h2>
+    <p class="muted">
+      "“Not this year” skips one in {state.year}, and “End it” stops it from {state.year} on."
+    </p>
+    for at, it in state.book.standing key at {
+      name = state.book.observances.get(it.observance)?.name else continue
+      what = if it.ruling == :commemorated { "Commemoration of" } else { "Override for" }
+      <StandingRow decision={it} title="{what} {name}"/>
+    }
+  </section>
 }
 
 view EarlierAnswers() {
