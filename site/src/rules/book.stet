@@ -7,6 +7,7 @@ import ./entries { EntryId, Kind, Ruling, Source }
 import ./ranks { Rank, Rule, Standard, Words }
 import ./seasons { Color }
 import ./standing { Lasting, Standing, are_apart }
+import ./standing_promises
 
 pub type Calendar = Source where it != :season
 
@@ -560,7 +561,8 @@ pub fn Book.decide_every_year(edit self, id: Int, year: Year, ruling: Lasting) {
 }
 
 pub fn Book.set_skipped(edit self, which: Standing, year: Year, is_skipped: Bool) {
-  @standing = @standing.map(it => if it == which { it.with_skip(year, is_skipped) } else { it })
+  at = @standing.find(which) else return
+  @standing[at] = which.with_skip(year, is_skipped)
 }
 
 pub fn Book.end_standing(edit self, which: Standing, year: Year) {
@@ -569,6 +571,8 @@ pub fn Book.end_standing(edit self, which: Standing, year: Year) {
 
 // The standing decisions that apply in this year, with nothing in them about any other.
 pub fn Book.standing_in(self, year: Year) -> List<Standing> {
+  claim if are_apart(@standing) { standing_promises.one_each(result) }
+
   @standing.filter(it => it.applies_in(year)).map(it => Standing { ..it, last: none, skips: [] })
 }
 

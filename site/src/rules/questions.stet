@@ -113,10 +113,7 @@ fn raised_by(ordo: Ordo, cases: [Case]) -> List<Question> {
   claim every placement in ordo.placements { tells_of_loss(result, placement, ordo) }
 
   var raised = ordo.placements.filter_map(about_lapsed_move)
-    + ordo.placements.filter_map(it => about_lapsed_override(ordo, it.entry, it.entry.unapproved))
-    + ordo.placements.filter_map(
-      it => about_lapsed_override(ordo, it.entry, it.entry.standing_unapproved)
-    )
+    + about_lapsed_overrides(ordo)
     + ordo.placements.filter_map(it => about_loss(ordo, it))
     + cases.filter_map(about_tie)
   raised.sort_by(question => question.date?.day_number() else 0)
@@ -151,7 +148,15 @@ fn about_lapsed_move(placement: Placement) -> Question? {
   Question { text, date: entry.date }
 }
 
-fn about_lapsed_override(ordo: Ordo, entry: Entry, unapproved: [EntryId]) -> Question? {
+fn about_lapsed_overrides(ordo: Ordo) -> List<Question> {
+  claim every placement in ordo.placements { tells_of_lapsed_override(result, placement, ordo) }
+
+  all = ordo.placements
+  all.filter_map(it => about_lapse(ordo, it.entry, it.entry.unapproved))
+    + all.filter_map(it => about_lapse(ordo, it.entry, it.entry.standing_unapproved))
+}
+
+fn about_lapse(ordo: Ordo, entry: Entry, unapproved: [EntryId]) -> Question? {
   if unapproved.is_empty() { return none }
   others = reasons.unapproved_names(ordo, unapproved)
   text = "The override for {entry.name} wasn't approved against {others}. Should it be renewed?"

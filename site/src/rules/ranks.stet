@@ -39,6 +39,9 @@ pub data Rank {
 }
 
 pub fn Rank.places(self) -> Places {
+  spec starts_with_one = Standard.sunday.id() <= @id <= Standard.local_memorial.id()
+  claim result == (@admits else (if starts_with_one { 1 } else { 0 }))
+
   @admits else (Standard.all.first_where(it => it.id() == @id)?.places else 0)
 }
 

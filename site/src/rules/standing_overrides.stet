@@ -3,27 +3,92 @@ import time { Date }
 import ./book { Rival }
 import ./dates { Year }
 import ./entries { Entry }
+import ./promises
 import ./ranks { Standard }
 import ./seasons
 import ./standing { Standing }
+import ./standing_promises {
+  holds_on, holds_rightly, is_kept, lapse_is_marked, last_holds, one_each,
+}
 
 // `standing` has those that apply in the entries' year, in the order that they were recorded.
 pub fn lay_over(entries: [Entry], standing: [Standing]) -> List<Entry> {
-  entries.map(entry => with_standing(entry, entries, standing))
+  claim result.size == entries.size
+    and every at, it in result { is_laid_over(it, entries[at]) or not are_bare(entries) }
+
+  claim if are_bare(entries) { standing_promises.are_kept(result, standing) }
+
+  claim if are_bare(entries) and promises.no_picks_clash(entries) {
+    promises.no_picks_clash(result)
+  }
+
+  laid = entries.map(entry => with_standing(entry, entries, standing))
+  prove every at, it in laid {
+    if are_bare(entries) {
+      standing_promises.are_alike(it, entries[at]) and standing_promises.are_alike(entries[at], it)
+    }
+  }
+
+  prove every it in laid {
+    if are_bare(entries) { is_kept(it, laid, standing) }
+  } by {
+    standing_promises.kept_in_mirror(it, entries, laid, standing)
+  }
+
+  laid
 }
 
 fn with_standing(entry: Entry, entries: [Entry], standing: [Standing]) -> Entry {
-  own = standing.last_where(it => it.is_for(entry.id, :override)) else return entry
-  day = entries.filter(it => it.date == entry.date)
-  if not is_called_on(entry, day) { return entry }
+  claim if are_bare(entries) and entries.has(entry) {
+    is_laid_over(result, entry) and is_kept(result, entries, standing)
+  }
 
-  uncovered = uncovered_by(own, entry, day)
+  own = standing.find_last_where(it => it.is_for(entry.id, :override)) else return entry
+  day = entries.filter(it => it.date == entry.date)
+  laid = judge(entry, own, day, standing)
+  prove if are_bare(entries) and entries.has(entry) { is_kept(laid, entries, standing) } by {
+    prove are_bare(day)
+    standing_promises.kept_in_mirror(laid, day, entries, standing)
+  }
+
+  laid
+}
+
+// `own` is the place of the entry's override in `standing`, and `day` has all of its date.
+fn judge(entry: Entry, own: Size, day: [Entry], standing: [Standing]) -> Entry {
+  proved require own < standing.size and standing[own].is_for(entry.id, :override)
+  proved require every it in day { it.date == entry.date }
+  spec is_sound = are_bare(day) and day.has(entry)
+  claim if is_sound { is_laid_over(result, entry) }
+  claim if is_sound { holds_rightly(result, day, standing) }
+  claim if is_sound and one_each(standing) { last_holds(result, day, standing) }
+  claim if is_sound and one_each(standing) { lapse_is_marked(result, day, standing) }
+  claim if is_sound and result.since is not none { last_to_hold(entry.date, day, standing) == own }
+
+  if not is_called_on(entry, day) { return entry }
+  override = standing[own]
+  uncovered = uncovered_by(override, entry, day)
   if not uncovered.is_empty() {
     return Entry { ..entry, standing_unapproved: uncovered.map(it => it.id) }
   }
 
-  last: read Standing? = standing.last_where(it => day.any(other => would_hold(it, other, day)))
-  if last == own { Entry { ..entry, ruling: own.ruling, since: own.first } } else { entry }
+  if last_to_hold(entry.date, day, standing) != own { return entry }
+  Entry { ..entry, ruling: override.ruling, since: override.first }
+}
+
+fn last_to_hold(date: Date?, day: [Entry], standing: [Standing]) -> Size? {
+  spec is_sound = are_bare(day) and every it in day { it.date == date }
+  claim if is_sound and result is some(last) {
+    last < standing.size and holds_on(standing[last], date, day)
+  }
+
+  claim every at, it in standing {
+    if is_sound and holds_on(it, date, day) { result is some(last) and at <= last }
+  }
+
+  standing.find_last_where(
+    it => day.any(entry => entry.date == date and would_hold(it, entry, day))
+  )
 }
 
 // Something outranks the entry on its date, and no decision for this year goes first.
@@ -35,13 +100,23 @@ fn is_called_on(entry: Entry, day: [Entry]) -> Bool {
 }
 
 fn would_hold(override: Standing, entry: Entry, day: [Entry]) -> Bool {
+  claim if are_bare(day) and day.all(it => it.date == entry.date) {
+    result == standing_promises.would_hold(override, entry, day)
+  }
+
   override.is_for(entry.id, :override)
     and is_called_on(entry, day)
     and uncovered_by(override, entry, day).is_empty()
 }
 
 fn uncovered_by(override: Standing, entry: Entry, day: [Entry]) -> List<Entry> {
-  day.filter(other => other.outranks(entry) and not override.against.any(it => covers(it, other)))
+  day.filter(other => other.outranks(entry) and not is_covered(other, override))
+}
+
+fn is_covered(other: Entry, override: Standing) -> Bool {
+  claim result == standing_promises.covers(override, other)
+
+  override.against.any(it => covers(it, other))
 }
 
 fn covers(approved: Rival, other: Entry) -> Bool {
@@ -56,3 +131,28 @@ fn stands_for_its_rank(approved: Rival) -> Bool {
 }
 
 fn name_of(date: Date) -> Text? { seasons.season_day(date, try Year.of(date.year)).name }
+
+pub spec fn is_bare(entry: Entry) -> Bool {
+  entry.since is none and entry.standing_unapproved.is_empty()
+}
+
+pub spec fn are_bare(entries: [Entry]) -> Bool {
+  entries.all_distinct(it => it.id) and every it in entries { is_bare(it) }
+}
+
+// Nothing else about the entry changes, and a standing override only takes the place of a choice.
+pub spec fn is_laid_over(now: Entry, was: Entry) -> Bool {
+  now == Entry {
+    ..was,
+    ruling: now.ruling,
+    since: now.since,
+    standing_unapproved: now.standing_unapproved,
+  }
+    and if now.since is none {
+      now.ruling == was.ruling
+    } else {
+      now.date is not none
+        and now.ruling is some(:overriding(_))
+        and was.ruling is not some(:overriding(_)) | some(:moved(_, _))
+    }
+}

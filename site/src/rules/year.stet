@@ -2,11 +2,12 @@
 import time { Date }
 import ./book { Book, Observance, are_consistent }
 import ./dates { Year }
-import ./entries { Entry }
-import ./ordo { Ordo }
+import ./entries { Entry, EntryId }
+import ./ordo { Ordo, Placement }
 import ./promises
 import ./seasons
-import ./standing_overrides
+import ./standing_overrides { is_bare }
+import ./standing_promises
 import ./year_promises { anchors, is_from_book, stands_for }
 
 pub fn settle_year(book: Book, year: Year) -> Ordo {
@@ -48,9 +49,17 @@ pub fn settle_year(book: Book, year: Year) -> Ordo {
     year_promises.lapses_are_marked(result.placements, book)
   }
 
+  // The year's standing overrides hold, lapse and give way as they should.
+  claim standing_promises.are_kept(result.placements.map(it => it.entry), book.standing_in(year))
+
+  // What she wants commemorated is what the book says.
+  claim every it in result.placements {
+    result.to_commemorate.has(it.entry.id)
+      == (it.entry.date is some(date) and book.commemorates(it.entry.id, date))
+  }
+
   days = dates.dates_of(year)
-  entries = standing_overrides.lay_over(all_entries(book, days, year), book.standing_in(year))
-  var settled = ordo.settle(days, entries)
+  var settled = ordo.settle(days, entries_with_standing(book, days, year))
   prove settled.placements.map(it => it.entry).all_distinct(entry => entry.id)
 
   // Each day has an entry of the season, which only leaves it if something else has the day.
@@ -58,27 +67,85 @@ pub fn settle_year(book: Book, year: Year) -> Ordo {
     any placement in settled.placements { anchors(placement.entry, book, day, year) }
   }
 
+  prove standing_promises.are_kept(
+    settled.placements.map(it => it.entry),
+    book.standing_in(year),
+  ) by {
+    standing_promises.kept_in_any_order(
+      entries_with_standing(book, days, year),
+      settled.placements.map(it => it.entry),
+      book.standing_in(year),
+    )
+  }
+
   proof year_promises.picks_are_the_books(settled, book, year)
-  settled.to_commemorate = settled.placements
-    .filter(it => it.entry.date is some(date) and book.commemorates(it.entry.id, date))
-    .map(it => it.entry.id)
+  settled.to_commemorate = to_commemorate(book, settled.placements)
   settled
+}
+
+fn to_commemorate(book: Book, all: [Placement]) -> List<EntryId> {
+  proved require all.all_distinct(it => it.entry.id)
+  claim every it in all {
+    result.has(it.entry.id)
+      == (it.entry.date is some(date) and book.commemorates(it.entry.id, date))
+  }
+
+  wanted = all.filter(it => it.entry.date is some(date) and book.commemorates(it.entry.id, date))
+  wanted.map(it => it.entry.id)
+}
+
+fn entries_with_standing(book: Book, days: [Date], year: Year) -> List<Entry> {
+  proved require days.all_distinct(day => day) and every day in days { day.year == year }
+  claim are_the_years(result, book, days, year)
+  claim standing_promises.are_kept(result, book.standing_in(year))
+
+  bare = all_entries(book, days, year)
+  standing = book.standing_in(year)
+  laid = standing_overrides.lay_over(bare, standing)
+  prove every at, it in laid { standing_overrides.is_laid_over(it, bare[at]) }
+  prove every it in laid { year_promises.ruling_is_recorded(it, book) }
+  prove every it in laid { is_from_book(it, book, year) }
+  prove every at, it in bare {
+    every day in days {
+      if anchors(it, book, day, year) { anchors(laid[at], book, day, year) }
+    }
+  }
+
+  prove every at, it in bare {
+    every id, observance in book.observances {
+      if stands_for(it, book, id, observance, year) {
+        stands_for(laid[at], book, id, observance, year)
+      }
+    }
+  }
+
+  prove laid.all_distinct(entry => entry.id)
+  prove promises.in_order_of_seniority(laid)
+  laid
+}
+
+// They're one for each day and each observance, and are fit to be settled.
+spec fn are_the_years(all: [Entry], book: Book, days: [Date], year: Year) -> Bool {
+  has_seasons = every day in days {
+    any entry in all { anchors(entry, book, day, year) }
+  }
+
+  has_observances = every id, observance in book.observances {
+    any entry in all { stands_for(entry, book, id, observance, year) }
+  }
+
+  has_no_others = every entry in all { is_from_book(entry, book, year) }
+  has_seasons
+    and has_observances
+    and has_no_others
+    and all.all_distinct(entry => entry.id)
+    and promises.in_order_of_seniority(all)
+    and if are_consistent(book.decisions) { promises.no_picks_clash(all) }
 }
 
 fn all_entries(book: Book, days: [Date], year: Year) -> List<Entry> {
   proved require days.all_distinct(day => day) and every day in days { day.year == year }
-  claim every day in days {
-    any entry in result { anchors(entry, book, day, year) }
-  }
-
-  claim every id, observance in book.observances {
-    any entry in result { stands_for(entry, book, id, observance, year) }
-  }
-
-  claim every entry in result { is_from_book(entry, book, year) }
-  claim result.all_distinct(entry => entry.id)
-  claim promises.in_order_of_seniority(result)
-  claim if are_consistent(book.decisions) { promises.no_picks_clash(result) }
+  claim are_the_years(result, book, days, year) and every entry in result { is_bare(entry) }
 
   of_seasons = days.map(day => season_entry(book, day, year))
   prove every i, entry in of_seasons { anchors(entry, book, days[i], year) }
@@ -96,7 +163,7 @@ fn observance_entries(book: Book, year: Year) -> List<Entry> {
   }
 
   claim every entry in result {
-    entry.id is :observance(_) and is_from_book(entry, book, year)
+    entry.id is :observance(_) and is_from_book(entry, book, year) and is_bare(entry)
   }
 
   claim result.all_distinct(entry => entry.id)
@@ -108,7 +175,7 @@ fn observance_entries(book: Book, year: Year) -> List<Entry> {
 }
 
 fn observance_entry(book: Book, id: Int, observance: Observance, year: Year) -> Entry {
-  claim stands_for(result, book, id, observance, year)
+  claim stands_for(result, book, id, observance, year) and is_bare(result)
 
   date = observance.when.date_in(year)
   level = book.level_of(observance.rank_id)
@@ -128,7 +195,7 @@ fn observance_entry(book: Book, id: Int, observance: Observance, year: Year) -> 
 
 // Whatever the table says, a day of the season is never optional, and a plain weekday never moves.
 fn season_entry(book: Book, date: Date, year: Year) -> Entry {
-  claim anchors(result, book, date, year)
+  claim anchors(result, book, date, year) and is_bare(result)
 
   day = seasons.season_day(date, year)
   level = book.level_of(day.rank.id())

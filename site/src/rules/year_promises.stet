@@ -7,6 +7,7 @@ import ./entries { Entry }
 import ./ordo { Ordo, Placement }
 import ./promises
 import ./seasons
+import ./standing_promises
 
 // The entry is a day of this year's seasons, or an observance that's in the book.
 pub spec fn is_from_book(entry: Entry, book: Book, year: Year) -> Bool {
@@ -54,11 +55,17 @@ pub spec fn anchors(entry: Entry, book: Book, day: Date, year: Year) -> Bool {
     and ruling_is_recorded(entry, book)
 }
 
-// An entry has the ruling that's in force for it, on its date in this year.
+// An entry has the ruling that's in force for it, on its date in this year. A standing override
+// can take the place of a choice, and standing_promises.stet says when.
 pub spec fn ruling_is_recorded(entry: Entry, book: Book) -> Bool {
   date = entry.date else return entry.ruling is none and entry.unapproved.is_empty()
-  entry.ruling == book.ruling(entry.id, date)
-    and entry.unapproved == book.unapproved(entry.id, date)
+  has_its_ruling = if entry.since is none {
+    entry.ruling == book.ruling(entry.id, date)
+  } else {
+    entry.ruling is some(:overriding(_)) and book.ruling(entry.id, date) is none | some(:chosen)
+  }
+
+  has_its_ruling and entry.unapproved == book.unapproved(entry.id, date)
 }
 
 // A lower rank displaces a higher one only by an override that was recorded against that very
@@ -70,13 +77,25 @@ pub spec fn overrides_beat_only_what_was_approved(all: [Placement], book: Book) 
           and higher.entry.date == day
           and higher.entry.level < lower.entry.level
           and not promises.stood_aside(higher) {
-        any decision in book.decisions {
+        has_approval = any decision in book.decisions {
           is_override_for(decision, lower.entry)
             and decision.date == day
             and covers(decision, higher.entry)
         }
+
+        has_approval or has_standing_approval(lower.entry, higher.entry, day.year, book)
       }
     }
+  }
+}
+
+spec fn has_standing_approval(lower: Entry, higher: Entry, year: Int, book: Book) -> Bool {
+  opaque
+  any it in book.standing {
+    standing_promises.is_override_for(it, lower)
+      and it.first <= year <= (it.last else year)
+      and not it.skips.any(skipped => skipped == year)
+      and standing_promises.covers(it, higher)
   }
 }
 
@@ -217,10 +236,21 @@ proof fn lapse_is_the_years(
   prove own.unapproved == causes.map(rival => rival.entry)
 }
 
+proof fn standing_is_the_books(all: [Entry], own: Entry, higher: Entry, book: Book, year: Year) {
+  require standing_promises.is_kept(own, all, book.standing_in(year)) and own.since is not none
+  require all.has(higher) and standing_promises.is_above(higher, own)
+  claim has_standing_approval(own, higher, year, book)
+
+  prove any it in book.standing_in(year) {
+    standing_promises.is_override_for(it, own) and standing_promises.covers(it, higher)
+  }
+}
+
 // The promises that `settle` keeps of its entries are then true of the book's decisions.
 pub proof fn picks_are_the_books(settled: Ordo, book: Book, year: Year) {
   require is_whole(settled.placements, book, year)
   require settled.placements.all_distinct(it => it.entry.id)
+  require standing_promises.are_kept(settled.placements.map(it => it.entry), book.standing_in(year))
   claim overrides_beat_only_what_was_approved(settled.placements, book)
   claim if are_consistent(book.decisions) { lapses_are_marked(settled.placements, book) }
   claim if are_consistent(book.decisions) and promises.picks_are_carried_out(settled.placements) {
@@ -233,6 +263,16 @@ pub proof fn picks_are_the_books(settled: Ordo, book: Book, year: Year) {
     every own in all { lapse_agrees(all, decision, own.entry, book) }
   } by {
     lapse_is_the_years(all, decision, own.entry, book, year)
+  }
+
+  prove every own in all {
+    every higher in all {
+      if own.entry.since is not none and standing_promises.is_above(higher.entry, own.entry) {
+        has_standing_approval(own.entry, higher.entry, year, book)
+      }
+    }
+  } by {
+    standing_is_the_books(all.map(it => it.entry), own.entry, higher.entry, book, year)
   }
 
   // A feast never moves onto a higher rank's date, so an override only counts on its own.
