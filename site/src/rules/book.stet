@@ -2,6 +2,7 @@
 import json { Json }
 import time { Date }
 import unicode
+import ./alike { keeps_earlier_years, settle_alike }
 import ./dates { DateRule, Year }
 import ./entries { EntryId, Kind, Ruling, Source }
 import ./ranks { Rank, Rule, Standard, Words }
@@ -414,6 +415,10 @@ pub fn Book.decide(edit self, decision: Decision) -> ignorable Bool {
     }
   }
 
+  claim every year: Year {
+    if decision.ruling == :commemorated { settle_alike(old self, self, year) }
+  }
+
   // A lapsed override only gives way to another override for that day.
   claim every other in old @decisions {
     if (old self).has_lapsed(other) and not @decisions.has(other) {
@@ -461,7 +466,7 @@ pub fn Book.decide(edit self, decision: Decision) -> ignorable Bool {
     return false
   }
 
-  @decisions = @decisions.filter(other => not @replaces(decision, other)) + [@as_recorded(decision)]
+  @decisions = without(@decisions, other => @replaces(decision, other)) + [@as_recorded(decision)]
   true
 }
 
@@ -536,6 +541,10 @@ pub fn Book.decision(self, entry: EntryId, date: Date, kind: Kind) -> read Decis
 }
 
 pub fn Book.withdraw(edit self, entry: EntryId, date: Date, kind: Kind) {
+  claim every year: Year {
+    if kind == :commemoration { settle_alike(old self, self, year) }
+  }
+
   claim every other: Decision {
     @decisions.has(other)
       == (old @decisions.has(other)
@@ -544,36 +553,86 @@ pub fn Book.withdraw(edit self, entry: EntryId, date: Date, kind: Kind) {
 
   claim identical(self, Book { ..old self, decisions: @decisions })
 
-  @decisions.retain(other => not other.is_about(entry, date) or other.ruling.kind() != kind)
+  @decisions = without(@decisions, it => it.is_about(entry, date) and it.ruling.kind() == kind)
 }
 
 // Records a commemoration or an override for every year from this one. If the observance has no
 // date in this year, there's nothing to record it against.
 pub fn Book.decide_every_year(edit self, id: Int, year: Year, ruling: Lasting) {
+  claim keeps_earlier_years(old self, self, year)
+  claim every any_year: Year {
+    if ruling == :commemorated { settle_alike(old self, self, any_year) }
+  }
+
+  // It's recorded last, and an override against just what outranks it now. Of the one-year
+  // decisions, only those go that a one-year decision would replace.
+  claim every date: Date {
+    if @observances.get(id)?.when.date_in(year) == date {
+      against = if ruling == :commemorated {
+        []
+      } else {
+        (old self).rivals_above(:observance(id), date)
+      }
+
+      @standing.last() == Standing { observance: id, ruling, against, first: year }
+        and every other: Decision {
+          @decisions.has(other)
+            == (old @decisions.has(other)
+              and not (old self).replaces(Decision { entry: :observance(id), date, ruling }, other))
+        }
+    }
+  }
+
+  claim every it in old @standing {
+    it.is_for(:observance(id), ruling.kind()) or @standing.has(it)
+  }
+
+  claim identical(self, Book { ..old self, decisions: @decisions, standing: @standing })
+
   observance = @observances.get(id) else return
   date = observance.when.date_in(year) else return
   this_year = @as_recorded(Decision { entry: :observance(id), date, ruling })
   new = Standing { observance: id, ruling, against: this_year.against else [], first: year }
-  @decisions = @decisions.filter(other => not @replaces(this_year, other))
-  @standing = @standing.filter_map(it => {
-    if it.is_for(:observance(id), ruling.kind()) { it.before(year) } else { some(it) }
-  }) + [new]
+  @decisions = without(@decisions, other => @replaces(this_year, other))
+  @standing = standing.with_new(@standing, new)
 }
 
 pub fn Book.set_skipped(edit self, which: Standing, year: Year, is_skipped: Bool) {
+  claim keeps_earlier_years(old self, self, year)
+  claim only_changes_standing(which, old self, self)
+  claim if old @standing.has(which) { @standing.has(which.with_skip(year, is_skipped)) }
+
   at = @standing.find(which) else return
   @standing[at] = which.with_skip(year, is_skipped)
 }
 
 pub fn Book.end_standing(edit self, which: Standing, year: Year) {
-  @standing = @standing.filter_map(it => if it == which { it.before(year) } else { some(it) })
+  claim keeps_earlier_years(old self, self, year)
+  claim only_changes_standing(which, old self, self)
+  claim every it in @standing {
+    it == which.before(year) or (it != which and old @standing.has(it))
+  }
+
+  @standing = standing.stopped(@standing, year, it => it == which)
 }
 
-// The standing decisions that apply in this year, with nothing in them about any other.
-pub fn Book.standing_in(self, year: Year) -> List<Standing> {
-  claim if are_apart(@standing) { standing_promises.one_each(result) }
+spec fn only_changes_standing(which: Standing, was: Book, now: Book) -> Bool {
+  others_kept = every it in was.standing { it == which or now.standing.has(it) }
+  others_kept and identical(now, Book { ..was, standing: now.standing })
+}
 
-  @standing.filter(it => it.applies_in(year)).map(it => Standing { ..it, last: none, skips: [] })
+// The standing overrides that apply in this year, with nothing in them about any other.
+pub fn Book.overrides_in(self, year: Year) -> List<Standing> {
+  claim if are_apart(@standing) { standing_promises.one_each(result) }
+  claim every it: Standing {
+    result.has(it) == any whole in @standing {
+      whole.ruling is :overriding(_)
+        and whole.applies_in(year)
+        and it == Standing { ..whole, last: none, skips: [] }
+    }
+  }
+
+  standing.overrides_in(@standing, year)
 }
 
 // Everyone who has approved something, each named once.
@@ -610,11 +669,27 @@ pub fn Book.ruling(self, entry: EntryId, date: Date) -> Ruling? {
     }
   }
 
-  in_force = @decisions.filter(it => {
-    it.is_about(entry, date) and it.ruling != :commemorated and not @has_lapsed(it)
-  })
-
+  in_force = rulings_on(@decisions, entry, date).filter(it => not @has_lapsed(it))
   in_force.max_by(it => Int(it.ruling.kind()))?.ruling
+}
+
+// The entry's decisions that have a say in who gets a day.
+pub fn rulings_on(all: [Decision], entry: EntryId, date: Date) -> List<Decision> {
+  all.filter(it => it.is_about(entry, date) and it.ruling != :commemorated)
+}
+
+fn without(all: [Decision], goes: fn(Decision) -> Bool) -> List<Decision> {
+  claim every it: Decision { result.has(it) == (all.has(it) and not goes(it)) }
+  claim if are_consistent(all) { are_consistent(result) }
+  claim every date: Date {
+    every entry: EntryId {
+      if all.all(it => not goes(it) or it.date != date or it.ruling == :commemorated) {
+        identical(rulings_on(result, entry, date), rulings_on(all, entry, date))
+      }
+    }
+  }
+
+  all.filter(it => not goes(it))
 }
 
 // Whether she wants this entry commemorated if it loses its date.
@@ -623,13 +698,19 @@ pub fn Book.commemorates(self, entry: EntryId, date: Date) -> Bool {
 }
 
 pub fn Book.commemorates_every_year(self, entry: EntryId, date: Date) -> Bool {
-  year = Year.of(date.year) else return false
-  @standing.any(it => it.is_for(entry, :commemoration) and it.applies_in(year))
+  standing.commemorates(@standing, entry, Year.of(date.year) else return false)
 }
 
 // If this entry has an override, these are what outrank it and weren't approved against.
 pub fn Book.unapproved(self, entry: EntryId, date: Date) -> List<EntryId> {
-  override = @decision(entry, date, :override) else return []
+  claim every it in @decisions {
+    if are_consistent(@decisions) and it.is_about(entry, date) and it.ruling is :overriding(_) {
+      result == @uncovered_by(it).map(rival => rival.entry)
+    }
+  }
+
+  rulings = rulings_on(@decisions, entry, date)
+  override = rulings.first_where(it => it.ruling is :overriding(_)) else return []
   @uncovered_by(override).map(rival => rival.entry)
 }
 

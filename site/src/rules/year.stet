@@ -1,5 +1,6 @@
 // Lays the book's two calendars over the seasons of one year, and settles them.
 import time { Date }
+import ./alike { settle_alike }
 import ./book { Book, Observance, are_consistent }
 import ./dates { Year }
 import ./entries { Entry, EntryId }
@@ -50,7 +51,7 @@ pub fn settle_year(book: Book, year: Year) -> Ordo {
   }
 
   // The year's standing overrides hold, lapse and give way as they should.
-  claim standing_promises.are_kept(result.placements.map(it => it.entry), book.standing_in(year))
+  claim standing_promises.are_kept(result.placements.map(it => it.entry), book.overrides_in(year))
 
   // What she wants commemorated is what the book says.
   claim every it in result.placements {
@@ -69,12 +70,12 @@ pub fn settle_year(book: Book, year: Year) -> Ordo {
 
   prove standing_promises.are_kept(
     settled.placements.map(it => it.entry),
-    book.standing_in(year),
+    book.overrides_in(year),
   ) by {
     standing_promises.kept_in_any_order(
       entries_with_standing(book, days, year),
       settled.placements.map(it => it.entry),
-      book.standing_in(year),
+      book.overrides_in(year),
     )
   }
 
@@ -97,10 +98,10 @@ fn to_commemorate(book: Book, all: [Placement]) -> List<EntryId> {
 fn entries_with_standing(book: Book, days: [Date], year: Year) -> List<Entry> {
   proved require days.all_distinct(day => day) and every day in days { day.year == year }
   claim are_the_years(result, book, days, year)
-  claim standing_promises.are_kept(result, book.standing_in(year))
+  claim standing_promises.are_kept(result, book.overrides_in(year))
 
   bare = all_entries(book, days, year)
-  standing = book.standing_in(year)
+  standing = book.overrides_in(year)
   laid = standing_overrides.lay_over(bare, standing)
   prove every at, it in laid { standing_overrides.is_laid_over(it, bare[at]) }
   prove every it in laid { year_promises.ruling_is_recorded(it, book) }
@@ -146,14 +147,19 @@ spec fn are_the_years(all: [Entry], book: Book, days: [Date], year: Year) -> Boo
 fn all_entries(book: Book, days: [Date], year: Year) -> List<Entry> {
   proved require days.all_distinct(day => day) and every day in days { day.year == year }
   claim are_the_years(result, book, days, year) and every entry in result { is_bare(entry) }
+  claim identical(result, season_entries(book, days, year) + observance_entries(book, year))
 
-  of_seasons = days.map(day => season_entry(book, day, year))
+  of_seasons = season_entries(book, days, year)
   prove every i, entry in of_seasons { anchors(entry, book, days[i], year) }
   prove of_seasons.all_distinct(entry => entry.id)
   all = of_seasons + observance_entries(book, year)
   prove all.all_distinct(entry => entry.id)
   prove every entry in all { year_promises.ruling_is_recorded(entry, book) }
   all
+}
+
+fn season_entries(book: Book, days: [Date], year: Year) -> List<Entry> {
+  days.map(day => season_entry(book, day, year))
 }
 
 // The diocese's come first, so they're proposed in a tie with the parish's.
@@ -169,9 +175,25 @@ fn observance_entries(book: Book, year: Year) -> List<Entry> {
   claim result.all_distinct(entry => entry.id)
   claim promises.in_order_of_seniority(result)
 
-  var found = book.observances.map((id, observance) => observance_entry(book, id, observance, year))
-  found.sort_by(entry => Int(entry.source))
-  found
+  claim identical(result, by_source(unsorted_entries(book, year)))
+
+  by_source(unsorted_entries(book, year))
+}
+
+fn unsorted_entries(book: Book, year: Year) -> List<Entry> {
+  claim result.size == book.observances.size and every at, it in result {
+    identical(
+      it,
+      observance_entry(book, book.observances.keys()[at], book.observances.values()[at], year),
+    )
+  }
+
+  book.observances.map((id, observance) => observance_entry(book, id, observance, year))
+}
+
+fn by_source(take all: List<Entry>) -> List<Entry> {
+  all.sort_by(entry => Int(entry.source))
+  all
 }
 
 fn observance_entry(book: Book, id: Int, observance: Observance, year: Year) -> Entry {
@@ -213,4 +235,44 @@ fn season_entry(book: Book, date: Date, year: Year) -> Entry {
     ruling: book.ruling(:season(date), date),
     unapproved: book.unapproved(:season(date), date),
   }
+}
+
+// The book's edits claim that they leave a year's books alike, and so they change none of its
+// fates.
+pub proof fn alike_books_settle_alike(one: Book, other: Book, year: Year) {
+  require settle_alike(one, other, year)
+
+  // Like every claim, this says nothing of a call that panics.
+  require unsorted_entries(one, year) returns _ and unsorted_entries(other, year) returns _
+  claim settle_year(one, year).placements == settle_year(other, year).placements
+
+  days = dates.dates_of(year)
+  prove every entry: EntryId {
+    every date: Date {
+      if date.year == year {
+        one.ruling(entry, date) == other.ruling(entry, date)
+          and one.unapproved(entry, date) == other.unapproved(entry, date)
+      }
+    }
+  }
+
+  prove every day in days {
+    identical(season_entry(one, day, year), season_entry(other, day, year))
+  }
+
+  prove every id, it in one.observances {
+    identical(observance_entry(one, id, it, year), observance_entry(other, id, it, year))
+  }
+
+  unsorted = (unsorted_entries(one, year), unsorted_entries(other, year))
+  prove unsorted.0.size == unsorted.1.size
+    and every at, it in unsorted.0 { identical(it, unsorted.1[at]) }
+  prove identical(unsorted.0, unsorted.1)
+  observances = (observance_entries(one, year), observance_entries(other, year))
+  of_seasons = (season_entries(one, days, year), season_entries(other, days, year))
+  all = (all_entries(one, days, year), all_entries(other, days, year))
+  prove identical(observances.0, observances.1)
+  prove identical(of_seasons.0, of_seasons.1)
+  prove identical(all.0, all.1)
+  prove identical(entries_with_standing(one, days, year), entries_with_standing(other, days, year))
 }

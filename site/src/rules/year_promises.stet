@@ -237,11 +237,11 @@ proof fn lapse_is_the_years(
 }
 
 proof fn standing_is_the_books(all: [Entry], own: Entry, higher: Entry, book: Book, year: Year) {
-  require standing_promises.is_kept(own, all, book.standing_in(year)) and own.since is not none
+  require standing_promises.is_kept(own, all, book.overrides_in(year)) and own.since is not none
   require all.has(higher) and standing_promises.is_above(higher, own)
   claim has_standing_approval(own, higher, year, book)
 
-  prove any it in book.standing_in(year) {
+  prove any it in book.overrides_in(year) {
     standing_promises.is_override_for(it, own) and standing_promises.covers(it, higher)
   }
 }
@@ -250,7 +250,10 @@ proof fn standing_is_the_books(all: [Entry], own: Entry, higher: Entry, book: Bo
 pub proof fn picks_are_the_books(settled: Ordo, book: Book, year: Year) {
   require is_whole(settled.placements, book, year)
   require settled.placements.all_distinct(it => it.entry.id)
-  require standing_promises.are_kept(settled.placements.map(it => it.entry), book.standing_in(year))
+  require standing_promises.are_kept(
+    settled.placements.map(it => it.entry),
+    book.overrides_in(year),
+  )
   claim overrides_beat_only_what_was_approved(settled.placements, book)
   claim if are_consistent(book.decisions) { lapses_are_marked(settled.placements, book) }
   claim if are_consistent(book.decisions) and promises.picks_are_carried_out(settled.placements) {
