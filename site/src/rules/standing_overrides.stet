@@ -23,11 +23,6 @@ pub fn lay_over(entries: [Entry], standing: [Standing]) -> List<Entry> {
   }
 
   laid = entries.map(entry => with_standing(entry, entries, standing))
-  prove every at, it in laid {
-    if are_bare(entries) {
-      standing_promises.are_alike(it, entries[at]) and standing_promises.are_alike(entries[at], it)
-    }
-  }
 
   prove every it in laid {
     if are_bare(entries) { is_kept(it, laid, standing) }

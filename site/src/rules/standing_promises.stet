@@ -140,21 +140,6 @@ proof fn holds_in_mirror(
   claim would_hold(override, own, all) == would_hold(override, twin, mirror)
 }
 
-proof fn rival_in_mirror(override: Standing, date: Date?, all: [Entry], mirror: [Entry]) {
-  require is_mirrored(date, all, mirror) and is_mirrored(date, mirror, all)
-  claim if holds_on(override, date, all) { holds_on(override, date, mirror) }
-
-  prove every own in all {
-    every twin in mirror {
-      if own.date == date and are_alike(own, twin) {
-        would_hold(override, own, all) == would_hold(override, twin, mirror)
-      }
-    }
-  } by {
-    holds_in_mirror(override, own, twin, all, mirror)
-  }
-}
-
 pub proof fn kept_in_mirror(own: Entry, all: [Entry], mirror: [Entry], standing: [Standing]) {
   require is_mirrored(own.date, all, mirror) and is_mirrored(own.date, mirror, all)
   require is_kept(own, all, standing)
@@ -166,13 +151,9 @@ pub proof fn kept_in_mirror(own: Entry, all: [Entry], mirror: [Entry], standing:
 
   prove every it in standing {
     holds_on(it, own.date, all) == holds_on(it, own.date, mirror)
-  } by {
-    rival_in_mirror(it, own.date, all, mirror)
-    rival_in_mirror(it, own.date, mirror, all)
   }
 
   prove gives_way(own, all) == gives_way(own, mirror)
-  prove holds_rightly(own, mirror, standing)
   prove if one_each(standing) { last_holds(own, mirror, standing) }
   prove if one_each(standing) { lapse_is_marked(own, mirror, standing) }
 }

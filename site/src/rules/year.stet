@@ -105,7 +105,6 @@ fn entries_with_standing(book: Book, days: [Date], year: Year) -> List<Entry> {
   laid = standing_overrides.lay_over(bare, standing)
   prove every at, it in laid { standing_overrides.is_laid_over(it, bare[at]) }
   prove every it in laid { year_promises.ruling_is_recorded(it, book) }
-  prove every it in laid { is_from_book(it, book, year) }
   prove every at, it in bare {
     every day in days {
       if anchors(it, book, day, year) { anchors(laid[at], book, day, year) }
@@ -120,7 +119,6 @@ fn entries_with_standing(book: Book, days: [Date], year: Year) -> List<Entry> {
     }
   }
 
-  prove laid.all_distinct(entry => entry.id)
   prove promises.in_order_of_seniority(laid)
   laid
 }

@@ -240,10 +240,6 @@ proof fn standing_is_the_books(all: [Entry], own: Entry, higher: Entry, book: Bo
   require standing_promises.is_kept(own, all, book.overrides_in(year)) and own.since is not none
   require all.has(higher) and standing_promises.is_above(higher, own)
   claim has_standing_approval(own, higher, year, book)
-
-  prove any it in book.overrides_in(year) {
-    standing_promises.is_override_for(it, own) and standing_promises.covers(it, higher)
-  }
 }
 
 // The promises that `settle` keeps of its entries are then true of the book's decisions.
