@@ -21,14 +21,18 @@
 .name { font-weight: 600 }
 .reach { display: flex; align-items: center }
 .reach input { width: 3.2rem; text-align: end; color: inherit }
+.places { display: flex; align-items: center }
+.places span { display: none }
+.places select { width: 4rem }
 
-.guide { --column-width: 15rem; color: var(--muted-foreground) }
+.guide { --column-width: 12rem; color: var(--muted-foreground) }
 .guide b { color: var(--foreground) }
 
-@media (max-width: 70rem) {
+@media (max-width: 75rem) {
   .captions { display: none }
   .fields { grid-template-columns: 1.5rem minmax(0, 1fr) 5.5rem }
   .name { grid-column: span 2 }
   .fields select { grid-column: 2 }
-  .fields .admits { grid-column: 3 }
+  .places { grid-column: 2 / -1 }
+  .places span { display: inline; padding-inline-start: 0.7rem }
 }

@@ -17,7 +17,7 @@ pub view RanksScreen() {
   <Summary/>
   <div class="fields captions" aria-hidden="true">
     <span></span><span>"Rank"</span><span>"Rule"</span><span>"Reach"</span><span>"Landing"</span>
-    <span>"Admits"</span>
+    <span>"Commemorations"</span>
   </div>
   <Sortable
     class="ranks"
@@ -82,14 +82,17 @@ view RankFields(rank: Rank) {
     >
       for landing in Landing.all { <option value={landing.name}>{landing.label}</option> }
     </select>
-    <select
-      class="admits"
-      aria-label="Commemorations that {rank.name} admits"
-      value={rank.places()}
-      on.change={update(Rank { ..rank, admits: value })}
-    >
-      for places in 0..=3 { <option value="{places}">"{places}"</option> }
-    </select>
+    <span class="places">
+      <span aria-hidden="true">"Commemorations"</span>
+      <select
+        class="admits"
+        aria-label="Commemorations that {rank.name} admits"
+        value={rank.places()}
+        on.change={update(Rank { ..rank, admits: value })}
+      >
+        for places in 0..=3 { <option value="{places}">"{places}"</option> }
+      </select>
+    </span>
     if state.book.can_remove_rank(rank.id) {
       <button class="ghost icon" aria-label="Remove {rank.name}" on.click={remove(rank.id)}>
         <Icon name={icons.x}/>
@@ -131,8 +134,8 @@ view Guide() {
       " says whether a moved feast may take this rank's day. Everything on that date has to allow it, and rank below the feast."
     </p>
     <p>
-      <b>"Admits"</b>
-      " is how many commemorations may stand beside a celebration of this rank, on whichever day it's kept."
+      <b>"Commemorations"</b>
+      " is how many observances that lost the day may be named beside a celebration of this rank."
     </p>
   </section>
 }
