@@ -247,3 +247,23 @@ test "a day of the season can't have a standing override" {
   tab.click("Override for 20th Sunday of Ordinary Time")
   expect tab.is_visible("Record the override") and not tab.is_visible("Every year from this one")
 }
+
+test "two tabs keep each other's standing decisions, and offer their approvers" {
+  set_time_limit(120s)
+  tab = open_2027()
+  other = open_tab("/?screen=questions")
+  override(tab, harvest, 3, "October")
+  open_day(tab, 17, "November")
+  tab.click("Override for {hilda}")
+  other.click("Not this year")
+  tab.type("Approved by", "past")
+  expect tab.texts(css("[role=listbox] [role=option]")) == ["The pastor"]
+  tab.click("Cancel")
+  tab.click("Commemorate {hilda} every year from this one")
+  expect listed(other) == [
+    "Override for {harvest}",
+    "Every year from 2027, {approval} Skipped in 2027.",
+    "Commemoration of {hilda}",
+    "Every year from 2027.",
+  ]
+}
