@@ -261,6 +261,28 @@ test "after any edits, each year is as its diary says" (edits: List<Edit>) {
   expect Book.from_backup(json.encode(office.book)) == office.book
 }
 
+test "no fate changes when a standing commemoration is skipped or ended, or a rank admits more" (
+  edits: List<Edit>,
+  when: When,
+  rank: Standard,
+  places: Places,
+) {
+  set_time_limit(240s)
+  var office = crowded_office()
+  for step in edits { office.apply(step) }
+  before = years.map(year => fates(settle_year(office.book, year)))
+  office.apply(:admit(rank, places))
+  for at, it in office.book.standing.filter(it => it.ruling == :commemorated) {
+    if at % 2 == 0 {
+      office.book.set_skipped(it, years[when], true)
+    } else {
+      office.book.end_standing(it, years[when])
+    }
+  }
+
+  expect years.map(year => fates(settle_year(office.book, year))) == before
+}
+
 test "a standing decision changes no earlier year, and a commemoration no fate" (
   edits: List<Edit>,
   pick: u8,
