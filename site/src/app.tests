@@ -64,7 +64,7 @@ const places_to_type: List<(Text, List<Text>, Text)> = [
   (
     "collisions",
     ["Review 3 October", "Override for Harvest Thanksgiving"],
-    "label + label > input",
+    "label + label > input:not([type=checkbox])",
   ),
 ]
 

@@ -694,13 +694,17 @@ fn without(all: [Decision], goes: fn(Decision) -> Bool) -> List<Decision> {
 
 // Whether she wants this entry commemorated if it loses its date.
 pub fn Book.commemorates(self, entry: EntryId, date: Date) -> Bool {
-  spec is_recorded = any it in @decisions { it.is_about(entry, date) and it.ruling == :commemorated }
-  claim result == (is_recorded or any it in @standing {
-    it.ruling == :commemorated
-      and entry == :observance(it.observance)
-      and Year.of(date.year) is some(year)
-      and it.applies_in(year)
-  })
+  spec is_recorded = any it in @decisions {
+    it.is_about(entry, date) and it.ruling == :commemorated
+  }
+
+  claim result
+    == (is_recorded or any it in @standing {
+      it.ruling == :commemorated
+        and entry == :observance(it.observance)
+        and Year.of(date.year) is some(year)
+        and it.applies_in(year)
+    })
 
   @decision(entry, date, :commemoration) is not none or @commemorates_every_year(entry, date)
 }
