@@ -55,9 +55,11 @@ pub view Provenance(principal: Placement) {
 
 // The commemorations that go under a day's celebration.
 pub view Also(date: Date) {
-  for it in state.commemorated key it.entry.id {
-    if it.entry.date == date { <span class="also">"Also: {it.entry.name}"</span> }
-  }
+  <AlsoNamed commemorated={state.commemorated.filter(it => it.entry.date == date)}/>
+}
+
+pub view AlsoNamed(commemorated: [Placement]) {
+  for it in commemorated key it.entry.id { <span class="also">"Also: {it.entry.name}"</span> }
 }
 
 // A date as a leaf from a tear-off calendar.

@@ -1,14 +1,16 @@
 // The year as it goes on paper. The pastor's questions start a sheet of their own.
 import icons { Icon }
-import time
+import time { Date }
 import ../rules/dates { long_date, month_name, short_date, weekday_of }
 import ../rules/ordo { Placement }
-import ../rules/reasons
+import ../rules/printout { Day, Line }
+import ../rules/questions { Question }
 import ../state
-import ./parts { Also, Heading, Swatch, YearPicker }
+import ./parts { AlsoNamed, Heading, Swatch, YearPicker }
 
 pub view PrintScreen() {
   var has_weekdays = false
+  live printed = printout.civil_year(state.settled)
 
   <Heading title="Print" intro="This is what goes on paper."><YearPicker/></Heading>
   <div class="row controls">
@@ -19,24 +21,22 @@ pub view PrintScreen() {
   </div>
   <article class="paper light">
     <Title words="The Calendar for {state.year}"/>
-    if state.open_cases > 0 {
+    if not @printed.open_cases.is_empty() {
       <p class="draft">
-        "Draft: {state.open_cases.with_noun("optional case is", "optional cases are")} still to be settled."
+        "Draft: {@printed.open_cases.size.with_noun("optional case is", "optional cases are")} still to be settled."
       </p>
     }
     <div class="two-columns">
-      for month in 1..=12 { <Month month={month} has_weekdays={@has_weekdays}/> }
+      for first in @printed.months() key first.month {
+        <Month first={first} days={@printed.days} has_weekdays={@has_weekdays}/>
+      }
     </div>
-    <Appendix id="moved" title="Moved" items={state.ordo.placements.filter(it => it.is_moved())}/>
-    <Appendix
-      id="overrides"
-      title="Overrides"
-      items={state.ordo.placements.filter(it => it.fate == :kept and it.entry.is_overriding())}
-    />
-    <Appendix id="commemorations" title="Commemorations" items={state.commemorated}/>
-    <Appendix id="omitted" title="Omitted" items={state.omitted}/>
+    <Appendix id="moved" title="Moved" lines={@printed.moved}/>
+    <Appendix id="overrides" title="Overrides" lines={@printed.overrides}/>
+    <Appendix id="commemorations" title="Commemorations" lines={@printed.commemorations}/>
+    <Appendix id="omitted" title="Omitted" lines={@printed.omitted}/>
   </article>
-  <PastorsSheet/>
+  <PastorsSheet asked={@printed.questions}/>
 }
 
 view Title(words: Str) {
@@ -46,23 +46,22 @@ view Title(words: Str) {
   </header>
 }
 
-view Month(month: time.Month, has_weekdays: Bool) {
+view Month(first: Date, days: [Day], has_weekdays: Bool) {
   <div class="month">
-    <h3>{month_name(month)}</h3>
+    <h3>{month_name(first.month)}</h3>
     <ol>
-      for date in state.ordo.days.filter(day => day.month == month) key date {
-        principal = state.ordo.principal(date) else continue
-        entry = principal.entry
-        has_commemoration = state.commemorated.any(it => it.entry.date == date)
-        if entry.is_plain_weekday and not has_weekdays and not has_commemoration { continue }
+      for day in days.filter(it => it.date.year_month() == first.year_month()) {
+        date = day.date
+        entry = day.principal.entry
+        if entry.is_plain_weekday and not has_weekdays and day.commemorated.is_empty() { continue }
         <li class.sunday={weekday_of(date) == :sunday} class.parish={entry.source == :parish}>
           <span class="day">"{weekday_of(date).label.first_bytes(3)} {date.day}"</span>
           <Swatch color={entry.color}/>
           <span>
             <span class="name">{entry.name}</span>
             " "
-            <small>{remarks(principal)}</small>
-            <Also date={date}/>
+            <small>{remarks(day.principal)}</small>
+            <AlsoNamed commemorated={day.commemorated}/>
           </span>
         </li>
       }
@@ -84,27 +83,27 @@ fn remarks(principal: Placement) -> Text {
   parts.join(", ")
 }
 
-view Appendix(id: HtmlName, title: Str, items: [Placement]) {
+view Appendix(id: HtmlName, title: Str, lines: [Line]) {
   <h3>{title}</h3>
-  if items.is_empty() { <p class="muted">"None this year."</p> }
+  if lines.is_empty() { <p class="muted">"None this year."</p> }
   <ul id={id} class="appendix">
-    for item in items.sorted_by(it => it.entry.date?.day_number() else 0) key item.entry.id {
+    for at, line in lines key at {
       <li>
         <span class="day">
-          if item.entry.date is some(date) { "{short_date(date)}" }
+          if line.date is some(date) { "{short_date(date)}" }
         </span>
-        <span><b>{item.entry.name}</b>". {reasons.explain(state.ordo, item)}"</span>
+        <span><b>{line.name}</b>". {line.reason}"</span>
       </li>
     }
   </ul>
 }
 
-view PastorsSheet() {
-  if state.open_questions.is_empty() { return }
+view PastorsSheet(asked: [Question]) {
+  if asked.is_empty() { return }
   <article class="paper light questions">
     <Title words="Questions for the Pastor, {state.year}"/>
     <ol>
-      for question in state.open_questions key (question.text, question.date) {
+      for at, question in asked key at {
         <li>
           if question.date is some(date) { <b>"{long_date(date)}. "</b> }
           {question.text}
