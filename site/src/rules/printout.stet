@@ -4,10 +4,12 @@ import ./book { Book }
 import ./cases { Case }
 import ./commemorations
 import ./dates { Year }
+import ./entries { Entry }
 import ./ordo { Ordo, Placement }
 import ./questions { Question }
 import ./reasons
 import ./report
+import ./seasons { start_of_advent }
 import ./year { settle_year }
 
 // A civil year as the other screens have it.
@@ -25,8 +27,10 @@ pub data Day { key date: Date, principal: Placement, commemorated: List<Placemen
 // A line of one of the lists that follow the months.
 pub data Line { date: Date?, name: Text, reason: Text }
 
-// `open_cases` has the date of each one.
+// A church's year starts in `earlier_year`, and a civil one has none. `open_cases` has the date of
+// each one.
 pub data Printout {
+  earlier_year: Year? = none,
   days: List<Day>,
   moved: List<Line>,
   overrides: List<Line>,
@@ -38,21 +42,70 @@ pub data Printout {
 
 // The first day that's printed of each month.
 pub fn Printout.months(self) -> List<Date> {
-  @days.map(it => it.date).filter(date => date.day == 1)
+  @days.map(it => it.date).filter(date => date.day == 1 or date == @days[0].date)
 }
 
-pub fn civil_year(settled: Settled) -> Printout {
-  ordo = settled.ordo
+pub fn of_year(book: Book, shown: Settled, from_advent: Bool) -> Printout {
+  if from_advent and Year.of(shown.year - 1) is some(earlier) {
+    church_year(book, Settled(book, earlier), shown)
+  } else {
+    part_of(book, shown, :whole)
+  }
+}
+
+fn church_year(book: Book, earlier: Settled, shown: Settled) -> Printout {
+  (start, rest) = (part_of(book, earlier, :from_advent), part_of(book, shown, :before_advent))
+  Printout {
+    earlier_year: earlier.year,
+    days: start.days + rest.days,
+    moved: by_date(start.moved + rest.moved),
+    overrides: by_date(start.overrides + rest.overrides),
+    commemorations: by_date(start.commemorations + rest.commemorations),
+    omitted: by_date(start.omitted + rest.omitted),
+    questions: in_order(start.questions + rest.questions),
+    open_cases: start.open_cases + rest.open_cases,
+  }
+}
+
+// How much of a civil year is printed.
+type Part = whole | before_advent | from_advent
+
+fn Part.has(self, date: Date, year: Year) -> Bool {
+  match self {
+    :whole => true
+    :before_advent => date < start_of_advent(year)
+    :from_advent => date >= start_of_advent(year)
+  }
+}
+
+// A feast that moves across the start of Advent belongs to both parts.
+fn Part.lists(self, placement: Placement, book: Book, year: Year) -> Bool {
+  @has(placement.entry.date else missed_date(placement.entry, book, year), year)
+    or (placement.day() is some(day) and @has(day, year))
+}
+
+// Roughly when an observance with no date would have been. It has either run past the end of
+// December, or needs 29 February.
+fn missed_date(entry: Entry, book: Book, year: Year) -> Date {
+  is_too_late = entry.id is :observance(id)
+    and book.observances.get(id)?.when is some(:on_or_after(_, start))
+    and start.month == 12
+  if is_too_late { dates.date(year, 12, 31) } else { dates.date(year, 2, 28) }
+}
+
+fn part_of(book: Book, settled: Settled, part: Part) -> Printout {
+  (year, ordo) = (settled.year, settled.ordo)
   commemorated = commemorations.of_year(ordo)
   overrides = ordo.placements.filter(it => it.fate == :kept and it.entry.is_overriding())
+  open_cases = settled.cases.filter(it => not it.is_settled()).map(it => it.date)
   Printout {
-    days: ordo.days.map(date => day_of(ordo, commemorated, date)),
-    moved: lines(ordo, ordo.placements.filter(it => it.is_moved())),
-    overrides: lines(ordo, overrides),
-    commemorations: lines(ordo, commemorated),
-    omitted: lines(ordo, report.omitted(ordo)),
-    questions: settled.questions.filter(it => it.answer is none),
-    open_cases: settled.cases.filter(it => not it.is_settled()).map(it => it.date),
+    days: ordo.days.filter(it => part.has(it, year)).map(date => day_of(ordo, commemorated, date)),
+    moved: lines(book, settled, part, ordo.placements.filter(it => it.is_moved())),
+    overrides: lines(book, settled, part, overrides),
+    commemorations: lines(book, settled, part, commemorated),
+    omitted: lines(book, settled, part, report.omitted(ordo)),
+    questions: settled.questions.filter_map(it => on_sheet(book, settled, part, it)),
+    open_cases: open_cases.filter(it => part.has(it, year)),
   }
 }
 
@@ -61,13 +114,47 @@ fn day_of(ordo: Ordo, commemorated: [Placement], date: Date) -> Day {
   Day { date, principal, commemorated: commemorated.filter(it => it.entry.date == date) }
 }
 
-fn lines(ordo: Ordo, items: [Placement]) -> List<Line> {
-  by_date(items.map(it => {
-    Line { date: it.entry.date, name: it.entry.name, reason: reasons.explain(ordo, it) }
+fn lines(book: Book, settled: Settled, part: Part, all: [Placement]) -> List<Line> {
+  by_date(all.filter(it => part.lists(it, book, settled.year)).map(it => {
+    Line { date: it.entry.date, name: it.entry.name, reason: reasons.explain(settled.ordo, it) }
   }))
 }
 
 fn by_date(take all: List<Line>) -> List<Line> {
   all.sort_by(it => it.date?.day_number() else 0)
+  all
+}
+
+// The civil year's questions are sifted, and not raised again, since an answer goes with their
+// words.
+fn on_sheet(book: Book, settled: Settled, part: Part, question: Question) -> Question? {
+  if question.answer is not none { return none }
+  if part == :whole or (not question.is_own and is_raised_in(book, settled, part, question)) {
+    return question
+  }
+
+  // She may have asked in the very words that the other part raises, so it's the book that says
+  // which are hers.
+  is_hers =
+    book.notes.any(it => it.is_own and it.year == settled.year and it.question == question.text)
+  if is_hers and part == :before_advent {
+    Question { text: question.text, is_own: true }
+  } else {
+    none
+  }
+}
+
+// A question with no date is about the loss of an observance that has none.
+fn is_raised_in(book: Book, settled: Settled, part: Part, question: Question) -> Bool {
+  if question.date is some(date) { return part.has(date, settled.year) }
+  settled.ordo.placements.any(it => {
+    it.entry.date is none
+      and part.lists(it, book, settled.year)
+      and questions.about_loss(settled.ordo, it)?.text == question.text
+  })
+}
+
+fn in_order(take all: List<Question>) -> List<Question> {
+  all.sort_by(it => (it.is_own, it.date?.day_number() else 0))
   all
 }

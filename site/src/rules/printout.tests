@@ -1,8 +1,15 @@
 import ./books { parish_with, rule_on }
 import ./dates { date }
+import ./ranks { Words }
 
 fn named(all: [Line]) -> List<Text> {
-  all.map(it => "{it.date.map(dates.short_date) else "No date"}: {it.name}")
+  all.map(it => if it.date is some(day) { "{day}: {it.name}" } else { it.name })
+}
+
+fn from_advent(book: Book, year: Year) -> Printout { of_year(book, Settled(book, year), true) }
+
+fn asked(book: Book, year: Year) -> List<Text> {
+  from_advent(book, year).questions.map(it => it.text)
 }
 
 test "a civil year has all its days, and its lists in order of date" {
@@ -14,11 +21,86 @@ test "a civil year has all its days, and its lists in order of date" {
   ])
 
   rule_on(edit book, 1, :commemorated)
-  printed = civil_year(Settled(book, 2027))
+  printed = of_year(book, Settled(book, 2027), false)
   expect printed.days.size == 365 and printed.months().size == 12
-  expect named(printed.omitted)
-    == ["No date: Leap Day", "Sun 7 Feb: Founder", "Sun 12 Dec: Carol Service"]
-  expect named(printed.commemorations) == ["Sun 7 Feb: Patron"]
+  expect named(printed.omitted) == ["Leap Day", "2027-02-07: Founder", "2027-12-12: Carol Service"]
+  expect named(printed.commemorations) == ["2027-02-07: Patron"]
   expect printed.days.filter(it => not it.commemorated.is_empty()).map(it => it.date)
     == [date(2027, 2, 7)]
+}
+
+test "a church's year runs from Advent to Advent, however early or late that is" {
+  (year, first, last, months) = each(
+    (1584, "1583-11-27", "1584-12-01", 14),
+    (1970, "1969-11-30", "1970-11-28", 13),
+    (2023, "2022-11-27", "2023-12-02", 14),
+    (2024, "2023-12-03", "2024-11-30", 12),
+    (2025, "2024-12-01", "2025-11-29", 12),
+    (9999, "9998-11-29", "9999-11-27", 13),
+  )
+  printed = from_advent(Book(), Year(year))
+  expect printed.days.first()?.date == Date.parse(first)
+  expect printed.days.last()?.date == Date.parse(last)
+  expect printed.days[0].principal.entry.name == "1st Sunday of Advent"
+  expect printed.months().size == months
+}
+
+test "1583 has no year before it, so its civil year is printed" {
+  expect from_advent(Book(), 1583) == of_year(Book(), Settled(Book(), 1583), false)
+}
+
+test "a feast that moves across the start of Advent is listed on both sides" {
+  book = parish_with([
+    "Patron,27 November,Solemnity,",
+    "Founder,27 November,Local solemnity,later",
+    "Dedication,28 November,Local solemnity,earlier",
+  ])
+
+  both: List<Text> = ["2027-11-27: Founder", "2027-11-28: Dedication"]
+  (before, after) = (from_advent(book, 2027), from_advent(book, 2028))
+  expect named(before.moved).filter(it => it.starts_with("2027")) == both
+  expect named(after.moved).filter(it => it.starts_with("2027")) == both
+  expect before.days.last_where(it => it.principal.is_moved())?.date == date(2027, 11, 26)
+  expect after.days.first_where(it => it.principal.is_moved())?.date == date(2027, 11, 29)
+}
+
+test "an observance with no date is omitted from the church's year that it would have been in" {
+  book = parish_with([
+    "Leap Day,29 February,Local memorial,",
+    "Year's End,Sunday on or after 30 December,Solemnity,",
+  ])
+
+  // 2028 is the leap year. 2026 and 2027 have no Sunday as late as 30 December.
+  expect named(from_advent(book, 2027).omitted) == ["Year's End", "Leap Day"]
+  expect named(from_advent(book, 2028).omitted) == ["Year's End"]
+  expect named(from_advent(book, 2029).omitted) == ["Leap Day", "2028-12-31: The Holy Family"]
+  loss = "is omitted. Its date doesn't occur this year. Should it be kept in some way?"
+  expect asked(book, 2027) == ["Year's End {loss}", "Leap Day {loss}"]
+  expect asked(book, 2028) == ["Year's End {loss}"]
+  expect asked(book, 2029) == ["Leap Day {loss}"]
+}
+
+test "a question keeps the words of its civil year, and so its answer" {
+  var book = parish_with([
+    "Patron,13 June,Memorial,",
+    "Patron,13 December,Memorial,",
+    "Jubilee,13 June,Solemnity,",
+    "Jubilee,13 December,Solemnity,",
+  ])
+
+  loss = "Patron is omitted. Outranked by Jubilee (Solemnity). Should it be kept in some way?"
+  expect asked(book, 2029) == ["{loss} (13 December)", "{loss} (13 June)"]
+  book.answer(2029, "{loss} (13 December)", "No")
+  expect asked(book, 2029).size == 2
+  book.answer(2028, "{loss} (13 December)", "No")
+  expect asked(book, 2029) == ["{loss} (13 June)"]
+}
+
+test "her own question is on its year's sheet, even in the words of one that's raised in Advent" {
+  var book = parish_with(["Carol Service,12 December,Local memorial,"])
+  expect asked(book, 2027).is_empty()
+  words = Words(asked(book, 2028)[0])
+  book.ask(2027, words)
+  expect from_advent(book, 2027).questions == [Question { text: words, is_own: true }]
+  expect from_advent(book, 2028).questions == [Question { text: words, date: date(2027, 12, 12) }]
 }

@@ -163,7 +163,7 @@ fn about_lapse(ordo: Ordo, entry: Entry, unapproved: [EntryId]) -> Question? {
   Question { text, date: entry.date }
 }
 
-fn about_loss(ordo: Ordo, placement: Placement) -> Question? {
+pub fn about_loss(ordo: Ordo, placement: Placement) -> Question? {
   claim if ordo.placements.has(placement) { (result is not none) == is_a_loss(placement, ordo) }
 
   // The diocese's memorials give way every year, but the parish will notice the loss of its own.

@@ -21,7 +21,7 @@ pub fn season_day(day: Date, year: Year) -> SeasonDay {
   claim if day.weekday() == 7 { result.rank is not :weekday | :major_weekday }
 
   from_easter = time.days_between(easter(year), day)
-  from_advent = time.days_between(sunday_from(year, 11, 27), day)
+  from_advent = time.days_between(start_of_advent(year), day)
   from_baptism = time.days_between(sunday_from(year, 1, 7), day)
   if day_counted_from_easter(from_easter) is some(named) { return named }
 
@@ -42,6 +42,8 @@ pub fn season_day(day: Date, year: Year) -> SeasonDay {
     christmas_octave(day)
   }
 }
+
+pub fn start_of_advent(year: Year) -> Date { sunday_from(year, 11, 27) }
 
 fn day_counted_from_easter(offset: Int) -> SeasonDay? {
   match offset {

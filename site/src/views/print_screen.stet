@@ -10,7 +10,7 @@ import ./parts { AlsoNamed, Heading, Swatch, YearPicker }
 
 pub view PrintScreen() {
   var has_weekdays = false
-  live printed = printout.civil_year(state.settled)
+  live printed = printout.of_year(state.book, state.settled, false)
 
   <Heading title="Print" intro="This is what goes on paper."><YearPicker/></Heading>
   <div class="row controls">
