@@ -23,6 +23,7 @@ small { display: inline-block; font-style: italic; color: #655d53 }
 
 .day { flex: none; width: 3.1rem }
 .appendix .day { width: 5.4rem }
+.with-years .day { width: 7.8rem }
 .sunday .day { color: #9b2335; font-weight: 700 }
 .parish .name { font-weight: 700 }
 

@@ -1,42 +1,77 @@
 // The year as it goes on paper. The pastor's questions start a sheet of their own.
 import icons { Icon }
+import storage
 import time { Date }
-import ../rules/dates { long_date, month_name, short_date, weekday_of }
+import ../rules/dates { Year, long_date, month_name, short_date, weekday_of }
 import ../rules/ordo { Placement }
-import ../rules/printout { Day, Line }
+import ../rules/printout { Day, Line, Printout }
 import ../rules/questions { Question }
 import ../state
 import ./parts { AlsoNamed, Heading, Swatch, YearPicker }
 
+// It's kept apart from the book, so neither a backup nor undo has it.
+live from_advent = storage.slot("from_advent", false)
+
 pub view PrintScreen() {
   var has_weekdays = false
-  live printed = printout.of_year(state.book, state.settled, false)
+  live printed = printout.of_year(state.book, state.settled, @from_advent.value)
+  live has_years = @printed.earlier_year is not none
+  live years = if @printed.earlier_year is some(it) { "{it}–{state.year}" } else { "{state.year}" }
 
   <Heading title="Print" intro="This is what goes on paper."><YearPicker/></Heading>
   <div class="row controls">
     <label><input type="checkbox" checked={edit @has_weekdays}/>"Include plain weekdays"</label>
+    <label>
+      <input
+        type="checkbox"
+        checked={@from_advent.value}
+        disabled={Year.of(state.year - 1) is none}
+        on.change={@from_advent.set(checked)}
+      />
+      "From Advent to Advent"
+    </label>
     <button class="primary end" on.click={Window.print()}>
       <Icon name={icons.printer}/>"Print the year"
     </button>
   </div>
   <article class="paper light">
-    <Title words="The Calendar for {state.year}"/>
-    if not @printed.open_cases.is_empty() {
-      <p class="draft">
-        "Draft: {@printed.open_cases.size.with_noun("optional case is", "optional cases are")} still to be settled."
-      </p>
-    }
+    <Title words="The Calendar for {@years}"/>
+    if not @printed.open_cases.is_empty() { <p class="draft">{draft_words(@printed)}</p> }
     <div class="two-columns">
-      for first in @printed.months() key first.month {
-        <Month first={first} days={@printed.days} has_weekdays={@has_weekdays}/>
+      for first in @printed.months() key first {
+        <Month
+          first={first}
+          days={@printed.days}
+          has_weekdays={@has_weekdays}
+          has_years={@has_years}
+        />
       }
     </div>
-    <Appendix id="moved" title="Moved" lines={@printed.moved}/>
-    <Appendix id="overrides" title="Overrides" lines={@printed.overrides}/>
-    <Appendix id="commemorations" title="Commemorations" lines={@printed.commemorations}/>
-    <Appendix id="omitted" title="Omitted" lines={@printed.omitted}/>
+    <Appendix id="moved" title="Moved" lines={@printed.moved} has_years={@has_years}/>
+    <Appendix id="overrides" title="Overrides" lines={@printed.overrides} has_years={@has_years}/>
+    <Appendix
+      id="commemorations"
+      title="Commemorations"
+      lines={@printed.commemorations}
+      has_years={@has_years}
+    />
+    <Appendix id="omitted" title="Omitted" lines={@printed.omitted} has_years={@has_years}/>
   </article>
-  <PastorsSheet asked={@printed.questions}/>
+  <PastorsSheet asked={@printed.questions} years={@years} has_years={@has_years}/>
+}
+
+fn draft_words(printed: Printout) -> Text {
+  count = printed.open_cases.size.with_noun("optional case is", "optional cases are")
+  earlier = printed.open_cases.count(date => date.year == printed.earlier_year)
+  if earlier > 0 and printed.earlier_year is some(year) {
+    "Draft: {count} still to be settled ({earlier} of them in {year})."
+  } else {
+    "Draft: {count} still to be settled."
+  }
+}
+
+fn with_year(words: Str, date: Date, has_years: Bool) -> Text {
+  if has_years { "{words} {date.year}" } else { words }
 }
 
 view Title(words: Str) {
@@ -46,9 +81,9 @@ view Title(words: Str) {
   </header>
 }
 
-view Month(first: Date, days: [Day], has_weekdays: Bool) {
+view Month(first: Date, days: [Day], has_weekdays: Bool, has_years: Bool) {
   <div class="month">
-    <h3>{month_name(first.month)}</h3>
+    <h3>{with_year(month_name(first.month), first, has_years)}</h3>
     <ol>
       for day in days.filter(it => it.date.year_month() == first.year_month()) {
         date = day.date
@@ -83,14 +118,14 @@ fn remarks(principal: Placement) -> Text {
   parts.join(", ")
 }
 
-view Appendix(id: HtmlName, title: Str, lines: [Line]) {
+view Appendix(id: HtmlName, title: Str, lines: [Line], has_years: Bool) {
   <h3>{title}</h3>
   if lines.is_empty() { <p class="muted">"None this year."</p> }
-  <ul id={id} class="appendix">
+  <ul id={id} class="appendix" class.with-years={has_years}>
     for at, line in lines key at {
       <li>
         <span class="day">
-          if line.date is some(date) { "{short_date(date)}" }
+          if line.date is some(date) { "{with_year(short_date(date), date, has_years)}" }
         </span>
         <span><b>{line.name}</b>". {line.reason}"</span>
       </li>
@@ -98,14 +133,16 @@ view Appendix(id: HtmlName, title: Str, lines: [Line]) {
   </ul>
 }
 
-view PastorsSheet(asked: [Question]) {
+view PastorsSheet(asked: [Question], years: Str, has_years: Bool) {
   if asked.is_empty() { return }
   <article class="paper light questions">
-    <Title words="Questions for the Pastor, {state.year}"/>
+    <Title words="Questions for the Pastor, {years}"/>
     <ol>
       for at, question in asked key at {
         <li>
-          if question.date is some(date) { <b>"{long_date(date)}. "</b> }
+          if question.date is some(date) {
+            <b>"{with_year(long_date(date), date, has_years)}. "</b>
+          }
           {question.text}
         </li>
       }
