@@ -1,3 +1,4 @@
+.controls { column-gap: 1.25rem }
 .paper { font: 0.92rem/1.35 var(--font-heading); color: #1c1814; overflow-wrap: anywhere }
 
 .title { display: block; margin-bottom: 1.25rem; padding-bottom: 0.9rem; border-bottom: 3px double #9b2335; text-align: center }
