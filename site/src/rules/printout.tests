@@ -1,6 +1,7 @@
-import ./books { parish_with, rule_on }
-import ./dates { date }
-import ./ranks { Words }
+import ./book { Observance }
+import ./books { approval, parish_with, rule_from, rule_on }
+import ./dates { DateRule, MonthDay, date }
+import ./ranks { Rule, Standard, Words }
 
 fn named(all: [Line]) -> List<Text> {
   all.map(it => if it.date is some(day) { "{day}: {it.name}" } else { it.name })
@@ -103,4 +104,82 @@ test "her own question is on its year's sheet, even in the words of one that's r
   book.ask(2027, words)
   expect from_advent(book, 2027).questions == [Question { text: words, is_own: true }]
   expect from_advent(book, 2028).questions == [Question { text: words, date: date(2027, 12, 12) }]
+}
+
+// The drawn feasts crowd around the start of Advent, from 25 November to 4 December.
+type When = near_advent(Offset) | leap_day | years_end
+type Offset = Int where 0 <= it <= 9
+type Decided = nothing | commemorated | overriding
+data Feast { when: When, rank: Standard, rule: Rule?, decided: Decided, is_namesake: Bool }
+type Shown = Int where 1584 <= it <= 9998
+
+fn book_of(feasts: [Feast], since: Year) -> Book {
+  var drawn = Book()
+  for at, feast in feasts {
+    when: DateRule = match feast.when {
+      :near_advent(n) if n < 6 => :fixed(MonthDay { month: 11, day: 25 + n })
+      :near_advent(n) => :fixed(MonthDay { month: 12, day: n - 5 })
+      :leap_day => :fixed(MonthDay { month: 2, day: 29 })
+      :years_end => :on_or_after(:sunday, MonthDay { month: 12, day: 29 })
+    }
+
+    drawn.save_observance(none, Observance {
+      name: if feast.is_namesake { "Patron" } else { "Saint {at}" },
+      calendar: :parish,
+      when,
+      rank_id: feast.rank.id(),
+      color: :red,
+      own_rule: feast.rule,
+    })
+
+    match feast.decided {
+      :nothing => {}
+      :commemorated => rule_from(edit drawn, at, since, :commemorated)
+      :overriding => rule_from(edit drawn, at, since, :overriding(approval))
+    }
+  }
+
+  drawn
+}
+
+// This is what she did by hand: print two civil years, and cut each at its 1st Sunday of Advent.
+test "a church's year is two civil printouts, cut together" (feasts: List<Feast>, year: Shown) {
+  book = book_of(feasts, year - 1)
+  one = of_year(book, Settled(book, year - 1), false)
+  two = of_year(book, Settled(book, year), false)
+  (first, next) = (advent_by_name(year - 1), advent_by_name(year))
+  printed = from_advent(book, year)
+  expect printed.days == (one.days + two.days).filter(it => first <= it.date < next)
+  expect printed.open_cases == (one.open_cases + two.open_cases).filter(it => first <= it < next)
+  expect printed.overrides == cut(one.overrides + two.overrides, first, next)
+  expect printed.commemorations == cut(one.commemorations + two.commemorations, first, next)
+  expect printed.omitted.filter(it => it.date is not none)
+    == cut(one.omitted + two.omitted, first, next)
+  expect printed.questions.filter(it => it.date is not none)
+    == (one.questions + two.questions).filter(it => it.date is some(day) and first <= day < next)
+
+  arrivals = printed.days.map(it => it.principal).filter(it => it.is_moved())
+  expect printed.moved == (one.moved + two.moved).filter(line => {
+    line.date is some(day)
+      and (first <= day < next or arrivals.any(it => {
+        it.entry.date == day
+          and line.reason.contains("Moved to {dates.long_date(it.day() else day)}")
+      }))
+  })
+
+  // Nothing of a civil year falls between its two church's years, even if it has no date.
+  following = from_advent(book, year + 1)
+  expect printed.days.last()?.date.plus_days(1) == following.days[0].date
+  expect two.omitted.all(it => printed.omitted.has(it) or following.omitted.has(it))
+  expect two.questions.all(it => printed.questions.has(it) or following.questions.has(it))
+}
+
+fn advent_by_name(year: Year) -> Date {
+  dates.dates_of(year)
+      .first_where(it => seasons.season_day(it, year).name == "1st Sunday of Advent")
+    else panic("every year has an Advent")
+}
+
+fn cut(all: [Line], first: Date, next: Date) -> List<Line> {
+  all.filter(it => it.date is some(day) and first <= day < next)
 }
