@@ -40,7 +40,14 @@ pub live open_cases = @all_cases.count(case => not case.is_settled())
 pub live all_questions = questions.questions(@book, @year, @ordo, @all_cases)
 pub live open_questions = @all_questions.filter(question => question.answer is none)
 pub live earlier_answers = questions.earlier_answers(@book, @year, @all_questions)
-pub live settled = Settled { year: @year, ordo: @ordo, cases: @all_cases, questions: @all_questions }
+
+pub live settled = Settled {
+  year: @year,
+  ordo: @ordo,
+  cases: @all_cases,
+  questions: @all_questions,
+}
+
 pub live is_unreadable = @saved_book.is_unreadable
 pub live can_undo = @history.can_undo()
 pub live can_redo = @history.can_redo()

@@ -6,6 +6,9 @@ import ./commemorations
 import ./dates { Year }
 import ./entries { Entry }
 import ./ordo { Ordo, Placement }
+import ./print_promises {
+  asks_her_own, days_are_in_order, has_line, is_day_of, is_true_to, prints, tells_of,
+}
 import ./questions { Question }
 import ./reasons
 import ./report
@@ -46,6 +49,26 @@ pub fn Printout.months(self) -> List<Date> {
 }
 
 pub fn of_year(book: Book, shown: Settled, from_advent: Bool) -> Printout {
+  spec year = shown.year
+  spec is_churchs = from_advent and year > 1583
+  claim if is_churchs { result.earlier_year == year - 1 } else { result.earlier_year is none }
+
+  // The days that were asked for are printed once each, in order, and no others are.
+  claim days_are_in_order(result)
+  claim every date: Date {
+    prints(result, date)
+      == if is_churchs {
+        start_of_advent(year - 1) <= date < start_of_advent(year)
+      } else {
+        date.year == year
+      }
+  }
+
+  claim is_true_to(result, shown)
+  claim if is_churchs { is_true_to(result, Settled(book, year - 1)) }
+  claim asks_her_own(result, shown, book)
+  claim every it in result.questions { it.answer is none }
+
   if from_advent and Year.of(shown.year - 1) is some(earlier) {
     church_year(book, Settled(book, earlier), shown)
   } else {
@@ -53,7 +76,29 @@ pub fn of_year(book: Book, shown: Settled, from_advent: Bool) -> Printout {
   }
 }
 
+// Two church's years in a row leave no day out, and print none twice.
+pub proof fn church_years_join(book: Book, shown: Settled, next: Settled, date: Date) {
+  require shown.year > 1583 and next.year == shown.year + 1
+  claim if of_year(book, shown, true) returns one and of_year(book, next, true) returns other {
+    if date.year == shown.year {
+      prints(one, date) != prints(other, date)
+    } else {
+      not (prints(one, date) and prints(other, date))
+    }
+  }
+}
+
 fn church_year(book: Book, earlier: Settled, shown: Settled) -> Printout {
+  proved require earlier.year + 1 == shown.year
+  claim result.earlier_year == earlier.year and days_are_in_order(result)
+  claim every date: Date {
+    prints(result, date) == (start_of_advent(earlier.year) <= date < start_of_advent(shown.year))
+  }
+
+  claim is_true_to(result, earlier) and is_true_to(result, shown)
+  claim asks_her_own(result, shown, book)
+  claim every it in result.questions { it.answer is none }
+
   (start, rest) = (part_of(book, earlier, :from_advent), part_of(book, shown, :before_advent))
   Printout {
     earlier_year: earlier.year,
@@ -78,6 +123,15 @@ fn Part.has(self, date: Date, year: Year) -> Bool {
   }
 }
 
+fn Part.dates(self, year: Year) -> List<Date> {
+  claim every date: Date { result.has(date) == (date.year == year and @has(date, year)) }
+  claim every i in 0..result.size {
+    every j in 0..i { result[j].day_number() < result[i].day_number() }
+  }
+
+  dates.dates_of(year).filter(it => @has(it, year))
+}
+
 // A feast that moves across the start of Advent belongs to both parts.
 fn Part.lists(self, placement: Placement, book: Book, year: Year) -> Bool {
   @has(placement.entry.date else missed_date(placement.entry, book, year), year)
@@ -94,12 +148,25 @@ fn missed_date(entry: Entry, book: Book, year: Year) -> Date {
 }
 
 fn part_of(book: Book, settled: Settled, part: Part) -> Printout {
+  claim result.earlier_year is none and days_are_in_order(result)
+  claim every date: Date {
+    prints(result, date) == (date.year == settled.year and part.has(date, settled.year))
+  }
+
+  claim every day in result.days { is_day_of(day, settled.ordo) }
+  claim every date: Date {
+    if part.has(date, settled.year) { tells_of(result, settled, date) }
+  }
+
+  claim if part != :from_advent { asks_her_own(result, settled, book) }
+  claim every it in result.questions { it.answer is none }
+
   (year, ordo) = (settled.year, settled.ordo)
   commemorated = commemorations.of_year(ordo)
   overrides = ordo.placements.filter(it => it.fate == :kept and it.entry.is_overriding())
   open_cases = settled.cases.filter(it => not it.is_settled()).map(it => it.date)
   Printout {
-    days: ordo.days.filter(it => part.has(it, year)).map(date => day_of(ordo, commemorated, date)),
+    days: part.dates(year).map(date => day_of(ordo, commemorated, date)),
     moved: lines(book, settled, part, ordo.placements.filter(it => it.is_moved())),
     overrides: lines(book, settled, part, overrides),
     commemorations: lines(book, settled, part, commemorated),
@@ -110,17 +177,29 @@ fn part_of(book: Book, settled: Settled, part: Part) -> Printout {
 }
 
 fn day_of(ordo: Ordo, commemorated: [Placement], date: Date) -> Day {
+  proved require is_permutation(
+    commemorated,
+    ordo.placements.filter(it => commemorations.is_commemorated(ordo, it)),
+  )
+  claim result.date == date and is_day_of(result, ordo)
+
   principal = ordo.principal(date) else panic("every day of a settled year has a celebration")
   Day { date, principal, commemorated: commemorated.filter(it => it.entry.date == date) }
 }
 
 fn lines(book: Book, settled: Settled, part: Part, all: [Placement]) -> List<Line> {
+  claim every it in all {
+    if part.lists(it, book, settled.year) { has_line(result, it, settled.ordo) }
+  }
+
   by_date(all.filter(it => part.lists(it, book, settled.year)).map(it => {
     Line { date: it.entry.date, name: it.entry.name, reason: reasons.explain(settled.ordo, it) }
   }))
 }
 
 fn by_date(take all: List<Line>) -> List<Line> {
+  claim is_permutation(result, old all)
+
   all.sort_by(it => it.date?.day_number() else 0)
   all
 }
@@ -155,6 +234,8 @@ fn is_raised_in(book: Book, settled: Settled, part: Part, question: Question) ->
 }
 
 fn in_order(take all: List<Question>) -> List<Question> {
+  claim is_permutation(result, old all)
+
   all.sort_by(it => (it.is_own, it.date?.day_number() else 0))
   all
 }

@@ -43,7 +43,13 @@ pub fn season_day(day: Date, year: Year) -> SeasonDay {
   }
 }
 
-pub fn start_of_advent(year: Year) -> Date { sunday_from(year, 11, 27) }
+pub fn start_of_advent(year: Year) -> Date {
+  // It's the fourth Sunday before Christmas.
+  claim result.year == year and result.weekday() == 7
+  claim 22 <= time.days_between(result, date(year, 12, 25)) <= 28
+
+  sunday_from(year, 11, 27)
+}
 
 fn day_counted_from_easter(offset: Int) -> SeasonDay? {
   match offset {

@@ -1,0 +1,85 @@
+// What a printout promises. It's written apart from the code, so that one slip can't change both.
+import time { Date }
+import ./book { Book }
+import ./commemorations { is_commemorated }
+import ./ordo { Ordo, Placement }
+import ./printout { Day, Line, Printout, Settled }
+import ./reasons
+
+pub spec fn prints(printed: Printout, date: Date) -> Bool {
+  any day in printed.days { day.date == date }
+}
+
+pub spec fn days_are_in_order(printed: Printout) -> Bool {
+  every i in 0..printed.days.size {
+    every j in 0..i {
+      printed.days[j].date.day_number() < printed.days[i].date.day_number()
+    }
+  }
+}
+
+// It has the celebration, with its color, and just the commemorations that its civil year gives it.
+pub spec fn is_day_of(day: Day, ordo: Ordo) -> Bool {
+  ordo.placements.has(day.principal) and day.principal.day() == day.date and every it: Placement {
+    day.commemorated.has(it) == commemorations.on_day(ordo, day.date).has(it)
+  }
+}
+
+// Each of that civil year's days that's printed is as it is there, with all that's said of it.
+pub spec fn is_true_to(printed: Printout, settled: Settled) -> Bool {
+  has_its_days = every day in printed.days {
+    if day.date.year == settled.year { is_day_of(day, settled.ordo) }
+  }
+
+  has_its_days and every date: Date {
+    if date.year == settled.year and prints(printed, date) { tells_of(printed, settled, date) }
+  }
+}
+
+// It has that date's moves, overrides, commemorations, omissions, open questions and open case.
+pub spec fn tells_of(printed: Printout, settled: Settled, date: Date) -> Bool {
+  lists_each = every it in settled.ordo.placements {
+    if it.entry.date == date or it.day() == date { lists(printed, it, settled.ordo) }
+  }
+
+  asks_each = every it in settled.questions {
+    if it.date == date and it.answer is none and not it.is_own { printed.questions.has(it) }
+  }
+
+  counts_each = every it in settled.cases {
+    if it.date == date and not it.is_settled() { printed.open_cases.has(date) }
+  }
+
+  lists_each and asks_each and counts_each
+}
+
+// Each of her own for that year is on the sheet until it's answered.
+pub spec fn asks_her_own(printed: Printout, settled: Settled, book: Book) -> Bool {
+  every note in book.notes {
+    every open in settled.questions {
+      if note.is_own
+          and note.year == settled.year
+          and open.text == note.question
+          and open.answer is none {
+        any it in printed.questions { it.text == note.question }
+      }
+    }
+  }
+}
+
+spec fn lists(printed: Printout, it: Placement, ordo: Ordo) -> Bool {
+  match it.fate {
+    :kept => if it.entry.ruling is some(:overriding(_)) { has_line(printed.overrides, it, ordo) }
+    :transferred(_) | :moved_by_hand(_) => has_line(printed.moved, it, ordo)
+    :omitted(_) if is_commemorated(ordo, it) => has_line(printed.commemorations, it, ordo)
+    :omitted(_) => it.entry.is_plain_weekday or has_line(printed.omitted, it, ordo)
+  }
+}
+
+pub spec fn has_line(all: [Line], it: Placement, ordo: Ordo) -> Bool {
+  any line in all {
+    line.date == it.entry.date
+      and line.name == it.entry.name
+      and line.reason == reasons.explain(ordo, it)
+  }
+}
