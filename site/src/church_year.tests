@@ -190,3 +190,38 @@ test "the church's year fits a phone" {
   tab.resize(390, 800)
   expect not tab.overflows_horizontally(css("html"))
 }
+
+const andrew = "St Andrew, Apostle"
+const outside = "Its date falls outside this church's year, on Sat 30 Nov 2030 and Sun 30 Nov 2031."
+
+// Each whole line under Omitted, with its date if it has one.
+fn omitted_lines(tab: BrowserTab) -> List<Text> { tab.texts(css("#omitted li")) }
+
+test "St Andrew is listed as omitted from a church's year that has no 30 November" {
+  set_time_limit(120s)
+  tab = open_ticked()
+  print_year(tab, 2031)
+  expect omitted_lines(tab).size == 41 and omitted_lines(tab)[0] == "{andrew}. {outside}"
+  expect sheet(tab).size == 3
+  for (year, count) in [(2030, 40), (2032, 44)] {
+    print_year(tab, year)
+    expect omitted_lines(tab).size == count and not tab.has_text(css("#omitted"), "falls outside")
+  }
+}
+
+test "so is the parish's own solemnity, unless it's moved into that year" {
+  set_time_limit(120s)
+  tab = open_ticked()
+  add_observance(tab, "Founders Day", "30 November", "Local solemnity")
+  print_year(tab, 2031)
+  expect omitted_lines(tab).size == 42
+  expect omitted_lines(tab)[..2].sorted() == ["Founders Day. {outside}", "{andrew}. {outside}"]
+
+  add_observance(tab, "Jubilee", "30 November", "Solemnity")
+  go_to(tab, "print")
+  expect dated(tab, ".month:first-child").has("Mon 2: Founders Day")
+  expect dated(tab, "#moved")[0] == "Sat 30 Nov 2030: Founders Day"
+  expect omitted_lines(tab).size == 42 and not tab.has_text(css("#omitted"), "Founders Day")
+  expect omitted_lines(tab)[..2].sorted() == ["Jubilee. {outside}", "{andrew}. {outside}"]
+  expect sheet(tab).size == 3
+}
