@@ -2,9 +2,11 @@
 import time { Date }
 import ./book { Book }
 import ./commemorations { is_commemorated }
+import ./entries { EntryId }
 import ./ordo { Ordo, Placement }
 import ./printout { Day, Line, Printout, Settled }
 import ./reasons
+import ./year_promises { is_from_book, stands_for }
 
 pub spec fn prints(printed: Printout, date: Date) -> Bool {
   any day in printed.days { day.date == date }
@@ -53,6 +55,41 @@ pub spec fn tells_of(printed: Printout, settled: Settled, date: Date) -> Bool {
   lists_each and asks_each and counts_each
 }
 
+// Every observance in the book is on a day, or in a list with a reason. A namesake won't do.
+pub spec fn names_all(printed: Printout, book: Book) -> Bool {
+  every id, it in book.observances { names(printed, :observance(id), it.name) }
+}
+
+pub spec fn names(printed: Printout, id: EntryId, name: Str) -> Bool {
+  is_on_a_day = any day in printed.days {
+    day.principal.entry.id == id and day.principal.entry.name == name
+  }
+
+  is_on_a_day or is_in_a_list(printed, id, name)
+}
+
+pub spec fn is_in_a_list(printed: Printout, id: EntryId, name: Str) -> Bool {
+  gives_reason(printed.moved, id, name)
+    or gives_reason(printed.commemorations, id, name)
+    or gives_reason(printed.omitted, id, name)
+}
+
+pub spec fn gives_reason(all: [Line], id: EntryId, name: Str) -> Bool {
+  any line in all {
+    line.entry == id and line.name == name and not line.reason.is_empty()
+  }
+}
+
+// It has this book's observances, on that year's dates, as `settle_year` gives them.
+pub spec fn is_settled_from(settled: Settled, book: Book) -> Bool {
+  opaque
+  has_each = every id, observance in book.observances {
+    any it in settled.ordo.placements { stands_for(it.entry, book, id, observance, settled.year) }
+  }
+
+  has_each and every it in settled.ordo.placements { is_from_book(it.entry, book, settled.year) }
+}
+
 // Each of her own for that year is on the sheet until it's answered.
 pub spec fn asks_her_own(printed: Printout, settled: Settled, book: Book) -> Bool {
   every note in book.notes {
@@ -78,8 +115,27 @@ spec fn lists(printed: Printout, it: Placement, ordo: Ordo) -> Bool {
 
 pub spec fn has_line(all: [Line], it: Placement, ordo: Ordo) -> Bool {
   any line in all {
-    line.date == it.entry.date
+    line.entry == it.entry.id
+      and line.date == it.entry.date
       and line.name == it.entry.name
       and line.reason == reasons.explain(ordo, it)
+  }
+}
+
+// What's said in a part is still said once that's joined to more.
+pub proof fn says_as_much(whole: Printout, part: Printout, settled: Settled, book: Book) {
+  require every it in part.days { whole.days.has(it) }
+  require every it in part.moved { whole.moved.has(it) }
+  require every it in part.overrides { whole.overrides.has(it) }
+  require every it in part.commemorations { whole.commemorations.has(it) }
+  require every it in part.omitted { whole.omitted.has(it) }
+  require every it in part.questions { whole.questions.has(it) }
+  require every it in part.open_cases { whole.open_cases.has(it) }
+  claim every date: Date {
+    if tells_of(part, settled, date) { tells_of(whole, settled, date) }
+  }
+
+  claim every id, it in book.observances {
+    if names(part, :observance(id), it.name) { names(whole, :observance(id), it.name) }
   }
 }

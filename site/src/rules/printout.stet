@@ -4,10 +4,11 @@ import ./book { Book }
 import ./cases { Case }
 import ./commemorations
 import ./dates { Year }
-import ./entries { Entry }
+import ./entries { Entry, EntryId }
 import ./ordo { Ordo, Placement }
 import ./print_promises {
-  asks_her_own, days_are_in_order, has_line, is_day_of, is_true_to, prints, tells_of,
+  asks_her_own, days_are_in_order, gives_reason, has_line, is_day_of, is_in_a_list, is_settled_from,
+  is_true_to, names, names_all, prints, tells_of,
 }
 import ./questions { Question }
 import ./reasons
@@ -19,6 +20,8 @@ import ./year { settle_year }
 pub data Settled { year: Year, ordo: Ordo, cases: List<Case>, questions: List<Question> }
 
 pub fn Settled.new(book: Book, year: Year) -> Settled {
+  claim result.year == year and is_settled_from(result, book)
+
   ordo = settle_year(book, year)
   all_cases = cases.cases(ordo)
   asked = questions.questions(book, year, ordo, all_cases)
@@ -28,7 +31,7 @@ pub fn Settled.new(book: Book, year: Year) -> Settled {
 pub data Day { key date: Date, principal: Placement, commemorated: List<Placement> }
 
 // A line of one of the lists that follow the months.
-pub data Line { date: Date?, name: Text, reason: Text }
+pub data Line { entry: EntryId, date: Date?, name: Text, reason: Text }
 
 // A church's year starts in `earlier_year`, and a civil one has none. `open_cases` has the date of
 // each one.
@@ -69,6 +72,9 @@ pub fn of_year(book: Book, shown: Settled, from_advent: Bool) -> Printout {
   claim asks_her_own(result, shown, book)
   claim every it in result.questions { it.answer is none }
 
+  // No observance is missing, wherever its dates fall.
+  claim if is_settled_from(shown, book) { names_all(result, book) }
+
   if from_advent and Year.of(shown.year - 1) is some(earlier) {
     church_year(book, Settled(book, earlier), shown)
   } else {
@@ -98,9 +104,13 @@ fn church_year(book: Book, earlier: Settled, shown: Settled) -> Printout {
   claim is_true_to(result, earlier) and is_true_to(result, shown)
   claim asks_her_own(result, shown, book)
   claim every it in result.questions { it.answer is none }
+  claim if is_settled_from(earlier, book) and is_settled_from(shown, book) {
+    names_all(result, book)
+  }
 
   (start, rest) = (part_of(book, earlier, :from_advent), part_of(book, shown, :before_advent))
-  Printout {
+  spec parts = (start, rest)
+  printed = Printout {
     earlier_year: earlier.year,
     days: start.days + rest.days,
     moved: by_date(start.moved + rest.moved),
@@ -110,6 +120,15 @@ fn church_year(book: Book, earlier: Settled, shown: Settled) -> Printout {
     questions: in_order(start.questions + rest.questions),
     open_cases: start.open_cases + rest.open_cases,
   }
+
+  proof print_promises.says_as_much(printed, parts.0, earlier, book)
+  proof print_promises.says_as_much(printed, parts.1, shown, book)
+
+  printed
+}
+
+fn has_entry(book: Book, settled: Settled, part: Part, id: EntryId) -> Bool {
+  settled.ordo.placements.any(it => it.entry.id == id and part.lists(it, book, settled.year))
 }
 
 // How much of a civil year is printed.
@@ -158,6 +177,12 @@ fn part_of(book: Book, settled: Settled, part: Part) -> Printout {
     if part.has(date, settled.year) { tells_of(result, settled, date) }
   }
 
+  claim every id, it in book.observances {
+    if is_settled_from(settled, book) and has_entry(book, settled, part, :observance(id)) {
+      names(result, :observance(id), it.name)
+    }
+  }
+
   claim if part != :from_advent { asks_her_own(result, settled, book) }
   claim every it in result.questions { it.answer is none }
 
@@ -165,7 +190,7 @@ fn part_of(book: Book, settled: Settled, part: Part) -> Printout {
   commemorated = commemorations.of_year(ordo)
   overrides = ordo.placements.filter(it => it.fate == :kept and it.entry.is_overriding())
   open_cases = settled.cases.filter(it => not it.is_settled()).map(it => it.date)
-  Printout {
+  printed = Printout {
     days: part.dates(year).map(date => day_of(ordo, commemorated, date)),
     moved: lines(book, settled, part, ordo.placements.filter(it => it.is_moved())),
     overrides: lines(book, settled, part, overrides),
@@ -174,6 +199,31 @@ fn part_of(book: Book, settled: Settled, part: Part) -> Printout {
     questions: settled.questions.filter_map(it => on_sheet(book, settled, part, it)),
     open_cases: open_cases.filter(it => part.has(it, year)),
   }
+
+  prove every it in ordo.placements {
+    if it.fate == :kept
+        and it.entry.date is some(date)
+        and date.year == year
+        and part.has(date, year) {
+      any day in printed.days { day.principal == it }
+    }
+  }
+
+  prove every it in ordo.placements {
+    if it.fate != :kept and not it.entry.is_plain_weekday and part.lists(it, book, year) {
+      is_in_a_list(printed, it.entry.id, it.entry.name)
+    }
+  }
+
+  prove every it in ordo.placements {
+    if is_settled_from(settled, book) and it.entry.id is :observance(id) {
+      book.observances.get(id)?.name == it.entry.name
+        and not it.entry.is_plain_weekday
+        and (it.entry.date?.year else year) == year
+    }
+  }
+
+  printed
 }
 
 fn day_of(ordo: Ordo, commemorated: [Placement], date: Date) -> Day {
@@ -192,8 +242,15 @@ fn lines(book: Book, settled: Settled, part: Part, all: [Placement]) -> List<Lin
     if part.lists(it, book, settled.year) { has_line(result, it, settled.ordo) }
   }
 
+  claim every it in all {
+    if part.lists(it, book, settled.year) and it.fate != :kept {
+      gives_reason(result, it.entry.id, it.entry.name)
+    }
+  }
+
   by_date(all.filter(it => part.lists(it, book, settled.year)).map(it => {
-    Line { date: it.entry.date, name: it.entry.name, reason: reasons.explain(settled.ordo, it) }
+    reason = reasons.explain(settled.ordo, it)
+    Line { entry: it.entry.id, date: it.entry.date, name: it.entry.name, reason }
   }))
 }
 

@@ -174,6 +174,27 @@ test "a church's year is two civil printouts, cut together" (feasts: List<Feast>
   expect two.questions.all(it => printed.questions.has(it) or following.questions.has(it))
 }
 
+test "an observance is said to fall outside just if both its dates do, and it has no day" (
+  feasts: List<Feast>,
+  year: Shown,
+) {
+  book = book_of(feasts, year - 1)
+  (first, next) = (advent_by_name(year - 1), advent_by_name(year))
+  printed = from_advent(book, year)
+  var expected = List<Line>()
+  for id, it in book.observances {
+    (early, late) = (it.when.date_in(year - 1) else continue, it.when.date_in(year) else continue)
+    if early >= first or late < next { continue }
+    if printed.days.any(day => day.principal.entry.id == :observance(id)) { continue }
+    both = "{dates.short_date(early)} {year - 1} and {dates.short_date(late)} {year}"
+    reason = "Its date falls outside this church's year, on {both}."
+    expected.push(Line { entry: :observance(id), date: none, name: it.name, reason })
+  }
+
+  expect printed.omitted.filter(it => it.reason.contains("outside")) == expected
+  expect not printed.questions.any(it => it.text.contains("outside"))
+}
+
 fn advent_by_name(year: Year) -> Date {
   dates.dates_of(year)
       .first_where(it => seasons.season_day(it, year).name == "1st Sunday of Advent")

@@ -6,8 +6,8 @@ import ./ordo { Ordo, Placement }
 
 // It's empty for an entry that simply has its own day.
 pub fn explain(ordo: Ordo, placement: Placement) -> Text {
-  // Whatever is omitted has a reason.
-  claim if placement.fate is :omitted(_) { not result.is_empty() }
+  // Whatever is omitted or moved has a reason.
+  claim if placement.fate != :kept { not result.is_empty() }
 
   // The words are those of its own fate, and what they say of the day's holder is true.
   claim if ordo.placements.has(placement) { is_explanation(result, placement, ordo) }
