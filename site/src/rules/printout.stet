@@ -109,22 +109,49 @@ fn church_year(book: Book, earlier: Settled, shown: Settled) -> Printout {
   }
 
   (start, rest) = (part_of(book, earlier, :from_advent), part_of(book, shown, :before_advent))
-  spec parts = (start, rest)
+  missed = left_out(book, earlier, shown)
+  spec parts = (start, rest, missed)
   printed = Printout {
     earlier_year: earlier.year,
     days: start.days + rest.days,
     moved: by_date(start.moved + rest.moved),
     overrides: by_date(start.overrides + rest.overrides),
     commemorations: by_date(start.commemorations + rest.commemorations),
-    omitted: by_date(start.omitted + rest.omitted),
+    omitted: by_date(start.omitted + rest.omitted + missed),
     questions: in_order(start.questions + rest.questions),
     open_cases: start.open_cases + rest.open_cases,
   }
 
   proof print_promises.says_as_much(printed, parts.0, earlier, book)
   proof print_promises.says_as_much(printed, parts.1, shown, book)
+  prove every id, it in book.observances {
+    if gives_reason(parts.2, :observance(id), it.name) { names(printed, :observance(id), it.name) }
+  }
 
   printed
+}
+
+// The observances that come too early in one civil year and too late in the next.
+fn left_out(book: Book, earlier: Settled, shown: Settled) -> List<Line> {
+  claim every id, observance in book.observances {
+    gives_reason(result, :observance(id), observance.name)
+      or has_entry(book, earlier, :from_advent, :observance(id))
+      or has_entry(book, shown, :before_advent, :observance(id))
+  }
+
+  all = book.observances.map((id, it) => {
+    Line {
+      entry: :observance(id),
+      date: none,
+      name: it.name,
+      reason: reasons.outside(it.when, earlier.year, shown.year),
+    }
+  })
+
+  all.filter(it => {
+    not has_entry(book, earlier, :from_advent, it.entry)
+      and not has_entry(book, shown, :before_advent, it.entry)
+  })
 }
 
 fn has_entry(book: Book, settled: Settled, part: Part, id: EntryId) -> Bool {

@@ -1,6 +1,6 @@
 // Puts each entry's fate into words.
 import ./commemorations
-import ./dates { day_and_month, long_date }
+import ./dates { DateRule, Year, day_and_month, long_date, short_date }
 import ./entries { Approval, Entry, EntryId }
 import ./ordo { Ordo, Placement }
 
@@ -29,6 +29,14 @@ pub fn explain(ordo: Ordo, placement: Placement) -> Text {
     :omitted(:not_chosen) => "Optional, and not chosen."
     :omitted(:no_date) => "Its date doesn't occur this year."
   }
+}
+
+// For an observance that a church's year misses, in both of its civil years.
+pub fn outside(when: DateRule, earlier: Year, later: Year) -> Text {
+  claim not result.is_empty()
+
+  both = [earlier, later].filter_map(year => when.date_in(year))
+  "Its date falls outside this church's year, on {both.map(it => "{short_date(it)} {it.year}").join(" and ")}."
 }
 
 fn about_room(ordo: Ordo, placement: Placement) -> Str {
