@@ -85,3 +85,19 @@ pub fn asked_about(tab: BrowserTab, name: Str) -> List<Text> {
     it.starts_with(name) or it.starts_with("The override for {name}")
   })
 }
+
+pub fn override(tab: BrowserTab, name: Str, day: Int, month: Str, every_year: Bool = true) {
+  open_day(tab, day, month)
+  tab.click("Override for {name}")
+  tab.type("Approved by", "The pastor")
+  tab.type("Reason", "Parish custom")
+  if every_year { tab.click("Every year from this one") }
+  tab.click("Record the override")
+  tab.click("Close")
+}
+
+pub fn commemorate_every_year(tab: BrowserTab, name: Str, day: Int, month: Str) {
+  open_day(tab, day, month)
+  tab.click("Commemorate {name} every year from this one")
+  tab.click("Close")
+}

@@ -1,7 +1,7 @@
 // Standing decisions, read back from the page in year after year.
 import test_tabs { BrowserTab, css, open_tab }
 import ./helpers {
-  add_observance, asked_about, choose_file, go_to, open_2027, open_day, override_for_hilda,
+  add_observance, asked_about, choose_file, commemorate_every_year, go_to, open_2027, open_day, override, override_for_hilda,
   printed_about, show_year, shown_on,
 }
 
@@ -12,22 +12,6 @@ const elizabeth = "St Elizabeth of Hungary"
 const harvest = "Harvest Thanksgiving"
 const festival = "Parish Festival"
 const approval = "approved by The pastor: “Parish custom”"
-
-fn override(tab: BrowserTab, name: Str, day: Int, month: Str, every_year: Bool = true) {
-  open_day(tab, day, month)
-  tab.click("Override for {name}")
-  tab.type("Approved by", "The pastor")
-  tab.type("Reason", "Parish custom")
-  if every_year { tab.click("Every year from this one") }
-  tab.click("Record the override")
-  tab.click("Close")
-}
-
-fn commemorate_every_year(tab: BrowserTab, name: Str, day: Int, month: Str) {
-  open_day(tab, day, month)
-  tab.click("Commemorate {name} every year from this one")
-  tab.click("Close")
-}
 
 fn shown_in(tab: BrowserTab, year: Int, day: Int, month: Str) -> List<Text> {
   show_year(tab, year)
