@@ -1,6 +1,6 @@
 // A double click on a button that erases something.
 import test_tabs { BrowserTab, css, in_row, wait }
-import ./helpers { commemorate_every_year, go_to, open_2027, open_day, override }
+import ./helpers { commemorate_every_year, go_to, open_2027, open_day, override, show_year }
 
 with test_tabs
 
@@ -70,4 +70,76 @@ test "a double click on a chosen option opens its case again, as one step to und
   expect tab.is_visible("0 of 13 settled")
   tab.click("Undo")
   expect tab.is_visible("1 of 13 settled")
+}
+
+// Each list has several rows, so that another button is ready to take the place of any that goes.
+fn crowd(tab: BrowserTab) {
+  leave_two_answers(tab)
+  commemorate_every_year(tab, "St Patrick", 17, "March")
+  override(tab, "St Patrick", 17, "March")
+  override(tab, "Harvest Thanksgiving", 3, "October")
+  override(tab, hilda, 17, "November", every_year: false)
+  for (screen, field) in [
+    ("questions", "A question of your own"),
+    ("ranks", "A rank of your own"),
+  ] {
+    go_to(tab, screen)
+    for words in ["First", "Second"] {
+      tab.type(field, words)
+      tab.press("enter")
+    }
+  }
+}
+
+// A screen, the buttons that lead on from it, and a selector for the buttons to try there.
+const places: List<(Text, List<Text>, Text)> = [
+  ("questions", [], "main button:not(.year-picker *)"),
+  ("ranks", [], ".fields button"),
+  ("collisions", ["Review 17 March"], "dialog .verdict button"),
+  ("collisions", ["Review 17 November"], "dialog .verdict button"),
+  ("calendars", ["Edit Harvest Thanksgiving"], "dialog button"),
+  ("calendars", ["Empty it"], "dialog button"),
+]
+
+// In a later year, to end a standing decision leaves it in the list.
+test "a double click on any of these buttons does what one click does, as one step to undo" {
+  set_time_limit(240s)
+  (screen, path, buttons) = places[each(0..places.size)]
+  tab = open_2027()
+  tab.resize(1280, 2400)
+  crowd(tab)
+  if screen == "questions" { show_year(tab, each(2027, 2028)) }
+  before = tab.stored(:local, "book")
+  start_over(tab, before, screen, path)
+  area = css(if path.is_empty() { "main" } else { "dialog" })
+  (corner, all) = (tab.bounding_box(area), tab.bounding_boxes(css(buttons)))
+  expect all.size >= 2
+  for box in all {
+    outcomes = [false, true].map(is_double => {
+      start_over(tab, before, screen, path)
+      tab.point_at(area, box.x - corner.x + box.width / 2.0, box.y - corner.y + box.height / 2.0)
+      if is_double {
+        tab.double_click(area)
+      } else {
+        tab.pointer_down()
+        tab.pointer_up()
+      }
+
+      tab.stored(:local, "book")
+    })
+
+    expect outcomes[1] == outcomes[0]
+    if outcomes[1] == before { continue }
+    wait(1s)
+    tab.press("escape")
+    tab.click("Undo")
+    expect tab.stored(:local, "book") == before and tab.is_disabled("Undo")
+  }
+}
+
+fn start_over(tab: BrowserTab, book: Text?, screen: Str, path: [Text]) {
+  tab.store(:local, "book", book)
+  tab.visit("/?screen={screen}")
+  for button in path { tab.click(button) }
+  wait(1s)
 }
