@@ -69,7 +69,7 @@ fn repeat_last_year() {
   )
 }
 
-// A second press on the chosen option opens the case again.
+// A press on the chosen option opens the case again, and the rest of a double click leaves it open.
 pub view Options(case: Case) {
   <div
     class="options"
@@ -86,7 +86,7 @@ pub view Options(case: Case) {
         on.click={
           if is_chosen {
             state.withdraw(option.id, case.date, :choice)
-          } else {
+          } else if event.click_count != 2 {
             choose([case.choice_of(option.id)])
           }
         }

@@ -103,7 +103,7 @@ view Actions(party: Placement, date: Date, is_outranked: Bool) {
       </button>
     }
   </div>
-  for at, it in state.book.standing key at {
+  for it in state.book.standing key it {
     if entry.id == :observance(it.observance) and it.spans(state.year) {
       <StandingRow decision={it} title="Standing {it.ruling.kind().name}"/>
     }

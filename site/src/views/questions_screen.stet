@@ -80,7 +80,7 @@ view StandingDecisions() {
     <p class="muted">
       "“Not this year” skips one in {state.year}, and “End it” stops it from {state.year} on."
     </p>
-    for at, it in state.book.standing key at {
+    for it in state.book.standing key it {
       name = state.book.observances.get(it.observance)?.name else continue
       what = if it.ruling == :commemorated { "Commemoration of" } else { "Override for" }
       <StandingRow decision={it} title="{what} {name}"/>
@@ -95,7 +95,7 @@ view EarlierAnswers() {
     <p class="muted">
       "These questions are no longer asked. If one comes back, so does its answer."
     </p>
-    for at, note in state.earlier_answers key at {
+    for note in state.earlier_answers key note.question {
       <article class="dated earlier">
         <span class="undated"><Icon name={icons.check}/></span>
         <div class="stack">
