@@ -1,6 +1,6 @@
 import test_tabs { BrowserTab, css, in_row, open_tab }
 import ../helpers {
-  add_observance, approve, celebrated, choose_file, go_to, open_2027, override_for_hilda,
+  add_observance, approve, celebrated, choose_file, go_to, open_2027, override_for_hilda, show_year,
 }
 import ../rules/sample
 
@@ -114,6 +114,39 @@ test "a column that's headed Colour gives the colors" {
   choose_file(tab, "ours.csv", respelled)
   tab.click("Replace")
   expect tab.attribute(css("[aria-label^='Edit St Mark'] .swatch"), "aria-label") == "Red"
+}
+
+fn color_of(tab: BrowserTab, name: Str) -> Text? {
+  tab.type("Search", name)
+  tab.attribute(css("[aria-label^='Edit {name}'] .swatch"), "aria-label")
+}
+
+test "the diocese's own file, less its Color and Rule columns, changes no color or rule" {
+  tab = open_2027("calendars")
+  tab.click("Diocese (126)")
+  tab.click("Download as CSV")
+  whole = tab.downloads()[0].text()
+  shorter = whole.lines().map(line => Text(line.cut_last(',').0.cut_last(',').0))
+  expect shorter[0].ends_with("Name,Date,Rank")
+  choose_file(tab, "theirs.csv", shorter.join("\n"))
+  tab.click("Replace")
+  expect color_of(tab, "St Stephen") == "Red"
+  tab.click("Download as CSV")
+  expect tab.downloads()[1].text() == whole
+  show_year(tab, 2035)
+  expect celebrated(tab, 17, "March") == "St Joseph"
+}
+
+test "with no Color column only a new observance is white, and an empty cell means white" {
+  tab = open_2027("calendars")
+  mark = `"St Mark, Patron of the Parish",25 April,Local solemnity`
+  crowning = "May Crowning,4 May,Local memorial"
+  choose_file(tab, "ours.csv", "Name,Date,Rank\n{mark}\n{crowning}\n")
+  tab.click("Replace")
+  expect color_of(tab, "St Mark") == "Red" and color_of(tab, "May Crowning") == "White"
+  choose_file(tab, "ours.csv", "Name,Date,Rank,Color\n{mark},\n{crowning},\n")
+  tab.click("Replace")
+  expect color_of(tab, "St Mark") == "White"
 }
 
 test "the question before replacing names what's ignored and what's removed" {
