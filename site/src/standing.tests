@@ -1,8 +1,8 @@
 // Standing decisions, read back from the page in year after year.
 import test_tabs { BrowserTab, css, open_tab }
 import ./helpers {
-  add_observance, asked_about, choose_file, commemorate_every_year, go_to, open_2027, open_day, override, override_for_hilda,
-  printed_about, show_year, shown_on,
+  add_observance, asked_about, choose_file, commemorate_every_year, go_to, open_2027, open_day,
+  override, override_for_hilda, printed_about, show_year, shown_on,
 }
 
 with test_tabs

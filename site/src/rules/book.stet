@@ -22,6 +22,11 @@ pub data Observance {
   own_rule: Rule? = none,
 }
 
+// Which of its two optional columns a file has.
+pub data Columns { has_color: Bool, has_rule: Bool }
+
+pub const all_columns = Columns { has_color: true, has_rule: true }
+
 // A celebration under one rank.
 pub data Rival { entry: EntryId, rank_id: Int }
 
@@ -255,7 +260,12 @@ pub fn Book.remove_observance(edit self, id: Int) {
 }
 
 // An observance whose name is still there keeps its id, and so the decisions about it.
-pub fn Book.replace_calendar(edit self, calendar: Calendar, incoming: [Observance]) {
+pub fn Book.replace_calendar(
+  edit self,
+  calendar: Calendar,
+  incoming: [Observance],
+  columns: Columns,
+) {
   require incoming.all(it => it.calendar == calendar)
 
   // It's all or nothing.
@@ -268,6 +278,11 @@ pub fn Book.replace_calendar(edit self, calendar: Calendar, incoming: [Observanc
     if is_still_listed(id, it, old self, incoming) {
       @observances.get(id) is some(now) and reads_the_same(now, it)
     }
+  }
+
+  // A file changes nothing that it has no column for.
+  claim every id, was in old @observances {
+    if @observances.get(id) is some(now) { only_differs_in(columns, was, now) }
   }
 
   // The calendar has what the file has, and nothing else.
@@ -297,6 +312,10 @@ pub fn Book.replace_calendar(edit self, calendar: Calendar, incoming: [Observanc
       if is_still_listed(id, it, old self, incoming) {
         @observances.get(id) is some(now) and reads_the_same(now, it)
       }
+    }
+
+    invariant every id, was in old @observances {
+      if @observances.get(id) is some(now) { only_differs_in(columns, was, now) }
     }
 
     invariant leaving.all_distinct(id => id)
@@ -366,6 +385,17 @@ spec fn is_still_listed(id: Int, it: Observance, book: Book, rows: [Observance])
   is_listed = any row in rows { reads_the_same(row, it) }
   is_listed and every other, twin in book.observances {
     other == id or twin.calendar != it.calendar or not reads_the_same(twin, it)
+  }
+}
+
+spec fn only_differs_in(columns: Columns, was: Observance, now: Observance) -> Bool {
+  now == Observance {
+    ..was,
+    name: now.name,
+    when: now.when,
+    rank_id: now.rank_id,
+    color: if columns.has_color { now.color } else { was.color },
+    own_rule: if columns.has_rule { now.own_rule } else { was.own_rule },
   }
 }
 

@@ -53,10 +53,11 @@ test "a file with a rank that has gone changes nothing" {
   var book = parish_with(["Novena,4 July,Local feast,"])
   before = copy book
   good = observance(Row { name: :aidan, day: 1, rank: :feast }, :parish)
-  expect book.replace_calendar(:parish, [
-    good,
-    Observance { ..good, rank_id: 99 },
-  ]) fails UnknownRank {}
+  expect book.replace_calendar(
+    :parish,
+    [good, Observance { ..good, rank_id: 99 }],
+    all_columns,
+  ) fails UnknownRank {}
   expect book == before
 }
 
@@ -74,7 +75,7 @@ test "a file replaces one calendar, and only the decisions on what it lacks stop
   incoming = rows.map(row => observance(row, calendar))
   others = book.observances.values().filter(it => it.calendar != calendar)
   before = decided(book)
-  book.replace_calendar(calendar, incoming)
+  book.replace_calendar(calendar, incoming, all_columns)
 
   (found, wanted) = (book.observances.values(), others + incoming)
   expect found.size == wanted.size

@@ -1,16 +1,18 @@
 // Small books for the tests of the rules.
-import ./book { Book, Calendar, Decision }
+import ./book { Book, Calendar, Decision, all_columns }
 import ./dates { Year }
 import ./entries { Approval, Ruling }
-import ./spreadsheet { read_calendar }
+import ./spreadsheet { Sheet, read_calendar }
 import ./standing { Lasting }
 
 pub const approval = Approval { by: "The bishop", reason: "A jubilee" }
 
+pub const empty_sheet = Sheet { observances: [], columns: all_columns, ignored: [] }
+
 // Each row is a name, a date, a rank and a rule, as a CSV file has them.
 pub fn load(edit book: Book, calendar: Calendar, rows: [Str]) {
-  file = "Name,Date,Rank,Rule\n{rows.join("\n")}"
-  book.replace_calendar(calendar, read_calendar(book, calendar, file).observances)
+  sheet = read_calendar(book, calendar, "Name,Date,Rank,Rule\n{rows.join("\n")}")
+  book.replace_calendar(calendar, sheet.observances, sheet.columns)
 }
 
 pub fn parish_with(rows: [Str]) -> Book {

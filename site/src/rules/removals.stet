@@ -1,5 +1,6 @@
 // What a file would take out of a calendar, which she is told before it replaces one.
 import ./book { Book, Calendar, Observance }
+import ./spreadsheet { Sheet }
 
 // `decisions` counts those of every year, and each standing decision once.
 pub data Removal { key id: Int, observance: Observance, decisions: Int }
@@ -7,19 +8,14 @@ pub data Removal { key id: Int, observance: Observance, decisions: Int }
 pub data NotNamed {}
 
 // Those that have decisions come first. A file that can't replace the calendar removes nothing.
-pub fn removals(book: Book, calendar: Calendar, incoming: [Observance]) -> List<Removal> {
+pub fn removals(book: Book, calendar: Calendar, sheet: Sheet) -> List<Removal> {
   var after = copy book
-  after.replace_calendar(calendar, incoming) catch _ { return [] }
+  after.replace_calendar(calendar, sheet.observances, sheet.columns) catch _ { return [] }
   lost_between(book, after).sorted_by(removal => removal.decisions == 0)
 }
 
 // Another tab may have changed the book since `named` was shown.
-pub fn replace_as_named(
-  edit book: Book,
-  calendar: Calendar,
-  incoming: [Observance],
-  named: [Removal],
-) {
+pub fn replace_as_named(edit book: Book, calendar: Calendar, sheet: Sheet, named: [Removal]) {
   // A file removes no observance that wasn't named.
   claim every id, observance in old book.observances {
     book.observances.has(id) or any it in named { it.id == id and it.observance == observance }
@@ -28,7 +24,7 @@ pub fn replace_as_named(
   claim if fails { identical(book, old book) }
 
   var after = copy book
-  after.replace_calendar(calendar, incoming)
+  after.replace_calendar(calendar, sheet.observances, sheet.columns)
   if not lost_between(book, after).all(removal => named.has(removal)) { fail NotNamed {} }
   book = after
 }

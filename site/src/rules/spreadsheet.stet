@@ -1,7 +1,7 @@
 // A calendar as a CSV file, which is how a diocese can hand one to its parishes.
 import csv
 import unicode
-import ./book { Book, Calendar, Observance }
+import ./book { Book, Calendar, Columns, Observance }
 import ./ranks { Rule, Words }
 import ./read_date { read_date_rule }
 import ./seasons { Color }
@@ -9,7 +9,7 @@ import ./seasons { Color }
 pub data Unreadable { line: Int, problem: Text }
 
 // `ignored` names the columns that weren't read.
-pub data Sheet { observances: List<Observance>, ignored: List<Text> }
+pub data Sheet { observances: List<Observance>, columns: Columns, ignored: List<Text> }
 
 const columns: List<Text> = ["Name", "Date", "Rank", "Color", "Rule"]
 
@@ -57,7 +57,12 @@ fn read_sheet(book: Book, calendar: Calendar, text: Str) -> Sheet {
     }
   }
 
-  Sheet { observances, ignored: ignored_columns(headings, filled) }
+  named = headings.map(column_key)
+  Sheet {
+    observances,
+    columns: Columns { has_color: named.has("color"), has_rule: named.has("rule") },
+    ignored: ignored_columns(headings, filled),
+  }
 }
 
 fn column_key(heading: Str) -> Text {

@@ -70,3 +70,10 @@ test "any calendar reads back as it was written" (rows: List<(List<u8>, Observan
     expect read_calendar(book, calendar, write_calendar(book, calendar)).observances == own
   }
 }
+
+test "a file has a column if it has its heading, even with no cell under it" {
+  (color, has_color) = each(("Color", true), (" COLOUR ", true), ("Colors", false), ("", false))
+  (rule, has_rule) = each(("rule", true), ("Notes", false))
+  expect read_calendar(Book(), :parish, "Name,Date,Rank,{color},{rule}\nA,1 May,Feast,,\n").columns
+    == Columns { has_color, has_rule }
+}

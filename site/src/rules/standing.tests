@@ -1,6 +1,6 @@
 import json
 import ./book { Book, Decision }
-import ./books { approval, load, parish_with, rule_from, rule_on }
+import ./books { approval, empty_sheet, load, parish_with, rule_from, rule_on }
 import ./dates { date }
 import ./removals { removals }
 
@@ -64,7 +64,7 @@ test "it counts as one decision, and goes with its observance" {
   rule_from(edit book, 0, 2027, :commemorated)
   rule_from(edit book, 1, 2027, :overriding(approval))
   rule_on(edit book, 1, :commemorated)
-  expect removals(book, :parish, []).map(it => it.decisions) == [1, 2]
+  expect removals(book, :parish, empty_sheet).map(it => it.decisions) == [1, 2]
   load(edit book, :parish, ["Bede,7 July,Memorial,"])
   expect years(book) == ["override: 27 28 29 30 31 32 33"]
   book.remove_observance(book.observances.keys()[0])

@@ -4,7 +4,7 @@ import json
 import uploads { FileButton }
 import widgets/dialog
 import widgets/toasts
-import ../rules/book { Book, Calendar, UnknownRank }
+import ../rules/book { Book, Calendar, UnknownRank, all_columns }
 import ../rules/removals { NotNamed, Removal }
 import ../rules/spreadsheet { Sheet }
 import ../state
@@ -73,7 +73,7 @@ action open_calendar(calendar: Calendar, file: File) {
 }
 
 view ReplaceDialog(calendar: Calendar, found: Sheet) {
-  live removed = removals.removals(state.book, calendar, found.observances)
+  live removed = removals.removals(state.book, calendar, found)
 
   <dialog.AlertDialog class="confirm" aria-label="Replace the calendar" on.close={@incoming = none}>
     <h2>"Replace the {calendar.name}'s calendar?"</h2>
@@ -111,9 +111,7 @@ view ReplaceDialog(calendar: Calendar, found: Sheet) {
 
 fn replace_calendar(calendar: Calendar, found: Sheet, named: [Removal]) {
   @incoming = none
-  state.change(
-    book => removals.replace_as_named(edit book, calendar, found.observances, named)
-  ) catch error {
+  state.change(book => removals.replace_as_named(edit book, calendar, found, named)) catch error {
     refuse(match error {
       UnknownRank(_) => "One of its ranks has just been removed."
       NotNamed(_) => "The calendar has just changed, so choose the file again."
@@ -131,7 +129,7 @@ action empty_calendar(calendar: Calendar) {
     accept: "Empty",
     is_destructive: true,
   ) {
-    state.change(book => book.replace_calendar(calendar, []))
+    state.change(book => book.replace_calendar(calendar, [], all_columns))
   }
 }
 

@@ -1,5 +1,6 @@
 // One standing decision, with what can be done about it in the year on show. Key it by its
-// decision. Keyed by its place, its button would stay under a double click and end the next one too.
+// decision. Keyed by its place, its button would stay under a double click and end the next one
+// too.
 import ../rules/reasons
 import ../rules/standing { Standing }
 import ../state
