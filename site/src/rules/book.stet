@@ -259,7 +259,8 @@ pub fn Book.remove_observance(edit self, id: Int) {
   @standing.retain(it => it.observance != id)
 }
 
-// An observance whose name is still there keeps its id, and so the decisions about it.
+// An observance whose name is still there keeps its id, and so the decisions about it. It also
+// keeps what the file has no column for.
 pub fn Book.replace_calendar(
   edit self,
   calendar: Calendar,
@@ -288,17 +289,20 @@ pub fn Book.replace_calendar(
   // The calendar has what the file has, and nothing else.
   claim if succeeds {
     every wanted in incoming {
-      any _, it in @observances { it == wanted }
+      any id, it in @observances { is_read_from(wanted, columns, id, it, old self) }
     }
   }
 
   claim if succeeds {
-    every _, it in @observances { it.calendar != calendar or incoming.has(it) }
+    every id, it in @observances {
+      it.calendar != calendar
+        or any row in incoming { is_read_from(row, columns, id, it, old self) }
+    }
   }
 
   if not incoming.all(it => has_rank(@ranks, it.rank_id)) { fail UnknownRank {} }
   var leaving = @observances.keys().filter(id => @observances.get(id)?.calendar == calendar)
-  for done, observance in incoming {
+  for done, listed in incoming {
     invariant only_changes(calendar, old self, self) and @decisions == old @decisions
     invariant @standing == old @standing
     invariant every id, _ in old @observances { @observances.has(id) }
@@ -321,21 +325,33 @@ pub fn Book.replace_calendar(
     invariant leaving.all_distinct(id => id)
     invariant every id in leaving { @observances.get(id)?.calendar == calendar }
     invariant every id, it in @observances {
-      it.calendar != calendar or leaving.has(id) or incoming.has(it)
+      it.calendar != calendar
+        or leaving.has(id)
+        or any row in incoming { is_read_from(row, columns, id, it, old self) }
     }
 
     invariant every wanted in incoming[..done] {
-      any id, it in @observances { it == wanted and not leaving.has(id) }
+      any id, it in @observances {
+        is_read_from(wanted, columns, id, it, old self) and not leaving.has(id)
+      }
     }
 
-    at = @find_predecessor(observance, leaving, incoming)
+    at = @find_predecessor(listed, leaving, incoming)
     spec before = @observances
     spec was_leaving = leaving
-    spec saved_as = if at is some(found) { leaving[found] } else { @next_id }
-    @save_observance(if at is some(found) { leaving.remove(found) } else { none }, observance)
+    kept_id = if at is some(found) { leaving.remove(found) } else { none }
+    spec saved_as = kept_id else @next_id
+    var observance = listed
+    if kept_id is some(id) and @observances.get(id) is some(was) {
+      if not columns.has_color { observance.color = was.color }
+      if not columns.has_rule { observance.own_rule = was.own_rule }
+    }
+
+    @save_observance(kept_id, observance)
 
     // The row is saved for good, and the earlier rows are left alone.
     prove @observances.get(saved_as) == observance and not leaving.has(saved_as)
+    prove is_read_from(listed, columns, saved_as, observance, old self)
     prove every id, it in before {
       was_leaving.has(id) or (@observances.get(id) == it and not leaving.has(id))
     }
@@ -386,6 +402,20 @@ spec fn is_still_listed(id: Int, it: Observance, book: Book, rows: [Observance])
   is_listed and every other, twin in book.observances {
     other == id or twin.calendar != it.calendar or not reads_the_same(twin, it)
   }
+}
+
+// A new observance is just its row, and one that stays is its row in each column that the file has.
+spec fn is_read_from(
+  row: Observance,
+  columns: Columns,
+  id: Int,
+  it: Observance,
+  was: Book,
+) -> Bool {
+  if not was.observances.has(id) { return it == row }
+  it == Observance { ..row, color: it.color, own_rule: it.own_rule }
+    and (not columns.has_color or it.color == row.color)
+    and (not columns.has_rule or it.own_rule == row.own_rule)
 }
 
 spec fn only_differs_in(columns: Columns, was: Observance, now: Observance) -> Bool {

@@ -3,6 +3,7 @@ import ../helpers {
   add_observance, approve, celebrated, choose_file, go_to, open_2027, override_for_hilda, show_year,
 }
 import ../rules/sample
+import ../rules/seasons { Color }
 
 with test_tabs
 
@@ -181,12 +182,16 @@ const rows: List<Text> = [
 
 const extras: List<Text> = ["Color", "Colour", " COLOUR", "Colors", "Vestments", ""]
 
-// Replaces the parish's calendar with red feasts, and checks the question against what then
-// happens.
-fn replace_and_compare(tab: BrowserTab, picks: [u8], heading: Str) {
-  lines = picks.map(pick => "{rows[pick % rows.size]},Feast,Red\n").join("")
+// Replaces the parish's calendar with feasts of a color that it doesn't have yet, and checks the
+// question against what then happens.
+fn replace_and_compare(tab: BrowserTab, picks: [u8], heading: Str, color: Color) {
+  lines = picks.map(pick => "{rows[pick % rows.size]},Feast,{color.label}\n").join("")
   before = observances_in(tab)
-  choose_file(tab, "ours.csv", "Name,Date,Rank,{heading}\nSt Ebba,25 August,Feast,Red\n{lines}")
+  choose_file(
+    tab,
+    "ours.csv",
+    "Name,Date,Rank,{heading}\nSt Ebba,25 August,Feast,{color.label}\n{lines}",
+  )
   (named, ignored) = (tab.texts(css("#removed li")), tab.count(css("#ignored li")))
   tab.click("Replace")
 
@@ -197,7 +202,7 @@ fn replace_and_compare(tab: BrowserTab, picks: [u8], heading: Str) {
   }
 
   expect named.sorted() == gone.sorted()
-  is_read = after.all((_, it) => it.calendar != :parish or it.color == :red)
+  is_read = after.all((_, it) => it.calendar != :parish or it.color == color)
   expect ignored == if is_read { 0 } else { 1 }
 }
 
@@ -213,8 +218,22 @@ test "whatever a file removes or ignores was named first, and nothing else was" 
 ) {
   set_time_limit(240s)
   tab = open_2027("calendars")
-  replace_and_compare(tab, first, "Color")
-  replace_and_compare(tab, second, extras[extra % extras.size])
+  replace_and_compare(tab, first, "Color", :red)
+  replace_and_compare(tab, second, extras[extra % extras.size], :green)
+}
+
+test "a color or a rule that another tab sets while the question is open is kept" {
+  tab = open_2027("calendars")
+  choose_file(tab, "ours.csv", "Name,Date,Rank\nHarvest Thanksgiving,4 October,Local feast\n")
+  other = open_tab("/?screen=calendars")
+  other.click("Edit Harvest Thanksgiving")
+  other.type("Color", "Green")
+  other.type("Rule", "Move to a later day")
+  other.click("Save")
+  tab.click("Replace")
+  tab.click("Download as CSV")
+  expect tab.downloads()[0].text().lines()[1..]
+    == ["Harvest Thanksgiving,4 October,Local feast,Green,later"]
 }
 
 test "what another tab adds while the question is open is named too" {
