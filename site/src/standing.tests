@@ -1,8 +1,8 @@
 // Standing decisions, read back from the page in year after year.
 import test_tabs { BrowserTab, css, open_tab }
 import ./helpers {
-  add_observance, asked_about, choose_file, commemorate_every_year, go_to, open_2027, open_day,
-  override, override_for_hilda, printed_about, show_year, shown_on,
+  add_observance, approve, asked_about, choose_file, commemorate_every_year, go_to, open_2027,
+  open_day, override, override_for_hilda, printed_about, show_year, shown_on,
 }
 
 with test_tabs
@@ -250,4 +250,62 @@ test "two tabs keep each other's standing decisions, and offer their approvers" 
     "Commemoration of {hilda}",
     "Every year from 2027.",
   ]
+}
+
+const founders = "Founders Mass"
+
+const moved_feast =
+  "A standing override doesn't hold against a moved feast. Record one for this year."
+
+fn open_with_founders() -> BrowserTab {
+  tab = open_2027()
+  add_observance(tab, founders, "5 April", "Local memorial")
+  tab
+}
+
+test "a standing override against a moved feast is refused, and one for the year needs no retyping" {
+  set_time_limit(120s)
+  tab = open_with_founders()
+  before = tab.stored(:local, "book")
+  open_day(tab, 5, "April")
+  tab.click("Override for {founders}")
+  tab.click("Every year from this one")
+  approve(tab, "override")
+  expect tab.texts(css("dialog [role=alert]")) == [moved_feast]
+  expect tab.count(css(".standing")) == 0 and tab.stored(:local, "book") == before
+
+  tab.click("Every year from this one")
+  tab.click("Record the override")
+  tab.click("Close")
+  expect [5, 6, 7].flat_map(day => shown_on(tab, day, "April"))
+    == [founders, "The Annunciation", "Anniversary of the Church's Dedication"]
+  expect printed_about(tab, "overrides", founders)
+    == ["Override approved by Fr Okafor: “The school attends”"]
+}
+
+fn alerts_on_5_april(tab: BrowserTab) -> List<Text> {
+  open_day(tab, 5, "April")
+  alerts = tab.texts(css("dialog .alert"))
+  tab.click("Close")
+  alerts
+}
+
+test "a day's sheet says when an earlier year's standing override does nothing against a moved feast" {
+  set_time_limit(120s)
+  tab = open_with_founders()
+  expect alerts_on_5_april(tab).is_empty()
+  show_year(tab, 2025)
+  override(tab, founders, 5, "April")
+  expect shown_on(tab, 5, "April") == [founders] and alerts_on_5_april(tab).is_empty()
+
+  expect shown_in(tab, 2027, 5, "April") == ["The Annunciation"]
+  expect asked_about(tab, founders)
+    == [loss(founders, "Outranked by The Annunciation, moved from 25 March.")]
+  expect alerts_on_5_april(tab) == [moved_feast]
+  go_to(tab, "questions")
+  tab.click("Not this year")
+  expect alerts_on_5_april(tab).is_empty()
+  tab.click("Undo")
+  override(tab, founders, 5, "April", every_year: false)
+  expect shown_on(tab, 5, "April") == [founders] and alerts_on_5_april(tab).is_empty()
 }
