@@ -6,13 +6,14 @@ import extra/undo { History }
 import ./rules/book { Book, Decision, Observance }
 import ./rules/cases
 import ./rules/commemorations
-import ./rules/entries { EntryId, Kind }
+import ./rules/entries { Approval, EntryId, Kind }
+import ./rules/holding
 import ./rules/printout { Settled }
 import ./rules/questions
 import ./rules/report
 import ./rules/dates { Year }
 import ./rules/sample
-import ./rules/standing { Lasting, Standing }
+import ./rules/standing { Standing }
 import ./rules/year { settle_year }
 
 var history = History<Book>.new(max_steps: 100)
@@ -103,10 +104,15 @@ pub fn withdraw(entry: EntryId, date: Date, kind: Kind) {
   change(book => book.withdraw(entry, date, kind))
 }
 
-// These three start from the year on show.
-pub fn decide_every_year(id: Int, ruling: Lasting) {
+// These four start from the year on show.
+pub fn commemorate_every_year(id: Int) {
   from = @year
-  change(book => book.decide_every_year(id, from, ruling))
+  change(book => book.decide_every_year(id, from, :commemorated))
+}
+
+pub fn override_every_year(id: Int, approval: Approval) {
+  from = @year
+  change(book => holding.override_every_year(edit book, id, from, approval))
 }
 
 pub fn set_skipped(which: Standing, is_skipped: Bool) {

@@ -132,7 +132,7 @@ view Commemorate(entry: Entry, date: Date) {
     <button
       class="small"
       aria-label="Commemorate {entry.name} every year from this one"
-      on.click={state.decide_every_year(id, :commemorated)}
+      on.click={state.commemorate_every_year(id)}
     >
       "Commemorate every year from this one"
     </button>
