@@ -309,3 +309,17 @@ test "a day's sheet says when an earlier year's standing override does nothing a
   override(tab, founders, 5, "April", every_year: false)
   expect shown_on(tab, 5, "April") == [founders] and alerts_on_5_april(tab).is_empty()
 }
+
+test "a standing override is refused if another tab has removed what outranked it" {
+  tab = open_2027()
+  open_day(tab, 17, "November")
+  tab.click("Override for {hilda}")
+  tab.click("Every year from this one")
+  other = open_tab("/?screen=calendars")
+  other.click("Diocese (126)")
+  for button in ["Empty it", "Empty"] { other.click(button) }
+  approve(tab, "override")
+  expect tab.texts(css("dialog [role=alert]"))
+    == ["Nothing outranks it on this day now, so a standing override would do nothing."]
+  expect listed(other).is_empty()
+}

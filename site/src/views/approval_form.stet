@@ -31,7 +31,7 @@ pub view ApprovalForm(entry: Entry, date: Date, request: Request, on.close) {
     }
 
     if request == :override and @is_standing and entry.id is :observance(id) {
-      state.override_every_year(id, approval)
+      state.override_every_year(id, approval) catch obstacle { return refuse(obstacle.words) }
     } else {
       ruling = if @to is some(day) { Ruling.moved(day, approval) } else { :overriding(approval) }
       state.decide([Decision { entry: entry.id, date, ruling }])

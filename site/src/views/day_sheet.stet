@@ -6,6 +6,7 @@ import ../rules/book { Decision }
 import ../rules/commemorations
 import ../rules/dates { day_and_month, long_date }
 import ../rules/entries { Entry, EntryId, Kind }
+import ../rules/holding { Obstacle }
 import ../rules/ordo { Placement }
 import ../rules/reasons
 import ../rules/report
@@ -77,6 +78,9 @@ view Actions(party: Placement, date: Date, is_outranked: Bool) {
   }
   if not entry.standing_unapproved.is_empty() {
     <Lapse what="standing override" unapproved={entry.standing_unapproved}/>
+  }
+  if holding.yields_to_moved_feast(state.book, state.year, state.ordo, entry) {
+    <p class="alert warning">{Obstacle.moved_feast.words}</p>
   }
   <div class="row actions">
     if party.is_moved() and party.day() is some(to) { <GoTo date={to} words="Follow to"/> }
