@@ -1,5 +1,5 @@
-import test_tabs { css }
-import ../helpers { add_observance, approve, celebrated, open_2027 }
+import test_tabs { BrowserTab, css, open_tab }
+import ../helpers { add_observance, approve, celebrated, open_2027, override }
 
 with test_tabs
 
@@ -84,4 +84,62 @@ test "an observance of the diocese keeps its calendar and its own rule when it's
   expect tab.value("Rule") == "later"
   tab.click("Save")
   expect tab.is_disabled("Undo")
+}
+
+const outdated = "This was changed or removed in another tab. Cancel, and look again."
+
+fn open_form(name: Str) -> BrowserTab {
+  tab = open_tab("/?screen=calendars")
+  tab.click("Edit {name}")
+  tab
+}
+
+fn expect_refused(tab: BrowserTab, button: Str) {
+  before = tab.stored(:local, "book")
+  tab.click(button)
+  expect tab.texts(css("dialog [role=alert]")) == [outdated]
+  expect tab.stored(:local, "book") == before
+}
+
+test "a form that's left open doesn't touch what another tab has put in its observance's place" {
+  set_time_limit(120s)
+  one = open_2027()
+  add_observance(one, "Parish Picnic", "second Sunday of July", "Local feast")
+  other = open_form("Parish Picnic")
+  other.type("Name", "Summer Picnic")
+  one.click("Undo")
+  add_observance(one, "Founders Mass", "13 June", "Local feast")
+  override(one, "Founders Mass", 13, "June")
+
+  expect_refused(other, each("Save", "Remove"))
+  expect other.value("Name") == "Summer Picnic"
+  expect celebrated(one, 13, "June") == "Founders Mass"
+  expect celebrated(one, 11, "July") == "15th Sunday of Ordinary Time"
+}
+
+test "of two tabs that edit one observance, the second is refused until it has looked again" {
+  one = open_2027("calendars")
+  one.click("Edit Harvest Thanksgiving")
+  other = open_form("Harvest Thanksgiving")
+  one.type("Date", "26 September")
+  one.click("Save")
+  other.type("Name", "Harvest Festival")
+  expect_refused(other, "Save")
+
+  for button in ["Cancel", "Edit Harvest Thanksgiving"] { other.click(button) }
+  expect other.value("Date") == "26 September"
+  other.type("Name", "Harvest Festival")
+  one.click("Edit Our Lady of Walsingham")
+  one.click("Remove")
+  other.click("Save")
+  expect one.is_visible("Edit Harvest Festival") and one.is_visible("Parish (7)")
+}
+
+test "a form doesn't bring back what another tab has removed, even if it hasn't heard of that" {
+  one = open_2027("calendars")
+  one.click("Edit Harvest Thanksgiving")
+  elsewhere = open_tab("/?screen=calendars", browser: "laptop")
+  for button in ["Edit Harvest Thanksgiving", "Remove"] { elsewhere.click(button) }
+  one.store(:local, "book", elsewhere.stored(:local, "book"), is_heard: each(true, false))
+  expect_refused(one, "Save")
 }
