@@ -3,7 +3,7 @@ import locale
 import storage
 import time { Date }
 import extra/undo { History }
-import ./rules/book { Book, Decision, Observance }
+import ./rules/book { Book, Decision, Observance, Seen }
 import ./rules/cases
 import ./rules/commemorations
 import ./rules/entries { Approval, EntryId, Kind }
@@ -92,8 +92,8 @@ pub fn redo() {
   if @history.redo(edit restored) { @saved_book.set(restored) }
 }
 
-pub fn save_observance(id: Int?, observance: Observance) {
-  change(book => book.save_observance(id, observance))
+pub fn save_observance(seen: Seen?, observance: Observance) {
+  change(book => book.save_observance(seen, observance))
 }
 
 pub fn decide(decisions: [Decision]) {

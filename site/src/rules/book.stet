@@ -22,6 +22,10 @@ pub data Observance {
   own_rule: Rule? = none,
 }
 
+// An observance as it was when somebody looked. Its id alone won't identify it, since after an undo
+// or a restored backup another can be given the same one.
+pub data Seen { id: Int, observance: Observance }
+
 // Which of its two optional columns a file has.
 pub data Columns { has_color: Bool, has_rule: Bool }
 
@@ -211,10 +215,14 @@ pub fn Book.remove_rank(edit self, id: Int) {
   }
 }
 
-// Replaces the observance that has this id. If there's none, it's added under a new one.
-pub fn Book.save_observance(edit self, id: Int?, observance: Observance) {
-  spec saved_as = if id is some(known) and (old @observances).has(known) {
-    known
+pub fn Book.look_at(self, id: Int) -> Seen? { Seen { id, observance: try @observances.get(id) } }
+
+// Replaces the observance that was seen. If there's none, it's added under a new id.
+pub fn Book.save_observance(edit self, seen: Seen?, observance: Observance) {
+  claim only_touches(seen, old self, self)
+
+  spec saved_as = if seen is some(known) and (old @observances).has(known.id) {
+    known.id
   } else {
     old @next_id
   }
@@ -228,15 +236,18 @@ pub fn Book.save_observance(edit self, id: Int?, observance: Observance) {
   claim identical(self, Book { ..old self, observances: @observances, next_id: @next_id })
 
   if not has_rank(@ranks, observance.rank_id) { fail UnknownRank {} }
-  if id is some(known) and @observances.has(known) {
-    @observances[known] = observance
+  if seen is some(known) and @observances.has(known.id) {
+    @observances[known.id] = observance
   } else {
     @observances[@next_id] = observance
     @next_id += 1
   }
 }
 
-pub fn Book.remove_observance(edit self, id: Int) {
+pub fn Book.remove_observance(edit self, seen: Seen) {
+  claim only_touches(seen, old self, self)
+
+  spec id = seen.id
   claim not @observances.has(id)
   claim every other: Int {
     other == id or @observances.get(other) == (old @observances).get(other)
@@ -254,9 +265,16 @@ pub fn Book.remove_observance(edit self, id: Int) {
     standing: @standing,
   })
 
-  @observances.retain((other, _) => other != id)
-  @decisions.retain(decision => decision.entry != :observance(id))
-  @standing.retain(it => it.observance != id)
+  @observances.retain((other, _) => other != seen.id)
+  @decisions.retain(decision => decision.entry != :observance(seen.id))
+  @standing.retain(it => it.observance != seen.id)
+}
+
+// No observance is lost or altered, unless it was just as it had been seen.
+spec fn only_touches(seen: Seen?, was: Book, now: Book) -> Bool {
+  every id, observance in was.observances {
+    now.observances.get(id) == observance or seen == Seen { id, observance }
+  }
 }
 
 // An observance whose name is still there keeps its id, and so the decisions about it. It also
@@ -339,15 +357,15 @@ pub fn Book.replace_calendar(
     at = @find_predecessor(listed, leaving, incoming)
     spec before = @observances
     spec was_leaving = leaving
-    kept_id = if at is some(found) { leaving.remove(found) } else { none }
-    spec saved_as = kept_id else @next_id
+    staying = if at is some(found) { @look_at(leaving.remove(found)) } else { none }
+    spec saved_as = staying?.id else @next_id
     var observance = listed
-    if kept_id is some(id) and @observances.get(id) is some(was) {
+    if staying?.observance is some(was) {
       if not columns.has_color { observance.color = was.color }
       if not columns.has_rule { observance.own_rule = was.own_rule }
     }
 
-    @save_observance(kept_id, observance)
+    @save_observance(staying, observance)
 
     // The row is saved for good, and the earlier rows are left alone.
     prove @observances.get(saved_as) == observance and not leaving.has(saved_as)

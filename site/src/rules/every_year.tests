@@ -87,7 +87,8 @@ fn Office.save(edit self, id: Int?, saint: Saint) {
     own_rule: saint.rule,
   }
 
-  @both(book => book.save_observance(id, observance) catch _ { panic("its rank is standard") })
+  seen = if id is some(known) { @book.look_at(known) } else { none }
+  @both(book => book.save_observance(seen, observance) catch _ { panic("its rank is standard") })
 }
 
 fn Office.decision(self, pick: u8, when: When, kind: Kind) -> Decision? {
@@ -139,9 +140,9 @@ fn Office.apply(edit self, step: Edit) {
     :add(saint) => @save(none, saint)
     :change(pick, saint) => @save(@pick(pick), saint)
     :remove(pick) => {
-      id = @pick(pick) else return
-      @both(book => book.remove_observance(id))
-      @diary.retain(it => it.id != id)
+      seen = @book.look_at(@pick(pick) else return) else panic("it was picked from the book")
+      @both(book => book.remove_observance(seen))
+      @diary.retain(it => it.id != seen.id)
     }
     :reorder(rank, to) => @both(book => book.move_rank(rank.id(), Int(to)))
     :admit(rank, admits) => @both(book => {

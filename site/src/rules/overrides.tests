@@ -45,7 +45,8 @@ fn Office.entry(self, day: Day, pick: u8) -> Entry {
 }
 
 fn Office.save(edit self, id: Int?, saint: Saint) {
-  @book.save_observance(id, Observance {
+  seen = if id is some(known) { @book.look_at(known) } else { none }
+  @book.save_observance(seen, Observance {
     name: "Saint {@book.observances.size}",
     calendar: :diocese,
     when: :fixed(MonthDay { month: 7, day: saint.day }),
@@ -59,7 +60,8 @@ fn Office.apply(edit self, step: Edit) {
   match step {
     :add(saint) => @save(none, saint)
     :change(pick, saint) => @save(@pick(pick), saint)
-    :remove(pick) => @book.remove_observance(@pick(pick) else return)
+    :remove(pick) =>
+      @book.remove_observance(@book.look_at(@pick(pick) else return) else panic("it's there"))
     :reorder(rank, to) => @book.move_rank(rank.id(), Int(to))
     :choose(day, pick) =>
       @book.decide(Decision { entry: @entry(day, pick).id, date: july(day), ruling: :chosen })

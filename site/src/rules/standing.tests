@@ -67,7 +67,7 @@ test "it counts as one decision, and goes with its observance" {
   expect removals(book, :parish, empty_sheet).map(it => it.decisions) == [1, 2]
   load(edit book, :parish, ["Bede,7 July,Memorial,"])
   expect years(book) == ["override: 27 28 29 30 31 32 33"]
-  book.remove_observance(book.observances.keys()[0])
+  book.remove_observance(book.look_at(book.observances.keys()[0]) else panic("it's there"))
   expect book.standing.is_empty()
 }
 

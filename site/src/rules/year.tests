@@ -42,7 +42,7 @@ test "an override is for one date, and a later choice for that date waits until 
   expect principal(book, 2029, 3, 1) == "Thursday, week 2 of Lent"
 
   var edited = copy book
-  edited.save_observance(david, local("St David", 3, 2, :local_memorial))
+  edited.save_observance(book.look_at(david), local("St David", 3, 2, :local_memorial))
   expect principal(edited, 2027, 3, 2) == "Tuesday, week 3 of Lent"
 
   book.decide(Decision { entry: :season(day), date: day, ruling: :chosen })

@@ -5,7 +5,7 @@ import time { Date }
 import unicode
 import extra/data_table { DataTable }
 import widgets/tabs
-import ../rules/book { Calendar }
+import ../rules/book { Calendar, Seen }
 import ../rules/dates { short_date }
 import ../rules/ranks { Words }
 import ../rules/seasons { Color }
@@ -50,7 +50,7 @@ const columns = [
   data_table.column("rank", "Rank", sortable: false, filter: true),
 ]
 
-type Editing = closed | adding | changing(id: Int)
+type Editing = closed | adding | changing(Seen)
 
 view CalendarPanel(calendar: Calendar) {
   var editing = Editing.closed
@@ -69,7 +69,7 @@ view CalendarPanel(calendar: Calendar) {
           "name" => <button
             class="plain row-link"
             aria-label="Edit {row.name}"
-            on.click={@editing = :changing(row.id)}
+            on.click={@editing = :changing(state.book.look_at(row.id) else return)}
           >
             <Swatch color={row.color}/>" {row.name}"
           </button>
@@ -82,7 +82,7 @@ view CalendarPanel(calendar: Calendar) {
   if @editing != :closed {
     <ObservanceForm
       calendar={calendar}
-      id={if @editing is :changing(id) { id } else { none }}
+      opened={if @editing is :changing(seen) { seen } else { none }}
       on.close={@editing = :closed}
     />
   }

@@ -1,8 +1,8 @@
-// Adds an observance, or edits the one with this id.
+// Adds an observance, or edits the one that the form was opened on.
 import unicode
 import widgets/dialog
 import widgets/toasts
-import ../rules/book { Calendar, Observance }
+import ../rules/book { Calendar, Observance, Seen }
 import ../rules/dates { long_date }
 import ../rules/ranks { Rule, Standard, Words }
 import ../rules/read_date { read_date_rule }
@@ -11,15 +11,15 @@ import ../state
 
 const examples = "25 April, Easter + 36, last Sunday of October, or Sunday on or after 2 January"
 
-pub view ObservanceForm(calendar: Calendar, id: Int?, on.close) {
-  live saved = id.map(it => state.book.observances.get(it)) else none
+pub view ObservanceForm(calendar: Calendar, opened: Seen?, on.close) {
+  live saved = opened?.observance
   var name: Text = @saved?.name else ""
   var when = @saved?.when.label() else ""
   var rank_id = @saved?.rank_id else Standard.local_memorial.id()
   var color = @saved?.color else :white
   var own_rule: Rule? = @saved?.own_rule
   var problem: Text? = none
-  live title = if id is none {
+  live title = if opened is none {
     "Add to the {calendar.name}'s calendar"
   } else {
     "Edit an observance"
@@ -37,14 +37,14 @@ pub view ObservanceForm(calendar: Calendar, id: Int?, on.close) {
       own_rule: @own_rule,
     }
 
-    state.save_observance(id, observance) catch _ {
+    state.save_observance(opened, observance) catch _ {
       return refuse("That rank has been removed. Choose another.")
     }
 
     on.close()
   }
 
-  fn remove(known: Int) {
+  fn remove(known: Seen) {
     state.change(book => book.remove_observance(known))
     toasts.show("Removed, along with the decisions about it. Undo brings it back.")
     on.close()
@@ -80,7 +80,7 @@ pub view ObservanceForm(calendar: Calendar, id: Int?, on.close) {
       </label>
       if @problem is some(message) { <p class="danger" role="alert">{message}</p> }
       <footer>
-        if id is some(known) {
+        if opened is some(known) {
           <button type="button" class="ghost danger remove" on.click={remove(known)}>
             "Remove"
           </button>
