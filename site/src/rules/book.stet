@@ -79,6 +79,7 @@ pub Book is Json
 
 pub data UnknownRank {}
 pub data NameTaken {}
+pub data Outdated {}
 
 fn has_rank(ranks: [Rank], id: Int) -> Bool { ranks.any(rank => rank.id == id) }
 
@@ -217,17 +218,12 @@ pub fn Book.remove_rank(edit self, id: Int) {
 
 pub fn Book.look_at(self, id: Int) -> Seen? { Seen { id, observance: try @observances.get(id) } }
 
-// Replaces the observance that was seen. If there's none, it's added under a new id.
+// Replaces the observance that was seen. With none, this one is added under a new id.
 pub fn Book.save_observance(edit self, seen: Seen?, observance: Observance) {
+  spec saved_as = seen?.id else (old @next_id)
+  spec is_current = if seen is some(it) { (old @observances).get(it.id) == it.observance }
   claim only_touches(seen, old self, self)
-
-  spec saved_as = if seen is some(known) and (old @observances).has(known.id) {
-    known.id
-  } else {
-    old @next_id
-  }
-
-  claim succeeds == has_rank(old @ranks, observance.rank_id)
+  claim succeeds == (is_current and has_rank(old @ranks, observance.rank_id))
   claim if fails { identical(self, old self) } else { @observances.get(saved_as) == observance }
   claim every other: Int {
     other == saved_as or @observances.get(other) == (old @observances).get(other)
@@ -235,8 +231,9 @@ pub fn Book.save_observance(edit self, seen: Seen?, observance: Observance) {
 
   claim identical(self, Book { ..old self, observances: @observances, next_id: @next_id })
 
+  if seen is some(known) and @look_at(known.id) != known { fail Outdated {} }
   if not has_rank(@ranks, observance.rank_id) { fail UnknownRank {} }
-  if seen is some(known) and @observances.has(known.id) {
+  if seen is some(known) {
     @observances[known.id] = observance
   } else {
     @observances[@next_id] = observance
@@ -245,19 +242,24 @@ pub fn Book.save_observance(edit self, seen: Seen?, observance: Observance) {
 }
 
 pub fn Book.remove_observance(edit self, seen: Seen) {
-  claim only_touches(seen, old self, self)
-
   spec id = seen.id
-  claim not @observances.has(id)
+  claim only_touches(seen, old self, self)
+  claim succeeds == ((old @observances).get(id) == seen.observance)
+  claim if fails { identical(self, old self) } else { not @observances.has(id) }
   claim every other: Int {
     other == id or @observances.get(other) == (old @observances).get(other)
   }
 
   claim every it: Decision {
-    @decisions.has(it) == (old @decisions.has(it) and it.entry != :observance(id))
+    if succeeds {
+      @decisions.has(it) == (old @decisions.has(it) and it.entry != :observance(id))
+    }
   }
 
-  claim @standing == (old @standing).filter(it => it.observance != id)
+  claim if succeeds {
+    @standing == (old @standing).filter(it => it.observance != id)
+  }
+
   claim identical(self, Book {
     ..old self,
     observances: @observances,
@@ -265,6 +267,7 @@ pub fn Book.remove_observance(edit self, seen: Seen) {
     standing: @standing,
   })
 
+  if @look_at(seen.id) != seen { fail Outdated {} }
   @observances.retain((other, _) => other != seen.id)
   @decisions.retain(decision => decision.entry != :observance(seen.id))
   @standing.retain(it => it.observance != seen.id)

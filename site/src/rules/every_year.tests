@@ -141,7 +141,7 @@ fn Office.apply(edit self, step: Edit) {
     :change(pick, saint) => @save(@pick(pick), saint)
     :remove(pick) => {
       seen = @book.look_at(@pick(pick) else return) else panic("it was picked from the book")
-      @both(book => book.remove_observance(seen))
+      @both(book => book.remove_observance(seen) catch _ { panic("both books have it") })
       @diary.retain(it => it.id != seen.id)
     }
     :reorder(rank, to) => @both(book => book.move_rank(rank.id(), Int(to)))

@@ -142,4 +142,6 @@ test "a form doesn't bring back what another tab has removed, even if it hasn't 
   for button in ["Edit Harvest Thanksgiving", "Remove"] { elsewhere.click(button) }
   one.store(:local, "book", elsewhere.stored(:local, "book"), is_heard: each(true, false))
   expect_refused(one, "Save")
+  one.click("Cancel")
+  expect one.is_visible("Parish (7)")
 }

@@ -4,7 +4,7 @@ import json
 import uploads { FileButton }
 import widgets/dialog
 import widgets/toasts
-import ../rules/book { Book, Calendar, UnknownRank, all_columns }
+import ../rules/book { Book, Calendar, Outdated, UnknownRank, all_columns }
 import ../rules/removals { NotNamed, Removal }
 import ../rules/spreadsheet { Sheet }
 import ../state
@@ -114,7 +114,7 @@ fn replace_calendar(calendar: Calendar, found: Sheet, named: [Removal]) {
   state.change(book => removals.replace_as_named(edit book, calendar, found, named)) catch error {
     refuse(match error {
       UnknownRank(_) => "One of its ranks has just been removed."
-      NotNamed(_) => "The calendar has just changed, so choose the file again."
+      NotNamed(_) | Outdated(_) => "The calendar has just changed, so choose the file again."
     })
   }
 }

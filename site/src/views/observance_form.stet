@@ -2,7 +2,7 @@
 import unicode
 import widgets/dialog
 import widgets/toasts
-import ../rules/book { Calendar, Observance, Seen }
+import ../rules/book { Calendar, Observance, Outdated, Seen, UnknownRank }
 import ../rules/dates { long_date }
 import ../rules/ranks { Rule, Standard, Words }
 import ../rules/read_date { read_date_rule }
@@ -10,6 +10,7 @@ import ../rules/seasons { Color }
 import ../state
 
 const examples = "25 April, Easter + 36, last Sunday of October, or Sunday on or after 2 January"
+const outdated = "This was changed or removed in another tab. Cancel, and look again."
 
 pub view ObservanceForm(calendar: Calendar, opened: Seen?, on.close) {
   live saved = opened?.observance
@@ -37,15 +38,18 @@ pub view ObservanceForm(calendar: Calendar, opened: Seen?, on.close) {
       own_rule: @own_rule,
     }
 
-    state.save_observance(opened, observance) catch _ {
-      return refuse("That rank has been removed. Choose another.")
+    state.save_observance(opened, observance) catch error {
+      return refuse(match error {
+        Outdated(_) => outdated
+        UnknownRank(_) => "That rank has been removed. Choose another."
+      })
     }
 
     on.close()
   }
 
   fn remove(known: Seen) {
-    state.change(book => book.remove_observance(known))
+    state.change(book => book.remove_observance(known)) catch _ { return refuse(outdated) }
     toasts.show("Removed, along with the decisions about it. Undo brings it back.")
     on.close()
   }
