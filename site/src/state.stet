@@ -16,7 +16,8 @@ import ./rules/sample
 import ./rules/standing { Standing }
 import ./rules/year { settle_year }
 
-var history = History<Book>.new(max_steps: 100)
+// No step is forgotten, however many there are.
+var history = History<Book>.new(max_steps: Size.largest())
 
 // Undo would erase what another tab has done, so a change from there clears the history.
 live saved_book = storage.slot(
