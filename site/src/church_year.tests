@@ -225,3 +225,21 @@ test "so is the parish's own solemnity, unless it's moved into that year" {
   expect omitted_lines(tab)[..2].sorted() == ["Jubilee. {outside}", "{andrew}. {outside}"]
   expect sheet(tab).size == 3
 }
+
+test "an observance with no date comes first, before 1970 too" {
+  set_time_limit(120s)
+  tab = open_2027()
+  add_observance(tab, "Leap Day", "29 February", "Local memorial")
+  for (year, from_advent) in [(1969, false), (1583, false), (1969, true)] {
+    print_year(tab, year)
+    if from_advent { tab.click(box) }
+    expect omitted_lines(tab)[0] == "Leap Day. Its date doesn't occur this year."
+    expect sheet(tab)[0].starts_with("Leap Day is omitted.")
+    if year == 1969 and not from_advent {
+      expect omitted_lines(tab).size == 46 and sheet(tab).size == 4
+    }
+  }
+
+  // 1968–1969 has no 30 November either.
+  expect omitted_lines(tab)[1].starts_with("{andrew}. Its date falls outside")
+}
