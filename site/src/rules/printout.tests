@@ -195,6 +195,38 @@ test "an observance is said to fall outside just if both its dates do, and it ha
   expect not printed.questions.any(it => it.text.contains("outside"))
 }
 
+// Those with no date come first, and the rest go by date.
+fn is_in_order(all: [Date?]) -> Bool {
+  dated = all.filter_map(it => it).sorted()
+  all == all.filter(it => it is none) + dated.map(it => some(it))
+}
+
+test "in any year, each list and each year's questions are in order, with no date first" (
+  feasts: List<Feast>,
+  year: Year,
+  is_churchs: Bool,
+) {
+  undated = Feast {
+    when: :leap_day,
+    rank: :feast,
+    rule: none,
+    decided: :nothing,
+    is_namesake: false,
+  }
+
+  book = book_of(feasts + [undated], year)
+  settled = Settled(book, year)
+  expect is_in_order(report.omitted(settled.ordo).map(it => it.entry.date))
+  expect is_in_order(commemorations.of_year(settled.ordo).map(it => it.entry.date))
+  expect is_in_order(settled.questions.map(it => it.date))
+
+  printed = of_year(book, settled, is_churchs)
+  expect is_in_order(printed.questions.map(it => it.date))
+  for list in [printed.moved, printed.overrides, printed.commemorations, printed.omitted] {
+    expect is_in_order(list.map(it => it.date))
+  }
+}
+
 fn advent_by_name(year: Year) -> Date {
   dates.dates_of(year)
       .first_where(it => seasons.season_day(it, year).name == "1st Sunday of Advent")
