@@ -1,6 +1,7 @@
 // Which of the observances that lose their days are named beside what's celebrated instead.
 import time { Date }
 import extra/text_order
+import ./dates
 import ./entries { Entry }
 import ./ordo { Ordo, Placement }
 
@@ -79,7 +80,7 @@ pub fn of_year(ordo: Ordo) -> List<Placement> {
   claim is_permutation(result, ordo.placements.filter(it => is_commemorated(ordo, it)))
 
   var found = in_order(ordo.placements.filter(it => is_commemorated(ordo, it)))
-  found.sort_by(it => it.entry.date?.day_number() else 0)
+  found.sort_by(it => dates.sort_key(it.entry.date))
   found
 }
 

@@ -99,6 +99,9 @@ pub fn dates_of(year: Year) -> List<Date> {
   date(year, 1, 1).through(date(year, 12, 31))
 }
 
+// Puts whatever has no date first. Day numbers are negative before 1970, so 0 wouldn't do that.
+pub fn sort_key(day: Date?) -> Int { day?.day_number() else Int.min_value() }
+
 pub fn weekday_of(day: Date) -> Weekday { Weekday.all[day.weekday() - 1] }
 
 // Returns `start` itself if it's that weekday.

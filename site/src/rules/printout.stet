@@ -284,7 +284,7 @@ fn lines(book: Book, settled: Settled, part: Part, all: [Placement]) -> List<Lin
 fn by_date(take all: List<Line>) -> List<Line> {
   claim is_permutation(result, old all)
 
-  all.sort_by(it => it.date?.day_number() else 0)
+  all.sort_by(it => dates.sort_key(it.date))
   all
 }
 
@@ -320,6 +320,6 @@ fn is_raised_in(book: Book, settled: Settled, part: Part, question: Question) ->
 fn in_order(take all: List<Question>) -> List<Question> {
   claim is_permutation(result, old all)
 
-  all.sort_by(it => (it.is_own, it.date?.day_number() else 0))
+  all.sort_by(it => (it.is_own, dates.sort_key(it.date)))
   all
 }

@@ -116,7 +116,7 @@ fn raised_by(ordo: Ordo, cases: [Case]) -> List<Question> {
     + about_lapsed_overrides(ordo)
     + ordo.placements.filter_map(it => about_loss(ordo, it))
     + cases.filter_map(about_tie)
-  raised.sort_by(question => question.date?.day_number() else 0)
+  raised.sort_by(question => dates.sort_key(question.date))
   raised
 }
 

@@ -1,6 +1,7 @@
 // What a settled year has to report: its collisions, its omissions and the path of each transfer.
 import time { Date }
 import ./commemorations { is_commemorated }
+import ./dates
 import ./entries { Entry, detour }
 import ./ordo { Ordo, Placement }
 
@@ -80,7 +81,7 @@ pub fn omitted(ordo: Ordo) -> List<Placement> {
     it.fate is :omitted(_) and not it.entry.is_plain_weekday and not is_commemorated(ordo, it)
   })
 
-  found.sort_by(it => it.entry.date?.day_number() else 0)
+  found.sort_by(it => dates.sort_key(it.entry.date))
   found
 }
 
