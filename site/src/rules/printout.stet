@@ -139,23 +139,31 @@ fn left_out(book: Book, earlier: Settled, shown: Settled) -> List<Line> {
       or has_entry(book, shown, :before_advent, :observance(id))
   }
 
-  all = book.observances.map((id, it) => {
-    Line {
-      entry: :observance(id),
-      date: none,
-      name: it.name,
-      reason: reasons.outside(it.when, earlier.year, shown.year),
+  listed = Set.of(entries_in(book, earlier, :from_advent) + entries_in(book, shown, :before_advent))
+  var missed = List<Line>()
+  for id, it in book.observances {
+    invariant every done, observance in book.observances {
+      _rest.has(done)
+        or listed.has(:observance(done))
+        or gives_reason(missed, :observance(done), observance.name)
     }
-  })
 
-  all.filter(it => {
-    not has_entry(book, earlier, :from_advent, it.entry)
-      and not has_entry(book, shown, :before_advent, it.entry)
-  })
+    if listed.has(:observance(id)) { continue }
+    reason = reasons.outside(it.when, earlier.year, shown.year)
+    missed.push(Line { entry: :observance(id), date: none, name: it.name, reason })
+  }
+
+  missed
 }
 
-fn has_entry(book: Book, settled: Settled, part: Part, id: EntryId) -> Bool {
-  settled.ordo.placements.any(it => it.entry.id == id and part.lists(it, book, settled.year))
+fn entries_in(book: Book, settled: Settled, part: Part) -> List<EntryId> {
+  claim every id: EntryId { result.has(id) == has_entry(book, settled, part, id) }
+
+  settled.ordo.placements.filter(it => part.lists(it, book, settled.year)).map(it => it.entry.id)
+}
+
+spec fn has_entry(book: Book, settled: Settled, part: Part, id: EntryId) -> Bool {
+  any it in settled.ordo.placements { it.entry.id == id and part.lists(it, book, settled.year) }
 }
 
 // How much of a civil year is printed.
@@ -227,6 +235,7 @@ fn part_of(book: Book, settled: Settled, part: Part) -> Printout {
     open_cases: open_cases.filter(it => part.has(it, year)),
   }
 
+  // What keeps its date is on that day, and whatever else belongs here is in a list.
   prove every it in ordo.placements {
     if it.fate == :kept
         and it.entry.date is some(date)
@@ -242,6 +251,7 @@ fn part_of(book: Book, settled: Settled, part: Part) -> Printout {
     }
   }
 
+  // An observance's entry has its name and a date of this year, and is no plain weekday.
   prove every it in ordo.placements {
     if is_settled_from(settled, book) and it.entry.id is :observance(id) {
       book.observances.get(id)?.name == it.entry.name
