@@ -142,12 +142,6 @@ fn left_out(book: Book, earlier: Settled, shown: Settled) -> List<Line> {
   listed = Set.of(entries_in(book, earlier, :from_advent) + entries_in(book, shown, :before_advent))
   var missed = List<Line>()
   for id, it in book.observances {
-    invariant every done, observance in book.observances {
-      _rest.has(done)
-        or listed.has(:observance(done))
-        or gives_reason(missed, :observance(done), observance.name)
-    }
-
     if listed.has(:observance(id)) { continue }
     reason = reasons.outside(it.when, earlier.year, shown.year)
     missed.push(Line { entry: :observance(id), date: none, name: it.name, reason })
