@@ -1,5 +1,5 @@
 import test_tabs { css }
-import ./helpers { open_2027 }
+import ./helpers { go_to, open_2027 }
 
 with test_tabs
 
@@ -92,4 +92,30 @@ test "it doesn't ask once the typing is saved or given up, or after a search" {
   tab.type("Name of the parish", "St Bede's")
   tab.click("The year")
   expect tab.texts(css("h1")) == ["St Bede's"] and tab.browser_messages().is_empty()
+}
+
+test "with both calendars empty, each screen says that it has nothing to list" {
+  tab = open_2027("calendars")
+  for button in ["Empty it", "Empty", "Diocese (126)", "Empty it", "Empty"] { tab.click(button) }
+  for (place, words) in [
+    ("collisions", "Nothing collides this year."),
+    ("cases", "There are no optional cases this year."),
+    ("questions", "This year raises no questions."),
+  ] {
+    go_to(tab, place)
+    expect tab.texts(css(".empty")) == [words]
+  }
+
+  go_to(tab, "print")
+  expect tab.texts(css(".paper > h3, .paper > p")) == [
+    "Moved",
+    "None this year.",
+    "Overrides",
+    "None this year.",
+    "Commemorations",
+    "None this year.",
+    "Omitted",
+    "None this year.",
+  ]
+  expect tab.count(css(".draft, .questions")) == 0
 }

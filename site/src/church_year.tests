@@ -243,3 +243,24 @@ test "an observance with no date comes first, before 1970 too" {
   // 1968–1969 has no 30 November either.
   expect omitted_lines(tab)[1].starts_with("{andrew}. Its date falls outside")
 }
+
+test "a date that's counted from Easter can miss one church's year, and come twice in the next" {
+  set_time_limit(120s)
+  fair = "Winter Fair"
+  tab = open_ticked()
+  add_observance(tab, fair, "Easter + 240", "Local feast")
+  print_year(tab, 2028)
+  expect not dated(tab, ".month").any(it => it.contains(fair))
+  expect tab.texts(css(".appendix li")).filter(it => it.contains(fair)) == [
+    "{fair}. Its date falls outside this church's year, on Tue 23 Nov 2027 and Tue 12 Dec 2028.",
+  ]
+  expect tab.has_text(css("#omitted"), fair) and not sheet(tab).any(it => it.contains(fair))
+
+  print_year(tab, 2029)
+  expect dated(tab, ".month").count(it => it.contains(fair)) == 2
+  expect months(tab)[0] == "December 2028"
+    and dated(tab, ".month:first-child").has("Tue 12: {fair}")
+  expect months(tab)[11] == "November 2029"
+    and dated(tab, ".month:nth-child(12)").has("Tue 27: {fair}")
+  expect not (tab.texts(css(".appendix li")) + sheet(tab)).any(it => it.contains(fair))
+}

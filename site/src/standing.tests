@@ -323,3 +323,24 @@ test "a standing override is refused if another tab has removed what outranked i
     == ["Nothing outranks it on this day now, so a standing override would do nothing."]
   expect listed(other).is_empty()
 }
+
+test "a day's sheet says that a standing override has lapsed, and one that's ended keeps its year" {
+  set_time_limit(120s)
+  tab = open_2027()
+  override(tab, hilda, 17, "November")
+  show_year(tab, 2030)
+  open_day(tab, 17, "November")
+  expect tab.texts(css("dialog .alert"))
+    == ["Its standing override has lapsed, since it wasn't approved against {sunday}."]
+  tab.click("Close")
+
+  show_year(tab, 2028)
+  go_to(tab, "questions")
+  tab.click("End it")
+  expect listed(tab) == ["Override for {hilda}", "In 2027 alone, {approval}"]
+  expect tab.count(css(".standing button")) == 0
+  tab.click("Previous year")
+  expect tab.texts(css(".standing button")) == ["Not this year", "End it"]
+  expect shown_on(tab, 17, "November") == [hilda]
+    and shown_in(tab, 2028, 17, "November") == [elizabeth]
+}

@@ -236,3 +236,15 @@ fn advent_by_name(year: Year) -> Date {
 fn cut(all: [Line], first: Date, next: Date) -> List<Line> {
   all.filter(it => it.date is some(day) and first <= day < next)
 }
+
+test "namesakes with no date share one question, which is asked on the side of Advent of each" {
+  book = parish_with([
+    "Patron,29 February,Local memorial,",
+    "Patron,Sunday on or after 30 December,Local memorial,",
+  ])
+
+  // Both are missing from 2027, and neither is from 2028.
+  loss = "Patron is omitted. Its date doesn't occur this year. Should it be kept in some way?"
+  expect Settled(book, 2027).questions.map(it => it.text) == [loss]
+  expect asked(book, 2027) == [loss, loss] and asked(book, 2028) == [loss]
+}

@@ -83,3 +83,12 @@ test "of two that would hold, the one recorded last does, even if its years bega
   book.set_skipped(book.standing[1], 2029, true)
   expect kept(book, 2029, 7, 6) == "Aidan. {approved} (every year since 2028)"
 }
+
+test "on one day, a one-year override's lapse is asked about before a standing one's" {
+  var book = parish_with(["Aidan,6 July,Memorial,", "Bede,6 July,Local memorial,"])
+  rule_from(edit book, 0, 2026, :overriding(approval))
+  rule_on(edit book, 1, :overriding(approval))
+  load(edit book, :diocese, ["Chad,6 July,Solemnity,"])
+  expect lapses(book, 2027)
+    == ["Bede wasn't approved against Chad", "Aidan wasn't approved against Chad"]
+}

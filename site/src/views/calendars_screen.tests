@@ -145,3 +145,17 @@ test "a form doesn't bring back what another tab has removed, even if it hasn't 
   one.click("Cancel")
   expect one.is_visible("Parish (7)")
 }
+
+test "the diocese's new name is trimmed, can't be blank, and heads both sheets" {
+  tab = open_2027("calendars")
+  tab.click("Diocese (126)")
+  for name in ["  Diocese of Eastwold ", " "] {
+    tab.type("Name of the diocese", name)
+    tab.press("enter")
+  }
+
+  tab.click("Print")
+  heading = "St Mark's, Thornbeck · Diocese of Eastwold"
+  expect tab.texts(css(".title p")) == [heading, heading]
+  expect tab.stored(:local, "book") is some(saved) and saved.contains(`"Diocese of Eastwold"`)
+}

@@ -96,3 +96,13 @@ test "a case whose feast has a lapsed move stays open, with a reason, until that
   tab.click("St Ebba")
   expect tab.texts(chosen) == ["St Ebba"]
 }
+
+test "the keyboard undoes a choice, and redoes it" {
+  tab = open_2027("cases")
+  tab.click("St Blaise")
+  expect tab.is_visible("1 of 13 settled")
+  tab.press("control+z")
+  expect tab.is_visible("0 of 13 settled")
+  tab.press("control+shift+z")
+  expect tab.is_visible("1 of 13 settled")
+}

@@ -1,5 +1,5 @@
 import test_tabs { BrowserTab, css, role }
-import ../helpers { approve, open_2027 }
+import ../helpers { approve, open_2027, open_day, printed_about }
 
 with test_tabs
 
@@ -101,4 +101,21 @@ test "each override is marked in the month, and its approver is offered once" {
   tab.click("Override for St Patrick")
   tab.type("Approved by", "ok")
   expect tab.texts(css("[role=listbox] [role=option]")) == ["Fr Okafor"]
+}
+
+test "a feast with no day within its reach is omitted, and can't be moved by hand" {
+  tab = open_2027("ranks")
+  tab.type("Reach of Solemnity", "1")
+  tab.press("enter")
+  expect printed_about(tab, "omitted", "The Annunciation") == [
+    "Outranked by Holy Thursday (Paschal Triduum). The table allows no free day this year within 1 day.",
+  ]
+
+  before = tab.stored(:local, "book")
+  open_day(tab, 25, "March")
+  tab.click("Move The Annunciation")
+  expect tab.is_visible("The table allows no other day within its reach.")
+  approve(tab, "move")
+  expect tab.texts(css("dialog [role=alert]")) == ["Choose the day."]
+  expect tab.stored(:local, "book") == before
 }

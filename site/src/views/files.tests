@@ -244,3 +244,12 @@ test "what another tab adds while the question is open is named too" {
   tab.click("Replace")
   expect tab.is_visible("Parish (2)")
 }
+
+test "a file that's saved as Windows-1252 is refused before any question" {
+  tab = open_2027("calendars")
+  (acute, grave) = ([u8(0xe9)], [u8(0xe8)])
+  file = concat(["Name,Date,Rank\nSt Th", acute, "r", grave, "se,1 October,Local feast\n"])
+  choose_file(tab, "ours.csv", file)
+  expect tab.is_visible("Save that file as “CSV UTF-8”, and try again. Nothing was changed.")
+  expect tab.count(css("dialog")) == 0 and tab.is_disabled("Undo")
+}

@@ -1,5 +1,5 @@
-import test_tabs { BrowserTab, css }
-import ../helpers { add_observance, celebrated, open_2027 }
+import test_tabs { BrowserTab, css, open_tab }
+import ../helpers { add_observance, celebrated, choose_file, open_2027 }
 
 with test_tabs
 
@@ -70,4 +70,26 @@ test "six ranks start by admitting a commemoration, whatever they're called, and
   tab.type("Commemorations that Memorial admits", "0")
   tab.reload()
   expect admitted(tab) == "0 0 3 0 0 1 1 1 1 0 1 0 0 0"
+}
+
+test "a form or a file is refused if another tab has just removed its rank" {
+  tab = open_2027("ranks")
+  enter(tab, "A rank of your own", "Votive Mass")
+  other = open_tab("/?screen=calendars")
+  other.click("Add an observance")
+  other.type("Name", "Mass for Peace")
+  other.type("Date", "4 January")
+  other.type(css("dialog label:nth-of-type(3) select"), "Votive Mass")
+  tab.click("Remove Votive Mass")
+  other.click("Save")
+  expect other.texts(css("dialog [role=alert]")) == ["That rank has been removed. Choose another."]
+  other.click("Cancel")
+  expect other.is_visible("Parish (8)")
+
+  enter(tab, "A rank of your own", "Votive Mass")
+  choose_file(other, "ours.csv", "Name,Date,Rank\nMass for Peace,4 January,Votive Mass\n")
+  tab.click("Remove Votive Mass")
+  other.click("Replace")
+  expect other.is_visible("One of its ranks has just been removed. Nothing was changed.")
+  expect other.is_visible("Parish (8)")
 }
