@@ -1,7 +1,6 @@
 // Lays the book's two calendars over the seasons of one year, and settles them.
 import time { Date }
-import ./alike { settle_alike }
-import ./book { Book, Observance, are_consistent }
+import ./book { Book, Observance, are_consistent, settle_alike }
 import ./dates { Year }
 import ./entries { Entry, EntryId }
 import ./ordo { Ordo, Placement }
