@@ -7,11 +7,12 @@ import ./dates { DateRule, Year }
 import ./entries { EntryId, Kind, Ruling, Source }
 import ./ranks { Rank, Rule, Standard, Words }
 import ./seasons { Color }
+import ./spreadsheet { Columns }
 import ./standing { Lasting, Standing, are_apart }
 import ./standing_promises
 
-part book/answers, book/backups, book/decisions, book/lapses, book/observances, book/rank_table
-part book/replacing, book/standing_decisions, book_promises
+part book/answers, book/backups, book/decisions, book/lapses, book/matching, book/observances
+part book/rank_table, book/replacing, book/standing_decisions, book_promises
 
 pub type Calendar = Source where it != :season
 

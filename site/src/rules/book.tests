@@ -1,5 +1,6 @@
 import ./books { approval, load, parish_with, rule_on }
 import ./dates { MonthDay }
+import ./spreadsheet { all_columns }
 
 // Each decision that still applies in 2027, by the calendar, name and date of its observance.
 fn decided(book: Book) -> List<Text> {

@@ -18,6 +18,28 @@ spec fn only_touches(seen: Seen?, was: Book, now: Book) -> Bool {
   }
 }
 
+// Just these observances go, with just the decisions about them.
+spec fn only_removes(ids: [Int], was: Book, now: Book) -> Bool {
+  observances_gone = every id: Int {
+    now.observances.get(id) == (if ids.has(id) { none } else { was.observances.get(id) })
+  }
+
+  decisions_gone = every it: Decision {
+    now.decisions.has(it)
+      == (was.decisions.has(it) and not (it.entry is :observance(id) and ids.has(id)))
+  }
+
+  observances_gone
+    and decisions_gone
+    and now.standing == was.standing.filter(it => not ids.has(it.observance))
+    and identical(now, Book {
+      ..was,
+      observances: now.observances,
+      decisions: now.decisions,
+      standing: now.standing,
+    })
+}
+
 // The other calendar is as it was, and a decision only goes if its observance does.
 spec fn only_changes(calendar: Calendar, was: Book, now: Book) -> Bool {
   none_lost = every id, it in was.observances {
@@ -75,6 +97,75 @@ spec fn is_read_from(
   it == Observance { ..row, color: it.color, own_rule: it.own_rule }
     and (not columns.has_color or it.color == row.color)
     and (not columns.has_rule or it.own_rule == row.own_rule)
+}
+
+// Each is in the book as it was seen, and no two are the same observance.
+spec fn are_current(all: [Seen?], book: Book) -> Bool {
+  every i in 0..all.size {
+    if all[i] is some(seen) {
+      book.observances.get(seen.id) == seen.observance and every j in 0..i { all[j]?.id != seen.id }
+    }
+  }
+}
+
+// Each of the calendar's observances is either taken by one row, or leaving. One that's still
+// listed is only taken by its own row, and only leaving until that row is reached.
+spec fn are_matched(matches: Matches, calendar: Calendar, rows: [Observance], book: Book) -> Bool {
+  (taken, leaving) = (matches.predecessors, matches.leaving)
+  are_taken_rightly = every at in 0..taken.size {
+    if taken[at] is some(seen) {
+      seen.observance.calendar == calendar
+        and not leaving.has(seen.id)
+        and (reads_the_same(rows[at], seen.observance)
+          or not is_still_listed(seen.id, seen.observance, book, rows))
+    }
+  }
+
+  are_leaving_rightly = every id in leaving {
+    book.observances.get(id) is some(it)
+      and it.calendar == calendar
+      and not is_still_listed(id, it, book, rows[..taken.size])
+  }
+
+  none_missed = every id, it in book.observances {
+    it.calendar != calendar or leaving.has(id) or any at in 0..taken.size { taken[at]?.id == id }
+  }
+
+  are_current(taken, book)
+    and leaving.all_distinct(id => id)
+    and are_taken_rightly
+    and are_leaving_rightly
+    and none_missed
+}
+
+// Each row is saved over its predecessor, or under a new id, and nothing else has changed.
+spec fn has_saved(
+  rows: [Observance],
+  predecessors: [Seen?],
+  columns: Columns,
+  was: Book,
+  now: Book,
+) -> Bool {
+  has_each_row = every at, row in rows {
+    if predecessors[at] is some(seen) {
+      now.observances.get(seen.id) is some(it)
+        and is_read_from(row, columns, seen.id, it, was)
+        and (columns.has_color or it.color == seen.observance.color)
+        and (columns.has_rule or it.own_rule == seen.observance.own_rule)
+    } else {
+      any id, it in now.observances { it == row and not was.observances.has(id) }
+    }
+  }
+
+  others_kept = every id, it in was.observances {
+    now.observances.get(id) == it or any at in 0..rows.size { predecessors[at]?.id == id }
+  }
+
+  none_added = every id, it in now.observances { was.observances.has(id) or rows.has(it) }
+  has_each_row
+    and others_kept
+    and none_added
+    and identical(now, Book { ..was, observances: now.observances, next_id: now.next_id })
 }
 
 spec fn only_differs_in(columns: Columns, was: Observance, now: Observance) -> Bool {

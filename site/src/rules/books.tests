@@ -1,8 +1,8 @@
 // Small books for the tests of the rules.
-import ./book { Book, Calendar, Decision, all_columns }
+import ./book { Book, Calendar, Decision }
 import ./dates { Year }
 import ./entries { Approval, Ruling }
-import ./spreadsheet { Sheet, read_calendar }
+import ./spreadsheet { Sheet, all_columns, read_calendar }
 import ./standing { Lasting }
 
 pub const approval = Approval { by: "The bishop", reason: "A jubilee" }

@@ -1,12 +1,26 @@
 // A calendar as a CSV file, which is how a diocese can hand one to its parishes.
 import csv
 import unicode
-import ./book { Book, Calendar, Columns, Observance }
+import ./book { Book, Calendar, Observance }
 import ./ranks { Rule, Words }
 import ./read_date { read_date_rule }
 import ./seasons { Color }
 
 pub data Unreadable { line: Int, problem: Text }
+
+// Which of its two optional columns a file has.
+pub data Columns { has_color: Bool, has_rule: Bool }
+
+pub const all_columns = Columns { has_color: true, has_rule: true }
+
+// An observance that stays through a file keeps whatever the file has no column for.
+pub fn Columns.fill_in(self, row: Observance, was: Observance) -> Observance {
+  Observance {
+    ..row,
+    color: if @has_color { row.color } else { was.color },
+    own_rule: if @has_rule { row.own_rule } else { was.own_rule },
+  }
+}
 
 // `ignored` names the columns that weren't read.
 pub data Sheet { observances: List<Observance>, columns: Columns, ignored: List<Text> }

@@ -4,9 +4,9 @@ import json
 import uploads { FileButton }
 import widgets/dialog
 import widgets/toasts
-import ../rules/book { Book, Calendar, Outdated, UnknownRank, all_columns }
+import ../rules/book { Book, Calendar, Outdated, UnknownRank }
 import ../rules/removals { NotNamed, Removal }
-import ../rules/spreadsheet { Sheet }
+import ../rules/spreadsheet { Sheet, all_columns }
 import ../state
 
 // A spreadsheet that has been read, and is waiting for a yes or a no.

@@ -61,7 +61,14 @@ pub fn Book.remove_observance(edit self, seen: Seen) {
   })
 
   if @look_at(seen.id) != seen { fail Outdated {} }
-  @observances.retain((other, _) => other != seen.id)
-  @decisions.retain(decision => decision.entry != :observance(seen.id))
-  @standing.retain(it => it.observance != seen.id)
+  @remove_all([seen.id])
+}
+
+// The decisions about an observance go with it.
+fn Book.remove_all(edit self, ids: [Int]) {
+  claim only_removes(ids, old self, self)
+
+  @observances.retain((id, _) => not ids.has(id))
+  @decisions.retain(it => not (it.entry is :observance(id) and ids.has(id)))
+  @standing.retain(it => not ids.has(it.observance))
 }
