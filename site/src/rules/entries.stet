@@ -1,6 +1,6 @@
 // An entry is one claimant to a day: a day of the season, or an observance from either calendar.
 import time { Date }
-import ./dates { Year }
+import ./dates { Gap, Timing, Year }
 import ./ranks { Rank, Rule, Words }
 import ./seasons { Color }
 
@@ -45,6 +45,7 @@ pub data Entry {
   source: Source,
   color: Color,
   date: Date?,
+  gap: Gap? = none,  // This says why it has no date, if it has none.
   rank: Rank,
   level: Size,
   rule: Rule,
@@ -53,6 +54,10 @@ pub data Entry {
   unapproved: List<EntryId> = [],
   standing_unapproved: List<EntryId> = [],
   since: Year? = none,
+}
+
+pub fn Entry.timing(self) -> Timing {
+  if @date is some(date) { :on(date) } else { :in_gap(@gap else panic("it has a date or a gap")) }
 }
 
 pub fn Entry.outranks(self, other: Entry) -> Bool { @level < other.level }

@@ -45,7 +45,7 @@ pub spec fn tells_of(printed: Printout, settled: Settled, date: Date) -> Bool {
   }
 
   asks_each = every it in settled.questions {
-    if it.date == date and it.answer is none and not it.is_own { printed.questions.has(it) }
+    if it.date == date and it.answer is none { printed.questions.has(it) }
   }
 
   counts_each = every it in settled.cases {
@@ -101,6 +101,13 @@ pub spec fn asks_her_own(printed: Printout, settled: Settled, book: Book) -> Boo
         any it in printed.questions { it.text == note.question }
       }
     }
+  }
+}
+
+// The same, of the questions that are marked as hers.
+pub spec fn keeps_her_own(printed: Printout, settled: Settled) -> Bool {
+  every open in settled.questions {
+    if open.is_own and open.answer is none { any it in printed.questions { it.text == open.text } }
   }
 }
 

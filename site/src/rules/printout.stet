@@ -3,12 +3,12 @@ import time { Date }
 import ./book { Book }
 import ./cases { Case }
 import ./commemorations
-import ./dates { Year }
-import ./entries { Entry, EntryId }
+import ./dates { Timing, Year }
+import ./entries { EntryId }
 import ./ordo { Ordo, Placement }
 import ./print_promises {
   asks_her_own, days_are_in_order, gives_reason, has_line, is_day_of, is_in_a_list, is_settled_from,
-  is_true_to, names, names_all, prints, tells_of,
+  is_true_to, keeps_her_own, names, names_all, prints, tells_of,
 }
 import ./questions { Question }
 import ./reasons
@@ -21,6 +21,7 @@ pub data Settled { year: Year, ordo: Ordo, cases: List<Case>, questions: List<Qu
 
 pub fn Settled.new(book: Book, year: Year) -> Settled {
   claim result.year == year and is_settled_from(result, book)
+  claim questions.marks_her_own(result.questions, book, year)
 
   ordo = settle_year(book, year)
   all_cases = cases.cases(ordo)
@@ -69,7 +70,7 @@ pub fn of_year(book: Book, shown: Settled, from_advent: Bool) -> Printout {
 
   claim is_true_to(result, shown)
   claim if is_churchs { is_true_to(result, Settled(book, year - 1)) }
-  claim asks_her_own(result, shown, book)
+  claim keeps_her_own(result, shown)
   claim every it in result.questions { it.answer is none }
 
   // No observance is missing, wherever its dates fall.
@@ -94,6 +95,13 @@ pub proof fn church_years_join(book: Book, shown: Settled, next: Settled, date: 
   }
 }
 
+// Each question that the book has as hers is on its year's sheet until it's answered.
+pub proof fn her_own_reach_the_sheet(book: Book, year: Year, from_advent: Bool) {
+  claim if Settled(book, year) returns shown and of_year(book, shown, from_advent) returns printed {
+    asks_her_own(printed, shown, book)
+  }
+}
+
 fn church_year(book: Book, earlier: Settled, shown: Settled) -> Printout {
   proved require earlier.year + 1 == shown.year
   claim result.earlier_year == earlier.year and days_are_in_order(result)
@@ -102,7 +110,7 @@ fn church_year(book: Book, earlier: Settled, shown: Settled) -> Printout {
   }
 
   claim is_true_to(result, earlier) and is_true_to(result, shown)
-  claim asks_her_own(result, shown, book)
+  claim keeps_her_own(result, shown)
   claim every it in result.questions { it.answer is none }
   claim if is_settled_from(earlier, book) and is_settled_from(shown, book) {
     names_all(result, book)
@@ -135,11 +143,11 @@ fn church_year(book: Book, earlier: Settled, shown: Settled) -> Printout {
 fn left_out(book: Book, earlier: Settled, shown: Settled) -> List<Line> {
   claim every id, observance in book.observances {
     gives_reason(result, :observance(id), observance.name)
-      or has_entry(book, earlier, :from_advent, :observance(id))
-      or has_entry(book, shown, :before_advent, :observance(id))
+      or has_entry(earlier, :from_advent, :observance(id))
+      or has_entry(shown, :before_advent, :observance(id))
   }
 
-  listed = Set.of(entries_in(book, earlier, :from_advent) + entries_in(book, shown, :before_advent))
+  listed = Set.of(entries_in(earlier, :from_advent) + entries_in(shown, :before_advent))
   var missed = List<Line>()
   for id, it in book.observances {
     if listed.has(:observance(id)) { continue }
@@ -150,69 +158,70 @@ fn left_out(book: Book, earlier: Settled, shown: Settled) -> List<Line> {
   missed
 }
 
-fn entries_in(book: Book, settled: Settled, part: Part) -> List<EntryId> {
-  claim every id: EntryId { result.has(id) == has_entry(book, settled, part, id) }
+fn entries_in(settled: Settled, part: Part) -> List<EntryId> {
+  claim every id: EntryId { result.has(id) == has_entry(settled, part, id) }
 
-  settled.ordo.placements.filter(it => part.lists(it, book, settled.year)).map(it => it.entry.id)
+  settled.ordo.placements.filter(it => part.lists(it, settled.year)).map(it => it.entry.id)
 }
 
-spec fn has_entry(book: Book, settled: Settled, part: Part, id: EntryId) -> Bool {
-  any it in settled.ordo.placements { it.entry.id == id and part.lists(it, book, settled.year) }
+spec fn has_entry(settled: Settled, part: Part, id: EntryId) -> Bool {
+  any it in settled.ordo.placements { it.entry.id == id and part.lists(it, settled.year) }
 }
 
 // How much of a civil year is printed.
 type Part = whole | before_advent | from_advent
 
-fn Part.has(self, date: Date, year: Year) -> Bool {
+fn Part.has(self, timing: Timing, year: Year) -> Bool {
   match self {
     :whole => true
-    :before_advent => date < start_of_advent(year)
-    :from_advent => date >= start_of_advent(year)
+    :before_advent => not is_from_advent(timing, year)
+    :from_advent => is_from_advent(timing, year)
+  }
+}
+
+fn is_from_advent(timing: Timing, year: Year) -> Bool {
+  match timing {
+    :on(date) => date >= start_of_advent(year)
+    :in_gap(:no_leap_day) => false
+    :in_gap(:past_december) => true
   }
 }
 
 fn Part.dates(self, year: Year) -> List<Date> {
-  claim every date: Date { result.has(date) == (date.year == year and @has(date, year)) }
+  claim every date: Date {
+    result.has(date) == (date.year == year and @has(:on(date), year))
+  }
+
   claim every i in 0..result.size {
     every j in 0..i { result[j].day_number() < result[i].day_number() }
   }
 
-  dates.dates_of(year).filter(it => @has(it, year))
+  dates.dates_of(year).filter(it => @has(:on(it), year))
 }
 
 // A feast that moves across the start of Advent belongs to both parts.
-fn Part.lists(self, placement: Placement, book: Book, year: Year) -> Bool {
-  @has(placement.entry.date else missed_date(placement.entry, book, year), year)
-    or (placement.day() is some(day) and @has(day, year))
-}
-
-// Roughly when an observance with no date would have been. It has either run past the end of
-// December, or needs 29 February.
-fn missed_date(entry: Entry, book: Book, year: Year) -> Date {
-  is_too_late = entry.id is :observance(id)
-    and book.observances.get(id)?.when is some(:on_or_after(_, start))
-    and start.month == 12
-  if is_too_late { dates.date(year, 12, 31) } else { dates.date(year, 2, 28) }
+fn Part.lists(self, placement: Placement, year: Year) -> Bool {
+  @has(placement.entry.timing(), year) or (placement.day() is some(day) and @has(:on(day), year))
 }
 
 fn part_of(book: Book, settled: Settled, part: Part) -> Printout {
   claim result.earlier_year is none and days_are_in_order(result)
   claim every date: Date {
-    prints(result, date) == (date.year == settled.year and part.has(date, settled.year))
+    prints(result, date) == (date.year == settled.year and part.has(:on(date), settled.year))
   }
 
   claim every day in result.days { is_day_of(day, settled.ordo) }
   claim every date: Date {
-    if part.has(date, settled.year) { tells_of(result, settled, date) }
+    if part.has(:on(date), settled.year) { tells_of(result, settled, date) }
   }
 
   claim every id, it in book.observances {
-    if is_settled_from(settled, book) and has_entry(book, settled, part, :observance(id)) {
+    if is_settled_from(settled, book) and has_entry(settled, part, :observance(id)) {
       names(result, :observance(id), it.name)
     }
   }
 
-  claim if part != :from_advent { asks_her_own(result, settled, book) }
+  claim if part != :from_advent { keeps_her_own(result, settled) }
   claim every it in result.questions { it.answer is none }
 
   (year, ordo) = (settled.year, settled.ordo)
@@ -221,12 +230,12 @@ fn part_of(book: Book, settled: Settled, part: Part) -> Printout {
   open_cases = settled.cases.filter(it => not it.is_settled()).map(it => it.date)
   printed = Printout {
     days: part.dates(year).map(date => day_of(ordo, commemorated, date)),
-    moved: lines(book, settled, part, ordo.placements.filter(it => it.is_moved())),
-    overrides: lines(book, settled, part, overrides),
-    commemorations: lines(book, settled, part, commemorated),
-    omitted: lines(book, settled, part, report.omitted(ordo)),
-    questions: settled.questions.filter_map(it => on_sheet(book, settled, part, it)),
-    open_cases: open_cases.filter(it => part.has(it, year)),
+    moved: lines(settled, part, ordo.placements.filter(it => it.is_moved())),
+    overrides: lines(settled, part, overrides),
+    commemorations: lines(settled, part, commemorated),
+    omitted: lines(settled, part, report.omitted(ordo)),
+    questions: settled.questions.filter_map(it => on_sheet(part, year, it)),
+    open_cases: open_cases.filter(it => part.has(:on(it), year)),
   }
 
   // What keeps its date is on that day, and whatever else belongs here is in a list.
@@ -234,13 +243,13 @@ fn part_of(book: Book, settled: Settled, part: Part) -> Printout {
     if it.fate == :kept
         and it.entry.date is some(date)
         and date.year == year
-        and part.has(date, year) {
+        and part.has(:on(date), year) {
       any day in printed.days { day.principal == it }
     }
   }
 
   prove every it in ordo.placements {
-    if it.fate != :kept and not it.entry.is_plain_weekday and part.lists(it, book, year) {
+    if it.fate != :kept and not it.entry.is_plain_weekday and part.lists(it, year) {
       is_in_a_list(printed, it.entry.id, it.entry.name)
     }
   }
@@ -268,18 +277,18 @@ fn day_of(ordo: Ordo, commemorated: [Placement], date: Date) -> Day {
   Day { date, principal, commemorated: commemorated.filter(it => it.entry.date == date) }
 }
 
-fn lines(book: Book, settled: Settled, part: Part, all: [Placement]) -> List<Line> {
+fn lines(settled: Settled, part: Part, all: [Placement]) -> List<Line> {
   claim every it in all {
-    if part.lists(it, book, settled.year) { has_line(result, it, settled.ordo) }
+    if part.lists(it, settled.year) { has_line(result, it, settled.ordo) }
   }
 
   claim every it in all {
-    if part.lists(it, book, settled.year) and it.fate != :kept {
+    if part.lists(it, settled.year) and it.fate != :kept {
       gives_reason(result, it.entry.id, it.entry.name)
     }
   }
 
-  by_date(all.filter(it => part.lists(it, book, settled.year)).map(it => {
+  by_date(all.filter(it => part.lists(it, settled.year)).map(it => {
     reason = reasons.explain(settled.ordo, it)
     Line { entry: it.entry.id, date: it.entry.date, name: it.entry.name, reason }
   }))
@@ -294,36 +303,21 @@ fn by_date(take all: List<Line>) -> List<Line> {
 
 // The civil year's questions are sifted, and not raised again, since an answer goes with their
 // words.
-fn on_sheet(book: Book, settled: Settled, part: Part, question: Question) -> Question? {
+fn on_sheet(part: Part, year: Year, question: Question) -> Question? {
   if question.answer is not none { return none }
-  if part == :whole or (not question.is_own and is_raised_in(book, settled, part, question)) {
-    return question
-  }
+  if question.timings().any(it => part.has(it, year)) { return question }
 
-  // She may have asked in the very words that the other part raises, so it's the book that says
-  // which are hers.
-  is_hers =
-    book.notes.any(it => it.is_own and it.year == settled.year and it.question == question.text)
-  if is_hers and part == :before_advent {
+  // Her own go with the year on show, even in the very words of one that the other part raises.
+  if question.is_own and part != :from_advent {
     Question { text: question.text, is_own: true }
   } else {
     none
   }
 }
 
-// A question with no date is about the loss of an observance that has none.
-fn is_raised_in(book: Book, settled: Settled, part: Part, question: Question) -> Bool {
-  if question.date is some(date) { return part.has(date, settled.year) }
-  settled.ordo.placements.any(it => {
-    it.entry.date is none
-      and part.lists(it, book, settled.year)
-      and questions.about_loss(settled.ordo, it)?.text == question.text
-  })
-}
-
 fn in_order(take all: List<Question>) -> List<Question> {
   claim is_permutation(result, old all)
 
-  all.sort_by(it => (it.is_own, dates.sort_key(it.date)))
+  all.sort_by(it => (not it.is_raised(), dates.sort_key(it.date)))
   all
 }

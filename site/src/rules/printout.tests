@@ -103,7 +103,8 @@ test "her own question is on its year's sheet, even in the words of one that's r
   words = Words(asked(book, 2028)[0])
   book.ask(2027, words)
   expect from_advent(book, 2027).questions == [Question { text: words, is_own: true }]
-  expect from_advent(book, 2028).questions == [Question { text: words, date: date(2027, 12, 12) }]
+  expect from_advent(book, 2028).questions
+    == [Question { text: words, date: date(2027, 12, 12), is_own: true }]
 }
 
 // The drawn feasts crowd around the start of Advent, from 25 November to 4 December.

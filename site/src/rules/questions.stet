@@ -3,13 +3,26 @@ import time { Date }
 import ./book { Book, Note }
 import ./cases { Case, is_open_tie }
 import ./commemorations { is_commemorated }
-import ./dates { Year, day_and_month }
+import ./dates { Gap, Timing, Year, day_and_month }
 import ./entries { Entry, EntryId }
 import ./ordo { Ordo, Placement }
 import ./reasons
 
 // An answer goes with a question's words. So if the facts in it change, it's asked afresh.
-pub data Question { text: Text, date: Date? = none, is_own: Bool = false, answer: Text? = none }
+pub data Question {
+  text: Text,
+  date: Date? = none,
+  gaps: List<Gap> = [],  // It has one for each observance with no date that it's about.
+  is_own: Bool = false,  // She has asked it herself, whether or not the year raises it too.
+  answer: Text? = none,
+}
+
+// Where the year raises it, which is nowhere if only she has asked it.
+pub fn Question.timings(self) -> List<Timing> {
+  if @date is some(date) { [:on(date)] } else { @gaps.map(gap => Timing.in_gap(gap)) }
+}
+
+pub fn Question.is_raised(self) -> Bool { @date is not none or not @gaps.is_empty() }
 
 pub fn questions(book: Book, year: Year, ordo: Ordo, cases: [Case]) -> List<Question> {
   // Each open tie is asked about, and each loss that the pastor should hear of, under its own date.
@@ -28,6 +41,8 @@ pub fn questions(book: Book, year: Year, ordo: Ordo, cases: [Case]) -> List<Ques
     }
   }
 
+  claim marks_her_own(result, book, year)
+
   // A question only leaves the pastor's sheet by an answer to those words, for this year.
   claim every question in result {
     question.answer is none or any note in book.notes {
@@ -39,13 +54,16 @@ pub fn questions(book: Book, year: Year, ordo: Ordo, cases: [Case]) -> List<Ques
   claim every question in result { question.answer == book.answer_to(year, question.text) }
 
   var all = tell_apart(raised_by(ordo, cases))
-  for note in book.notes {
-    if note.is_own and note.year == year and not all.any(it => it.text == note.question) {
-      all.push(Question { text: note.question, is_own: true })
-    }
+  hers = book.notes.filter(note => note.is_own and note.year == year)
+  for note in hers {
+    if not all.any(it => it.text == note.question) { all.push(Question { text: note.question }) }
   }
 
-  all.map(question => Question { ..question, answer: book.answer_to(year, question.text) })
+  all.map(question => Question {
+    ..question,
+    is_own: hers.any(note => note.question == question.text),
+    answer: book.answer_to(year, question.text),
+  })
 }
 
 pub fn earlier_answers(book: Book, year: Year, asked: [Question]) -> List<Note> {
@@ -62,6 +80,15 @@ pub fn earlier_answers(book: Book, year: Year, asked: [Question]) -> List<Note> 
 
   answered = book.notes.filter(note => note.year == year and note.answer is not none)
   answered.filter(note => not asked.any(question => question.text == note.question))
+}
+
+// A question is marked as hers just if she has asked those words in that year.
+pub spec fn marks_her_own(all: [Question], book: Book, year: Year) -> Bool {
+  every question in all {
+    question.is_own == any note in book.notes {
+      note.is_own and note.year == year and note.question == question.text
+    }
+  }
 }
 
 spec fn is_asked(all: [Question], words: Str, date: Date?) -> Bool {
@@ -121,7 +148,7 @@ fn raised_by(ordo: Ordo, cases: [Case]) -> List<Question> {
 }
 
 // Namesakes can raise the same words on two dates. Each then names its date, to have its own
-// answer.
+// answer. Those on one date, or with none, share a question.
 fn tell_apart(raised: [Question]) -> List<Question> {
   claim every question in raised { is_asked(result, question.text, question.date) }
 
@@ -133,7 +160,10 @@ fn tell_apart(raised: [Question]) -> List<Question> {
       worded.text = "{question.text} ({day_and_month(date)})"
     }
 
-    if not all.has(worded) { all.push(worded) }
+    match all.find_where(it => it.date == worded.date and it.text == worded.text) {
+      some(at) => all[at].gaps.extend(worded.gaps)
+      none => all.push(worded)
+    }
   }
 
   all
@@ -163,7 +193,7 @@ fn about_lapse(ordo: Ordo, entry: Entry, unapproved: [EntryId]) -> Question? {
   Question { text, date: entry.date }
 }
 
-pub fn about_loss(ordo: Ordo, placement: Placement) -> Question? {
+fn about_loss(ordo: Ordo, placement: Placement) -> Question? {
   claim if ordo.placements.has(placement) { (result is not none) == is_a_loss(placement, ordo) }
 
   // The diocese's memorials give way every year, but the parish will notice the loss of its own.
@@ -177,7 +207,7 @@ pub fn about_loss(ordo: Ordo, placement: Placement) -> Question? {
   if not is_missed or is_commemorated(ordo, placement) { return none }
   text =
     "{entry.name} is omitted. {reasons.explain(ordo, placement)} Should it be kept in some way?"
-  Question { text, date: entry.date }
+  Question { text, date: entry.date, gaps: if entry.gap is some(gap) { [gap] } else { [] } }
 }
 
 fn about_tie(case: Case) -> Question? {

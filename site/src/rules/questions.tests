@@ -29,7 +29,7 @@ test "namesakes that tie on two dates raise two questions, each with its own ans
 test "her own question in the words of a tie doesn't take the tie's date away" {
   var book = book_with_tie()
   book.ask(2027, tie)
-  expect asked(book).map(it => it.date) == [some(dates.date(2027, 7, 6))]
+  expect asked(book) == [Question { text: tie, date: dates.date(2027, 7, 6), is_own: true }]
 }
 
 test "she can ask a question that the year once raised, and no longer does" {

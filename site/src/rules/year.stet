@@ -204,6 +204,7 @@ fn observance_entry(book: Book, id: Int, observance: Observance, year: Year) -> 
     source: observance.calendar,
     color: observance.color,
     date,
+    gap: if date is none { observance.when.gap() } else { none },
     rank: book.ranks[level],
     level,
     rule: observance.own_rule else book.ranks[level].rule,

@@ -50,7 +50,7 @@ view QuestionRow(question: Question) {
         on.change={answer(value)}
       />
     </div>
-    if question.is_own {
+    if not question.is_raised() {
       <button class="ghost small" on.click={remove(question.text)}>"Remove"</button>
     } else if question.date is some(date) {
       <button class="ghost small" on.click={state.show_day(date)}>"Review"</button>

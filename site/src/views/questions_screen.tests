@@ -144,3 +144,14 @@ test "whatever becomes of its question, each answer is shown once" {
   expect (in_fields + earlier).filter(it => not it.is_empty()).sorted() == answers
   expect not earlier.is_empty()
 }
+
+test "her own question in the words of one that's raised can be reviewed, until it's hers alone" {
+  tab = open_2027("questions")
+  tab.type("A question of your own", tie)
+  tab.click("Add the question")
+  expect tab.texts(css("article button")) == ["Review", "Review", "Review"]
+  tab.click(in_row(tie, "Review"))
+  for button in ["St Boniface", "Close"] { tab.click(button) }
+  expect tab.texts(css(".question")) == [harvest, hilda, tie]
+  expect tab.texts(css("article button")) == ["Review", "Review", "Remove"]
+}
