@@ -46,16 +46,13 @@ pub fn DateRule.date_in(self, year: Year) -> Date? {
   if found.year == year { found } else { none }
 }
 
-// Why a year lacks the date that a rule describes.
-pub type Gap = no_leap_day | past_december
+// Where something falls in its civil year. A rule can find no date in two ways, and each of those
+// has its place in the year too.
+pub type Timing = on(Date) | no_leap_day | past_december
 
-// For a rule that finds no date in some year.
-pub fn DateRule.gap(self) -> Gap {
-  if self is :on_or_after(_, start) and start.month == 12 { :past_december } else { :no_leap_day }
+pub fn DateRule.can_run_past_december(self) -> Bool {
+  self is :on_or_after(_, start) and start.month == 12
 }
-
-// Where something falls in its civil year. A date that the year lacks has a place in it too.
-pub type Timing = on(Date) | in_gap(Gap)
 
 // What each rule means, said of a date without working one out.
 pub spec fn falls_on(rule: DateRule, day: Date, year: Year) -> Bool {

@@ -1,6 +1,6 @@
 // An entry is one claimant to a day: a day of the season, or an observance from either calendar.
 import time { Date }
-import ./dates { Gap, Timing, Year }
+import ./dates { Timing, Year }
 import ./ranks { Rank, Rule, Words }
 import ./seasons { Color }
 
@@ -45,7 +45,7 @@ pub data Entry {
   source: Source,
   color: Color,
   date: Date?,
-  gap: Gap? = none,  // This says why it has no date, if it has none.
+  is_past_december: Bool = false,  // It has no date, since its rule runs into the next year.
   rank: Rank,
   level: Size,
   rule: Rule,
@@ -57,7 +57,8 @@ pub data Entry {
 }
 
 pub fn Entry.timing(self) -> Timing {
-  if @date is some(date) { :on(date) } else { :in_gap(@gap else panic("it has a date or a gap")) }
+  if @date is some(date) { return :on(date) }
+  if @is_past_december { :past_december } else { :no_leap_day }
 }
 
 pub fn Entry.outranks(self, other: Entry) -> Bool { @level < other.level }

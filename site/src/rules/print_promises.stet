@@ -6,6 +6,7 @@ import ./entries { EntryId }
 import ./ordo { Ordo, Placement }
 import ./printout { Day, Line, Printout, Settled }
 import ./reasons
+import ./year_part { Part }
 import ./year_promises { is_from_book, stands_for }
 
 pub spec fn prints(printed: Printout, date: Date) -> Bool {
@@ -60,6 +61,17 @@ pub spec fn names_all(printed: Printout, book: Book) -> Bool {
   every id, it in book.observances { names(printed, :observance(id), it.name) }
 }
 
+// So is each that belongs to this part of a civil year.
+pub spec fn names_its_entries(printed: Printout, part: Part) -> Bool {
+  every book: Book {
+    every id, it in book.observances {
+      if is_settled_from(part.settled, book) and part.entries.has(:observance(id)) {
+        names(printed, :observance(id), it.name)
+      }
+    }
+  }
+}
+
 pub spec fn names(printed: Printout, id: EntryId, name: Str) -> Bool {
   is_on_a_day = any day in printed.days {
     day.principal.entry.id == id and day.principal.entry.name == name
@@ -107,7 +119,9 @@ pub spec fn asks_her_own(printed: Printout, settled: Settled, book: Book) -> Boo
 // The same, of the questions that are marked as hers.
 pub spec fn keeps_her_own(printed: Printout, settled: Settled) -> Bool {
   every open in settled.questions {
-    if open.is_own and open.answer is none { any it in printed.questions { it.text == open.text } }
+    if open.is_own and open.answer is none {
+      any it in printed.questions { it.text == open.text }
+    }
   }
 }
 

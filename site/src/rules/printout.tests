@@ -1,7 +1,9 @@
 import ./book { Observance }
 import ./books { approval, parish_with, rule_from, rule_on }
+import ./commemorations
 import ./dates { DateRule, MonthDay, date }
 import ./ranks { Rule, Standard, Words }
+import ./report
 
 fn named(all: [Line]) -> List<Text> {
   all.map(it => if it.date is some(day) { "{day}: {it.name}" } else { it.name })

@@ -3,7 +3,7 @@ import time { Date }
 import ./book { Book, Note }
 import ./cases { Case, is_open_tie }
 import ./commemorations { is_commemorated }
-import ./dates { Gap, Timing, Year, day_and_month }
+import ./dates { Timing, Year, day_and_month }
 import ./entries { Entry, EntryId }
 import ./ordo { Ordo, Placement }
 import ./reasons
@@ -12,17 +12,17 @@ import ./reasons
 pub data Question {
   text: Text,
   date: Date? = none,
-  gaps: List<Gap> = [],  // It has one for each observance with no date that it's about.
-  is_own: Bool = false,  // She has asked it herself, whether or not the year raises it too.
+  undated: List<Timing> = [],  // It has one for each observance with no date that it's about.
+  is_own: Bool = false,        // She has asked it herself, whether or not the year raises it too.
   answer: Text? = none,
 }
 
 // Where the year raises it, which is nowhere if only she has asked it.
 pub fn Question.timings(self) -> List<Timing> {
-  if @date is some(date) { [:on(date)] } else { @gaps.map(gap => Timing.in_gap(gap)) }
+  if @date is some(date) { [:on(date)] } else { @undated }
 }
 
-pub fn Question.is_raised(self) -> Bool { @date is not none or not @gaps.is_empty() }
+pub fn Question.is_raised(self) -> Bool { @date is not none or not @undated.is_empty() }
 
 pub fn questions(book: Book, year: Year, ordo: Ordo, cases: [Case]) -> List<Question> {
   // Each open tie is asked about, and each loss that the pastor should hear of, under its own date.
@@ -55,7 +55,11 @@ pub fn questions(book: Book, year: Year, ordo: Ordo, cases: [Case]) -> List<Ques
 
   var all = tell_apart(raised_by(ordo, cases))
   hers = book.notes.filter(note => note.is_own and note.year == year)
-  for note in hers {
+  for done, note in hers {
+    invariant every it in hers[..done] {
+      any question in all { question.text == it.question }
+    }
+
     if not all.any(it => it.text == note.question) { all.push(Question { text: note.question }) }
   }
 
@@ -161,7 +165,7 @@ fn tell_apart(raised: [Question]) -> List<Question> {
     }
 
     match all.find_where(it => it.date == worded.date and it.text == worded.text) {
-      some(at) => all[at].gaps.extend(worded.gaps)
+      some(at) => all[at].undated.extend(worded.undated)
       none => all.push(worded)
     }
   }
@@ -207,7 +211,11 @@ fn about_loss(ordo: Ordo, placement: Placement) -> Question? {
   if not is_missed or is_commemorated(ordo, placement) { return none }
   text =
     "{entry.name} is omitted. {reasons.explain(ordo, placement)} Should it be kept in some way?"
-  Question { text, date: entry.date, gaps: if entry.gap is some(gap) { [gap] } else { [] } }
+  Question {
+    text,
+    date: entry.date,
+    undated: if entry.date is none { [entry.timing()] } else { [] },
+  }
 }
 
 fn about_tie(case: Case) -> Question? {

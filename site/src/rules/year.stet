@@ -204,7 +204,7 @@ fn observance_entry(book: Book, id: Int, observance: Observance, year: Year) -> 
     source: observance.calendar,
     color: observance.color,
     date,
-    gap: if date is none { observance.when.gap() } else { none },
+    is_past_december: date is none and observance.when.can_run_past_december(),
     rank: book.ranks[level],
     level,
     rule: observance.own_rule else book.ranks[level].rule,
