@@ -34,11 +34,19 @@ pub fn Ruling.kind(self) -> Kind {
   }
 }
 
+// How long an override was recorded for.
+pub table Term | label: Str {
+  one_year     | "override"
+  standing     | "standing override"
+}
+
+// An override lapses while something outranks it that it wasn't approved against.
+pub data Lapse { term: Term, unapproved: List<EntryId> } where not unapproved.is_empty()
+
 // `level` is the rank's place in the table, where 0 is the highest. `rule` is the rank's, unless
-// the observance has one of its own. If it has an override that has lapsed, that isn't its
-// `ruling`, and `unapproved` has the cause: those that outrank it, which it wasn't approved
-// against. `standing_unapproved` says the same of a standing override, and `since` is the first
-// year of one that holds, which is then the `ruling`.
+// the observance has one of its own. An override that has lapsed isn't its `ruling`, and is among
+// its `lapses`, of which it has at most one for each term. `since` is the first year of a standing
+// override that holds, which is then the `ruling`.
 pub data Entry {
   id: EntryId,
   name: Text,
@@ -51,8 +59,7 @@ pub data Entry {
   rule: Rule,
   is_plain_weekday: Bool = false,
   ruling: Ruling? = none,
-  unapproved: List<EntryId> = [],
-  standing_unapproved: List<EntryId> = [],
+  lapses: List<Lapse> = [],
   since: Year? = none,
 }
 
@@ -65,9 +72,11 @@ pub fn Entry.outranks(self, other: Entry) -> Bool { @level < other.level }
 
 pub fn Entry.is_overriding(self) -> Bool { @ruling is some(:overriding(_)) }
 
-pub fn Entry.has_lapsed_override(self) -> Bool {
-  not @unapproved.is_empty() or not @standing_unapproved.is_empty()
-}
+pub fn Entry.holds_one_year_override(self) -> Bool { @is_overriding() and @since is none }
+
+pub fn Entry.has_lapsed_override(self) -> Bool { not @lapses.is_empty() }
+
+pub fn Entry.lapse(self, term: Term) -> read Lapse? { @lapses.first_where(it => it.term == term) }
 
 pub fn Entry.is_chosen(self) -> Bool { @ruling is some(:chosen) | some(:overriding(_)) }
 

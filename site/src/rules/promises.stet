@@ -1,7 +1,7 @@
 // What a settled year promises. These are written apart from the code that settles it, and don't
 // use its tests of rank, reach or landing, so that one slip can't change both.
 import time { Date }
-import ./entries { Entry }
+import ./entries { Entry, EntryId, Term }
 import ./ordo { Placement }
 
 // Each day has at most one principal celebration.
@@ -173,6 +173,11 @@ spec fn is_impeded(entry: Entry, all: [Placement]) -> Bool {
 
 spec fn has_precedence(holder: Entry, other: Entry) -> Bool {
   holder.level <= other.level or holder.ruling is some(:overriding(_))
+}
+
+// The entries that have made this entry's override of that term lapse, if any have.
+pub spec fn unapproved(entry: Entry, term: Term) -> [EntryId] {
+  entry.lapses.first_where(it => it.term == term)?.unapproved else []
 }
 
 // These two are what `settle` needs of its entries, to keep its promises on overrides and ties.

@@ -4,8 +4,9 @@ import ./book { Book, Note }
 import ./cases { Case, is_open_tie }
 import ./commemorations { is_commemorated }
 import ./dates { Timing, Year, day_and_month }
-import ./entries { Entry, EntryId }
+import ./entries { Entry, Term }
 import ./ordo { Ordo, Placement }
+import ./promises
 import ./reasons
 
 // An answer goes with a question's words. So if the facts in it change, it's asked afresh.
@@ -108,12 +109,11 @@ spec fn tells_of_failed_move(all: [Question], placement: Placement) -> Bool {
 }
 
 spec fn tells_of_lapsed_override(all: [Question], placement: Placement, ordo: Ordo) -> Bool {
-  entry = placement.entry
-  tells_of_lapse(all, entry, entry.unapproved, ordo)
-    and tells_of_lapse(all, entry, entry.standing_unapproved, ordo)
+  every term: Term { tells_of_lapse(all, placement.entry, term, ordo) }
 }
 
-spec fn tells_of_lapse(all: [Question], entry: Entry, unapproved: [EntryId], ordo: Ordo) -> Bool {
+spec fn tells_of_lapse(all: [Question], entry: Entry, term: Term, ordo: Ordo) -> Bool {
+  unapproved = promises.unapproved(entry, term)
   if not unapproved.is_empty() {
     others = reasons.unapproved_names(ordo, unapproved)
     is_asked(all, "The override for {entry.name} wasn't approved against {others}.", entry.date)
@@ -182,17 +182,16 @@ fn about_lapsed_move(placement: Placement) -> Question? {
   Question { text, date: entry.date }
 }
 
+// On any one day, the one-year overrides are asked about first.
 fn about_lapsed_overrides(ordo: Ordo) -> List<Question> {
   claim every placement in ordo.placements { tells_of_lapsed_override(result, placement, ordo) }
 
-  all = ordo.placements
-  all.filter_map(it => about_lapse(ordo, it.entry, it.entry.unapproved))
-    + all.filter_map(it => about_lapse(ordo, it.entry, it.entry.standing_unapproved))
+  Term.all.flat_map(term => ordo.placements.filter_map(it => about_lapse(ordo, it.entry, term)))
 }
 
-fn about_lapse(ordo: Ordo, entry: Entry, unapproved: [EntryId]) -> Question? {
-  if unapproved.is_empty() { return none }
-  others = reasons.unapproved_names(ordo, unapproved)
+fn about_lapse(ordo: Ordo, entry: Entry, term: Term) -> Question? {
+  lapse = try entry.lapse(term)
+  others = reasons.unapproved_names(ordo, lapse.unapproved)
   text = "The override for {entry.name} wasn't approved against {others}. Should it be renewed?"
   Question { text, date: entry.date }
 }

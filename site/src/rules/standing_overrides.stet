@@ -2,7 +2,7 @@
 import time { Date }
 import ./book { Rival }
 import ./dates { Year }
-import ./entries { Entry }
+import ./entries { Entry, Lapse }
 import ./promises
 import ./ranks { Standard }
 import ./seasons
@@ -64,7 +64,8 @@ fn judge(entry: Entry, own: Size, day: [Entry], standing: [Standing]) -> Entry {
   override = standing[own]
   uncovered = uncovered_by(override, entry, day)
   if not uncovered.is_empty() {
-    return Entry { ..entry, standing_unapproved: uncovered.map(it => it.id) }
+    lapse = Lapse { term: :standing, unapproved: uncovered.map(it => it.id) }
+    return Entry { ..entry, lapses: entry.lapses + [lapse] }
   }
 
   if last_to_hold(entry.date, day, standing) != own { return entry }
@@ -128,7 +129,7 @@ fn stands_for_its_rank(approved: Rival) -> Bool {
 fn name_of(date: Date) -> Text? { seasons.season_day(date, try Year.of(date.year)).name }
 
 pub spec fn is_bare(entry: Entry) -> Bool {
-  entry.since is none and entry.standing_unapproved.is_empty()
+  entry.since is none and entry.lapses.all(it => it.term != :standing)
 }
 
 pub spec fn are_bare(entries: [Entry]) -> Bool {
@@ -137,12 +138,8 @@ pub spec fn are_bare(entries: [Entry]) -> Bool {
 
 // Nothing else about the entry changes, and a standing override only takes the place of a choice.
 pub spec fn is_laid_over(now: Entry, was: Entry) -> Bool {
-  now == Entry {
-    ..was,
-    ruling: now.ruling,
-    since: now.since,
-    standing_unapproved: now.standing_unapproved,
-  }
+  now == Entry { ..was, ruling: now.ruling, since: now.since, lapses: now.lapses }
+    and promises.unapproved(now, :one_year) == promises.unapproved(was, :one_year)
     and if now.since is none {
       now.ruling == was.ruling
     } else {

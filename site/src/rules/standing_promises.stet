@@ -3,6 +3,7 @@
 import time { Date }
 import ./dates { Year }
 import ./entries { Entry }
+import ./promises { unapproved }
 import ./ranks { Standard }
 import ./seasons
 import ./standing { Standing }
@@ -73,15 +74,16 @@ pub spec fn last_holds(own: Entry, all: [Entry], standing: [Standing]) -> Bool {
 
 // A lapse is marked with all of its causes and nothing else, unless the override gives way.
 pub spec fn lapse_is_marked(own: Entry, all: [Entry], standing: [Standing]) -> Bool {
-  none_added = every id in own.standing_unapproved {
+  causes = unapproved(own, :standing)
+  none_added = every id in causes {
     any other in all { other.id == id and is_cause(other, own, standing) }
   }
 
   none_missed = every other in all {
-    if is_cause(other, own, standing) { own.standing_unapproved.has(other.id) }
+    if is_cause(other, own, standing) { causes.has(other.id) }
   }
 
-  if gives_way(own, all) { own.standing_unapproved.is_empty() } else { none_added and none_missed }
+  if gives_way(own, all) { causes.is_empty() } else { none_added and none_missed }
 }
 
 pub spec fn is_cause(other: Entry, own: Entry, standing: [Standing]) -> Bool {

@@ -2,7 +2,7 @@
 import time { Date }
 import ./book { Book, Observance, are_consistent, settle_alike }
 import ./dates { Year }
-import ./entries { Entry, EntryId }
+import ./entries { Entry, EntryId, Lapse }
 import ./ordo { Ordo, Placement }
 import ./promises
 import ./seasons
@@ -209,7 +209,7 @@ fn observance_entry(book: Book, id: Int, observance: Observance, year: Year) -> 
     level,
     rule: observance.own_rule else book.ranks[level].rule,
     ruling: if date is some(day) { book.ruling(:observance(id), day) } else { none },
-    unapproved: if date is some(day) { book.unapproved(:observance(id), day) } else { [] },
+    lapses: if date is some(day) { one_year_lapses(book, :observance(id), day) } else { [] },
   }
 }
 
@@ -231,8 +231,13 @@ fn season_entry(book: Book, date: Date, year: Year) -> Entry {
     rule: if rank.rule.transfers() and not day.is_plain_weekday() { rank.rule } else { :omit },
     is_plain_weekday: day.is_plain_weekday(),
     ruling: book.ruling(:season(date), date),
-    unapproved: book.unapproved(:season(date), date),
+    lapses: one_year_lapses(book, :season(date), date),
   }
+}
+
+fn one_year_lapses(book: Book, entry: EntryId, date: Date) -> List<Lapse> {
+  unapproved = book.unapproved(entry, date)
+  if unapproved.is_empty() { [] } else { [Lapse { term: :one_year, unapproved }] }
 }
 
 // The book's edits claim that they leave a year's books alike, and so they change none of its

@@ -5,7 +5,7 @@ import ./book { Book, Decision, Observance, Rival, are_consistent }
 import ./dates { Year }
 import ./entries { Entry }
 import ./ordo { Ordo, Placement }
-import ./promises
+import ./promises { unapproved }
 import ./seasons
 import ./standing_promises
 
@@ -58,14 +58,14 @@ pub spec fn anchors(entry: Entry, book: Book, day: Date, year: Year) -> Bool {
 // An entry has the ruling that's in force for it, on its date in this year. A standing override
 // can take the place of a choice, and standing_promises.stet says when.
 pub spec fn ruling_is_recorded(entry: Entry, book: Book) -> Bool {
-  date = entry.date else return entry.ruling is none and entry.unapproved.is_empty()
+  date = entry.date else return entry.ruling is none and unapproved(entry, :one_year).is_empty()
   has_its_ruling = if entry.since is none {
     entry.ruling == book.ruling(entry.id, date)
   } else {
     entry.ruling is some(:overriding(_)) and book.ruling(entry.id, date) is none | some(:chosen)
   }
 
-  has_its_ruling and entry.unapproved == book.unapproved(entry.id, date)
+  has_its_ruling and unapproved(entry, :one_year) == book.unapproved(entry.id, date)
 }
 
 // A lower rank displaces a higher one only by an override that was recorded against that very
@@ -105,7 +105,8 @@ pub spec fn lapses_are_marked(all: [Placement], book: Book) -> Bool {
     every own in all {
       if is_override_for(decision, own.entry) {
         every other in all {
-          own.entry.unapproved.has(other.entry.id) == lapses(other.entry, decision, own.entry)
+          unapproved(own.entry, :one_year).has(other.entry.id)
+            == lapses(other.entry, decision, own.entry)
         }
       }
     }
@@ -202,7 +203,7 @@ spec fn lapse_agrees(all: [Placement], decision: Decision, own: Entry, book: Boo
   book.has_lapsed(decision) == has_cause
     and if are_consistent(book.decisions) {
       every other in all {
-        own.unapproved.has(other.entry.id) == lapses(other.entry, decision, own)
+        unapproved(own, :one_year).has(other.entry.id) == lapses(other.entry, decision, own)
       }
     }
 }
@@ -233,7 +234,7 @@ proof fn lapse_is_the_years(
 
   prove book.has_lapsed(decision) == any other in all { lapses(other.entry, decision, own) }
   if not are_consistent(book.decisions) { return }
-  prove own.unapproved == causes.map(rival => rival.entry)
+  prove unapproved(own, :one_year) == causes.map(rival => rival.entry)
 }
 
 proof fn standing_is_the_books(all: [Entry], own: Entry, higher: Entry, book: Book, year: Year) {

@@ -15,7 +15,7 @@ pub view ApprovalForm(entry: Entry, date: Date, request: Request, on.close) {
   var to: Date? = none
   var by = ""
   var reason = ""
-  var is_standing = entry.is_overriding() and entry.since is none
+  var is_standing = entry.holds_one_year_override()
   var problem: Text? = none
   live open_days = state.ordo.days_open_to(entry)
   live approvers = state.book.approvers().filter(name => text_search.contains(name, @by))

@@ -5,7 +5,7 @@ import widgets/dialog
 import ../rules/book { Decision }
 import ../rules/commemorations
 import ../rules/dates { day_and_month, long_date }
-import ../rules/entries { Entry, EntryId, Kind }
+import ../rules/entries { Entry, Kind }
 import ../rules/holding { Obstacle }
 import ../rules/ordo { Placement }
 import ../rules/reasons
@@ -70,14 +70,15 @@ view Actions(party: Placement, date: Date, is_outranked: Bool) {
       "It was to move to {day_and_month(wanted)}, but that day is no longer open to it."
     </p>
   }
-  if not entry.unapproved.is_empty() {
-    <Lapse what="override" unapproved={entry.unapproved}/>
-  } else if not entry.is_overriding()
+  if entry.lapse(:one_year) is none
+      and not entry.is_overriding()
       and state.book.decision(entry.id, date, :override) is not none {
     <p class="alert">"Its override will hold again if the move is withdrawn."</p>
   }
-  if not entry.standing_unapproved.is_empty() {
-    <Lapse what="standing override" unapproved={entry.standing_unapproved}/>
+  for lapse in entry.lapses key lapse.term {
+    <p class="alert warning">
+      "Its {lapse.term.label} has lapsed, since it wasn't approved against {reasons.unapproved_names(state.ordo, lapse.unapproved)}."
+    </p>
   }
   if holding.yields_to_moved_feast(state.book, state.year, state.ordo, entry) {
     <p class="alert warning">{Obstacle.moved_feast.words}</p>
@@ -88,10 +89,7 @@ view Actions(party: Placement, date: Date, is_outranked: Bool) {
       <button class="small" aria-label="Override for {entry.name}" on.click={@request = :override}>
         "Override…"
       </button>
-    } else if is_outranked
-        and entry.is_overriding()
-        and entry.since is none
-        and entry.source != :season {
+    } else if is_outranked and entry.holds_one_year_override() and entry.source != :season {
       <button class="small" on.click={@request = :override}>"Override every year…"</button>
     }
     if entry.can_move_by_hand() {
@@ -112,12 +110,6 @@ view Actions(party: Placement, date: Date, is_outranked: Bool) {
       <StandingRow decision={it} title="Standing {it.ruling.kind().name}"/>
     }
   }
-}
-
-view Lapse(what: Str, unapproved: [EntryId]) {
-  <p class="alert warning">
-    "Its {what} has lapsed, since it wasn't approved against {reasons.unapproved_names(state.ordo, unapproved)}."
-  </p>
 }
 
 view Commemorate(entry: Entry, date: Date) {
