@@ -3,10 +3,10 @@ import icons { Icon }
 import time { Date }
 import widgets/dialog
 import ../rules/book { Decision }
-import ../rules/commemorations
 import ../rules/dates { day_and_month, long_date }
-import ../rules/entries { Entry, Kind }
+import ../rules/entries { Entry }
 import ../rules/holding { Obstacle }
+import ../rules/offers { Notice, Offer }
 import ../rules/ordo { Placement }
 import ../rules/reasons
 import ../rules/report
@@ -34,11 +34,7 @@ pub view DaySheet(date: Date) {
     <ul class="verdicts">
       for party in @parties key party.entry.id {
         <Verdict party={party} date={date}>
-          <Actions
-            party={party}
-            date={date}
-            is_outranked={@parties.any(other => other.entry.outranks(party.entry))}
-          />
+          <Actions party={party} parties={@parties} date={date}/>
         </Verdict>
       }
     </ul>
@@ -49,7 +45,7 @@ pub view DaySheet(date: Date) {
   </dialog.Sheet>
 }
 
-view Actions(party: Placement, date: Date, is_outranked: Bool) {
+view Actions(party: Placement, parties: [Placement], date: Date) {
   var request: Request? = none
 
   entry = party.entry
@@ -65,44 +61,12 @@ view Actions(party: Placement, date: Date, is_outranked: Bool) {
     return
   }
 
-  if party.has_lapsed_move() and entry.requested_date() is some(wanted) {
-    <p class="alert warning">
-      "It was to move to {day_and_month(wanted)}, but that day is no longer open to it."
-    </p>
-  }
-  if entry.lapse(:one_year) is none
-      and not entry.is_overriding()
-      and state.book.decision(entry.id, date, :override) is not none {
-    <p class="alert">"Its override will hold again if the move is withdrawn."</p>
-  }
-  for lapse in entry.lapses key lapse.term {
-    <p class="alert warning">
-      "Its {lapse.term.label} has lapsed, since it wasn't approved against {reasons.unapproved_names(state.ordo, lapse.unapproved)}."
-    </p>
-  }
-  if holding.yields_to_moved_feast(state.book, state.year, state.ordo, entry) {
-    <p class="alert warning">{Obstacle.moved_feast.words}</p>
+  for notice in offers.notices(state.book, state.year, state.ordo, party) key notice {
+    <p class="alert" class.warning={notice != :waiting_override}>{words_of(notice)}</p>
   }
   <div class="row actions">
-    if party.is_moved() and party.day() is some(to) { <GoTo date={to} words="Follow to"/> }
-    if (is_outranked and party.fate != :kept) or entry.has_lapsed_override() {
-      <button class="small" aria-label="Override for {entry.name}" on.click={@request = :override}>
-        "Override…"
-      </button>
-    } else if is_outranked and entry.holds_one_year_override() and entry.source != :season {
-      <button class="small" on.click={@request = :override}>"Override every year…"</button>
-    }
-    if entry.can_move_by_hand() {
-      <button class="small" aria-label="Move {entry.name}" on.click={@request = :move}>
-        "Move…"
-      </button>
-    }
-    if commemorations.is_allowed(state.ordo, party) { <Commemorate entry={entry} date={date}/> }
-    for kind in [Kind.override, :move, :commemoration] {
-      if state.book.decision(entry.id, date, kind) is none { continue }
-      <button class="small" on.click={state.withdraw(entry.id, date, kind)}>
-        "Withdraw the {kind.name}"
-      </button>
+    for offer in offers.offers(state.book, state.ordo, party, parties) key offer {
+      <OfferButton offer={offer} entry={entry} date={date} on.request={@request = value}/>
     }
   </div>
   for it in state.book.standing key it {
@@ -112,25 +76,52 @@ view Actions(party: Placement, date: Date, is_outranked: Bool) {
   }
 }
 
-view Commemorate(entry: Entry, date: Date) {
-  live decision = Decision { entry: entry.id, date, ruling: :commemorated }
+fn words_of(notice: Notice) -> Text {
+  match notice {
+    :lapsed_move(to) =>
+      "It was to move to {day_and_month(to)}, but that day is no longer open to it."
+    :waiting_override => "Its override will hold again if the move is withdrawn."
+    :lapsed_override(lapse) => {
+      others = reasons.unapproved_names(state.ordo, lapse.unapproved)
+      "Its {lapse.term.label} has lapsed, since it wasn't approved against {others}."
+    }
+    :moved_feast => Obstacle.moved_feast.words
+  }
+}
 
-  if not state.book.commemorates(entry.id, date) {
-    <button
+// What needs an approval isn't done at once, but asks for its form.
+view OfferButton(offer: Offer, entry: Entry, date: Date, on.request: Request) {
+  match offer {
+    :follow(to) => <GoTo date={to} words="Follow to"/>
+    :override => <button
+      class="small"
+      aria-label="Override for {entry.name}"
+      on.click={on.request(:override)}
+    >
+      "Override…"
+    </button>
+    :override_every_year => <button class="small" on.click={on.request(:override)}>
+      "Override every year…"
+    </button>
+    :move => <button class="small" aria-label="Move {entry.name}" on.click={on.request(:move)}>
+      "Move…"
+    </button>
+    :commemorate => <button
       class="small"
       aria-label="Commemorate {entry.name}"
-      on.click={state.decide([@decision])}
+      on.click={state.decide([Decision { entry: entry.id, date, ruling: :commemorated }])}
     >
       "Commemorate this year"
     </button>
-  }
-  if not state.book.commemorates_every_year(entry.id, date) and entry.id is :observance(id) {
-    <button
+    :commemorate_every_year(id) => <button
       class="small"
       aria-label="Commemorate {entry.name} every year from this one"
       on.click={state.commemorate_every_year(id)}
     >
       "Commemorate every year from this one"
+    </button>
+    :withdraw(kind) => <button class="small" on.click={state.withdraw(entry.id, date, kind)}>
+      "Withdraw the {kind.name}"
     </button>
   }
 }
