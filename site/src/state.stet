@@ -6,14 +6,14 @@ import extra/undo { History }
 import ./rules/book { Book, Decision, Observance, Seen }
 import ./rules/cases
 import ./rules/commemorations
+import ./rules/dates { Year }
 import ./rules/entries { Approval, EntryId, Kind }
-import ./rules/holding
 import ./rules/printout { Settled }
 import ./rules/questions
 import ./rules/report
-import ./rules/dates { Year }
 import ./rules/sample
-import ./rules/standing { Standing }
+import ./rules/standing_refusals
+import ./rules/standing_years { Standing }
 import ./rules/year { settle_year }
 
 // No step is forgotten, however many there are.
@@ -113,7 +113,7 @@ pub fn commemorate_every_year(id: Int) {
 
 pub fn override_every_year(id: Int, approval: Approval) {
   from = @year
-  change(book => holding.override_every_year(edit book, id, from, approval))
+  change(book => standing_refusals.override_every_year(edit book, id, from, approval))
 }
 
 pub fn set_skipped(which: Standing, is_skipped: Bool) {

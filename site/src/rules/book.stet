@@ -8,8 +8,8 @@ import ./entries { EntryId, Kind, Ruling, Source }
 import ./ranks { Rank, Rule, Standard, Words }
 import ./seasons { Color }
 import ./spreadsheet { Columns }
-import ./standing { Lasting, Standing, are_apart }
 import ./standing_promises
+import ./standing_years { Lasting, Standing, are_apart }
 
 part book/answers, book/backups, book/decisions, book/lapses, book/matching, book/observances
 part book/rank_table, book/replacing, book/standing_decisions, book_promises

@@ -3,7 +3,7 @@ import ./book { Book, Calendar, Decision }
 import ./dates { Year }
 import ./entries { Approval, Ruling }
 import ./spreadsheet { Sheet, all_columns, read_calendar }
-import ./standing { Lasting }
+import ./standing_years { Lasting }
 
 pub const approval = Approval { by: "The bishop", reason: "A jubilee" }
 

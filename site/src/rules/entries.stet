@@ -15,7 +15,8 @@ pub table Source | label: Str {
 // Neither part can be blank, so there is no way to write an override that isn't recorded.
 pub data Approval { by: Words, reason: Words }
 
-// What a person has decided about an entry, for one year.
+// What a person has decided about an entry. A Decision has one for a date, and a Standing has an
+// override or a commemoration for a run of years.
 pub type Ruling =
   | chosen  // It's picked from among equals or options, which gives it no power over a higher rank.
   | overriding(Approval)
@@ -87,7 +88,7 @@ pub fn Entry.requested_date(self) -> Date? {
 }
 
 // Whether this entry lets `feast` be transferred onto its day.
-pub fn Entry.admits(self, feast: Entry, by_hand: Bool) -> Bool {
+pub fn Entry.is_open_to(self, feast: Entry, by_hand: Bool) -> Bool {
   feast.outranks(self) and (@rank.landing == :open or (by_hand and @rank.landing == :by_hand))
 }
 

@@ -11,7 +11,7 @@ import ./entries { Entry, EntryId, Kind, Ruling }
 import ./ordo { Fate, Ordo }
 import ./questions { questions }
 import ./ranks { Places, Rank, Rule, Standard }
-import ./standing { Lasting }
+import ./standing_years { Lasting }
 import ./year { settle_year }
 
 // 4 July is a Sunday in 2027 and 2032. 17 March is the 2nd Sunday of Lent in 2030 and 2041, and the

@@ -4,8 +4,8 @@ import ./book { Book }
 import ./commemorations
 import ./dates { Year }
 import ./entries { Kind, Lapse }
-import ./holding
 import ./ordo { Ordo, Placement }
+import ./standing_refusals
 
 // Each is a reason why a decision that's on record does nothing.
 pub type Notice = lapsed_move(to: Date) | waiting_override | lapsed_override(Lapse) | moved_feast
@@ -32,7 +32,7 @@ pub fn notices(book: Book, year: Year, ordo: Ordo, party: Placement) -> List<Not
   }
 
   for lapse in entry.lapses { all.push(:lapsed_override(lapse)) }
-  if holding.yields_to_moved_feast(book, year, ordo, entry) { all.push(:moved_feast) }
+  if standing_refusals.yields_to_moved_feast(book, year, ordo, entry) { all.push(:moved_feast) }
   all
 }
 

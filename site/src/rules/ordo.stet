@@ -102,7 +102,7 @@ fn decide(entry: Entry, days: [Date], entries: [Entry], earlier: [Placement]) ->
 
 fn can_land(feast: Entry, to: Date, by_hand: Bool, entries: [Entry], earlier: [Placement]) -> Bool {
   feast.can_reach(to, by_hand)
-    and entries.all(other => other.date != to or other.admits(feast, by_hand))
+    and entries.all(other => other.date != to or other.is_open_to(feast, by_hand))
     and not earlier.any(other => other.day() == to)
 }
 

@@ -27,8 +27,8 @@ pub table Landing | label: Str {
   open            | "Open to moves"
 }
 
-// A rank's precedence is its place in the table, and its id never changes. `admits` is none until
-// she sets it, as it is throughout an older book.
+// A rank's precedence is its place in the table, and its id never changes. `admits` is its number
+// of commemorations, which is none until she sets it, as it is throughout an older book.
 pub data Rank {
   key id: Int,
   name: Words,

@@ -104,6 +104,6 @@ pub fn trail(ordo: Ordo, feast: Placement) -> List<ClosedDay> {
 }
 
 fn blocker(ordo: Ordo, feast: Entry, date: Date) -> Entry {
-  closed_by = ordo.claimants(date).first_where(it => not it.entry.admits(feast, false))?.entry
+  closed_by = ordo.claimants(date).first_where(it => not it.entry.is_open_to(feast, false))?.entry
   closed_by else ordo.principal(date)?.entry else panic("a transfer never passes an open day")
 }

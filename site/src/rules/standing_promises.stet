@@ -6,7 +6,7 @@ import ./entries { Entry }
 import ./promises { unapproved }
 import ./ranks { Standard }
 import ./seasons
-import ./standing { Standing }
+import ./standing_years { Standing }
 
 pub spec fn is_override_for(override: Standing, entry: Entry) -> Bool {
   override.ruling is :overriding(_) and entry.id == :observance(override.observance)

@@ -6,7 +6,7 @@ import ./entries { Entry, EntryId, Lapse }
 import ./ordo { Ordo, Placement }
 import ./promises
 import ./seasons
-import ./standing_overrides { is_bare }
+import ./standing_in_force { is_bare }
 import ./standing_promises
 import ./year_promises { anchors, is_from_book, stands_for }
 
@@ -101,8 +101,8 @@ fn entries_with_standing(book: Book, days: [Date], year: Year) -> List<Entry> {
 
   bare = all_entries(book, days, year)
   standing = book.overrides_in(year)
-  laid = standing_overrides.lay_over(bare, standing)
-  prove every at, it in laid { standing_overrides.is_laid_over(it, bare[at]) }
+  laid = standing_in_force.lay_over(bare, standing)
+  prove every at, it in laid { standing_in_force.is_laid_over(it, bare[at]) }
   prove every it in laid { year_promises.ruling_is_recorded(it, book) }
   prove every at, it in bare {
     every day in days {

@@ -5,11 +5,11 @@ import widgets/dialog
 import ../rules/book { Decision }
 import ../rules/dates { day_and_month, long_date }
 import ../rules/entries { Entry }
-import ../rules/holding { Obstacle }
 import ../rules/offers { Notice, Offer }
 import ../rules/ordo { Placement }
 import ../rules/reasons
 import ../rules/report
+import ../rules/standing_refusals { Obstacle }
 import ../state
 import ./approval_form { ApprovalForm, Request }
 import ./cases_screen { Options }

@@ -2,7 +2,7 @@
 // decision. Keyed by its place, its button would stay under a double click and end the next one
 // too.
 import ../rules/reasons
-import ../rules/standing { Standing }
+import ../rules/standing_years { Standing }
 import ../state
 
 pub view StandingRow(decision: Standing, title: Str) {

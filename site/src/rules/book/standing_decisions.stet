@@ -39,7 +39,7 @@ pub fn Book.decide_every_year(edit self, id: Int, year: Year, ruling: Lasting) {
   this_year = @as_recorded(Decision { entry: :observance(id), date, ruling })
   new = Standing { observance: id, ruling, against: this_year.against else [], first: year }
   @decisions = without(@decisions, other => @replaces(this_year, other))
-  @standing = standing.with_new(@standing, new)
+  @standing = standing_years.with_new(@standing, new)
 }
 
 pub fn Book.set_skipped(edit self, which: Standing, year: Year, is_skipped: Bool) {
@@ -58,7 +58,7 @@ pub fn Book.end_standing(edit self, which: Standing, year: Year) {
     it == which.before(year) or (it != which and old @standing.has(it))
   }
 
-  @standing = standing.stopped(@standing, year, it => it == which)
+  @standing = standing_years.stopped(@standing, year, it => it == which)
 }
 
 // The standing overrides that apply in this year, with nothing in them about any other.
@@ -72,9 +72,9 @@ pub fn Book.overrides_in(self, year: Year) -> List<Standing> {
     }
   }
 
-  standing.overrides_in(@standing, year)
+  standing_years.overrides_in(@standing, year)
 }
 
 pub fn Book.commemorates_every_year(self, entry: EntryId, date: Date) -> Bool {
-  standing.commemorates(@standing, entry, Year.of(date.year) else return false)
+  standing_years.commemorates(@standing, entry, Year.of(date.year) else return false)
 }

@@ -1,4 +1,5 @@
-// A standing decision is an observance's commemoration or override for a run of years.
+// A standing decision is an observance's commemoration or override for a run of years. This file
+// says which years it applies in, as it's skipped, ended or replaced.
 import ./book { Rival }
 import ./dates { Year }
 import ./entries { EntryId, Kind, Ruling }

@@ -1,4 +1,4 @@
-// Whether a standing override holds in a year, and what to say when it does nothing there.
+// Refuses a new standing override that would do nothing, and has the words that say why.
 import ./book { Book }
 import ./dates { Year }
 import ./entries { Approval, Entry }

@@ -1,4 +1,5 @@
-// Lays the standing overrides over a year's entries, which come with their one-year rulings.
+// Which standing overrides hold, lapse or give way in one year. They're laid over that year's
+// entries, which come with their one-year rulings.
 import time { Date }
 import ./book { Rival }
 import ./dates { Year }
@@ -6,10 +7,10 @@ import ./entries { Entry, Lapse }
 import ./promises
 import ./ranks { Standard }
 import ./seasons
-import ./standing { Standing }
 import ./standing_promises {
   holds_on, holds_rightly, is_kept, lapse_is_marked, last_holds, one_each,
 }
+import ./standing_years { Standing }
 
 // `standing` has those that apply in the entries' year, in the order that they were recorded.
 pub fn lay_over(entries: [Entry], standing: [Standing]) -> List<Entry> {
