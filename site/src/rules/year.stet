@@ -59,7 +59,7 @@ pub fn settle_year(book: Book, year: Year) -> Ordo {
   }
 
   days = dates.dates_of(year)
-  var settled = ordo.settle(days, entries_with_standing(book, days, year))
+  var settled = ordo.settle(days, entries_of(book, days, year))
   prove settled.placements.map(it => it.entry).all_distinct(entry => entry.id)
 
   // Each day has an entry of the season, which only leaves it if something else has the day.
@@ -72,7 +72,7 @@ pub fn settle_year(book: Book, year: Year) -> Ordo {
     book.overrides_in(year),
   ) by {
     standing_promises.kept_in_any_order(
-      entries_with_standing(book, days, year),
+      entries_of(book, days, year),
       settled.placements.map(it => it.entry),
       book.overrides_in(year),
     )
@@ -94,12 +94,14 @@ fn to_commemorate(book: Book, all: [Placement]) -> List<EntryId> {
   wanted.map(it => it.entry.id)
 }
 
-fn entries_with_standing(book: Book, days: [Date], year: Year) -> List<Entry> {
+// One entry for each day and each observance, with the standing overrides laid over them.
+fn entries_of(book: Book, days: [Date], year: Year) -> List<Entry> {
   proved require days.all_distinct(day => day) and every day in days { day.year == year }
   claim are_the_years(result, book, days, year)
   claim standing_promises.are_kept(result, book.overrides_in(year))
 
-  bare = all_entries(book, days, year)
+  bare = bare_entries(book, days, year)
+  proof bare_entries_are_the_years(book, days, year)
   standing = book.overrides_in(year)
   laid = standing_in_force.lay_over(bare, standing)
   prove every at, it in laid { standing_in_force.is_laid_over(it, bare[at]) }
@@ -122,75 +124,12 @@ fn entries_with_standing(book: Book, days: [Date], year: Year) -> List<Entry> {
   laid
 }
 
-// They're one for each day and each observance, and are fit to be settled.
-spec fn are_the_years(all: [Entry], book: Book, days: [Date], year: Year) -> Bool {
-  has_seasons = every day in days {
-    any entry in all { anchors(entry, book, day, year) }
-  }
-
-  has_observances = every id, observance in book.observances {
-    any entry in all { stands_for(entry, book, id, observance, year) }
-  }
-
-  has_no_others = every entry in all { is_from_book(entry, book, year) }
-  has_seasons
-    and has_observances
-    and has_no_others
-    and all.all_distinct(entry => entry.id)
-    and promises.in_order_of_seniority(all)
-    and if are_consistent(book.decisions) { promises.no_picks_clash(all) }
-}
-
-fn all_entries(book: Book, days: [Date], year: Year) -> List<Entry> {
-  proved require days.all_distinct(day => day) and every day in days { day.year == year }
-  claim are_the_years(result, book, days, year) and every entry in result { is_bare(entry) }
-  claim identical(result, season_entries(book, days, year) + observance_entries(book, year))
-
-  of_seasons = season_entries(book, days, year)
-  prove every i, entry in of_seasons { anchors(entry, book, days[i], year) }
-  prove of_seasons.all_distinct(entry => entry.id)
-  all = of_seasons + observance_entries(book, year)
-  prove all.all_distinct(entry => entry.id)
-  prove every entry in all { year_promises.ruling_is_recorded(entry, book) }
-  all
-}
-
-fn season_entries(book: Book, days: [Date], year: Year) -> List<Entry> {
-  days.map(day => season_entry(book, day, year))
-}
-
-// The diocese's come first, so they're proposed in a tie with the parish's.
-fn observance_entries(book: Book, year: Year) -> List<Entry> {
-  claim every id, observance in book.observances {
-    any entry in result { stands_for(entry, book, id, observance, year) }
-  }
-
-  claim every entry in result {
-    entry.id is :observance(_) and is_from_book(entry, book, year) and is_bare(entry)
-  }
-
-  claim result.all_distinct(entry => entry.id)
-  claim promises.in_order_of_seniority(result)
-
-  claim identical(result, by_source(unsorted_entries(book, year)))
-
-  by_source(unsorted_entries(book, year))
-}
-
-fn unsorted_entries(book: Book, year: Year) -> List<Entry> {
-  claim result.size == book.observances.size and every at, it in result {
-    identical(
-      it,
-      observance_entry(book, book.observances.keys()[at], book.observances.values()[at], year),
-    )
-  }
-
-  book.observances.map((id, observance) => observance_entry(book, id, observance, year))
-}
-
-fn by_source(take all: List<Entry>) -> List<Entry> {
-  all.sort_by(entry => Int(entry.source))
-  all
+// These have only their one-year rulings. The seasons come first and the parish last, which is the
+// order in which a tie is proposed.
+fn bare_entries(book: Book, days: [Date], year: Year) -> List<Entry> {
+  of_seasons = days.map(day => season_entry(book, day, year))
+  of_calendars = book.observances.map((id, it) => observance_entry(book, id, it, year))
+  of_seasons + of_calendars.sorted_by(entry => Int(entry.source))
 }
 
 fn observance_entry(book: Book, id: Int, observance: Observance, year: Year) -> Entry {
@@ -240,42 +179,87 @@ fn one_year_lapses(book: Book, entry: EntryId, date: Date) -> List<Lapse> {
   if unapproved.is_empty() { [] } else { [Lapse { term: :one_year, unapproved }] }
 }
 
+// The rest is for the proofs.
+
+// There's one for each day and each observance, and they're fit to be settled.
+spec fn are_the_years(all: [Entry], book: Book, days: [Date], year: Year) -> Bool {
+  has_seasons = every day in days {
+    any entry in all { anchors(entry, book, day, year) }
+  }
+
+  has_observances = every id, observance in book.observances {
+    any entry in all { stands_for(entry, book, id, observance, year) }
+  }
+
+  has_no_others = every entry in all { is_from_book(entry, book, year) }
+  has_seasons
+    and has_observances
+    and has_no_others
+    and all.all_distinct(entry => entry.id)
+    and promises.in_order_of_seniority(all)
+    and if are_consistent(book.decisions) { promises.no_picks_clash(all) }
+}
+
+// This isn't a claim of `bare_entries`, since one there hides its body from the prover, and
+// `alike_books_settle_alike` has to see what it's made from.
+proof fn bare_entries_are_the_years(book: Book, days: [Date], year: Year) {
+  require days.all_distinct(day => day) and every day in days { day.year == year }
+  require bare_entries(book, days, year) returns _
+  claim are_the_years(bare_entries(book, days, year), book, days, year)
+  claim every entry in bare_entries(book, days, year) { is_bare(entry) }
+
+  all = bare_entries(book, days, year)
+  (of_seasons, of_calendars) = (all[..days.size], all[days.size..])
+  prove every i, entry in of_seasons { anchors(entry, book, days[i], year) }
+  prove of_seasons.all_distinct(entry => entry.id)
+  prove every id, observance in book.observances {
+    any entry in of_calendars { stands_for(entry, book, id, observance, year) }
+  }
+
+  prove every entry in of_calendars {
+    entry.id is :observance(_) and is_from_book(entry, book, year) and is_bare(entry)
+  }
+
+  prove of_calendars.all_distinct(entry => entry.id)
+  prove promises.in_order_of_seniority(of_calendars)
+  prove all.all_distinct(entry => entry.id)
+  prove every entry in all { year_promises.ruling_is_recorded(entry, book) }
+}
+
 // The book's edits claim that they leave a year's books alike, and so they change none of its
 // fates.
 pub proof fn alike_books_settle_alike(one: Book, other: Book, year: Year) {
   require settle_alike(one, other, year)
 
   // Like every claim, this says nothing of a call that panics.
-  require unsorted_entries(one, year) returns _ and unsorted_entries(other, year) returns _
+  require every id, it in one.observances {
+    observance_entry(one, id, it, year) returns _
+      and observance_entry(other, id, it, year) returns _
+  }
+
   claim settle_year(one, year).placements == settle_year(other, year).placements
 
   days = dates.dates_of(year)
-  prove every entry: EntryId {
-    every date: Date {
-      if date.year == year {
-        one.ruling(entry, date) == other.ruling(entry, date)
-          and one.unapproved(entry, date) == other.unapproved(entry, date)
-      }
-    }
-  }
-
   prove every day in days {
     identical(season_entry(one, day, year), season_entry(other, day, year))
+  } by {
+    rulings_are_alike(one, other, year, :season(day), day)
   }
 
   prove every id, it in one.observances {
     identical(observance_entry(one, id, it, year), observance_entry(other, id, it, year))
+  } by {
+    if it.when.date_in(year) is some(day) {
+      rulings_are_alike(one, other, year, :observance(id), day)
+    }
   }
 
-  unsorted = (unsorted_entries(one, year), unsorted_entries(other, year))
-  prove unsorted.0.size == unsorted.1.size
-    and every at, it in unsorted.0 { identical(it, unsorted.1[at]) }
-  prove identical(unsorted.0, unsorted.1)
-  observances = (observance_entries(one, year), observance_entries(other, year))
-  of_seasons = (season_entries(one, days, year), season_entries(other, days, year))
-  all = (all_entries(one, days, year), all_entries(other, days, year))
-  prove identical(observances.0, observances.1)
-  prove identical(of_seasons.0, of_seasons.1)
-  prove identical(all.0, all.1)
-  prove identical(entries_with_standing(one, days, year), entries_with_standing(other, days, year))
+  prove identical(bare_entries(one, days, year), bare_entries(other, days, year))
+  prove identical(entries_of(one, days, year), entries_of(other, days, year))
+}
+
+proof fn rulings_are_alike(one: Book, other: Book, year: Year, entry: EntryId, date: Date) {
+  require settle_alike(one, other, year) and date.year == year
+  claim one.ruling(entry, date) == other.ruling(entry, date)
+  claim identical(one.unapproved(entry, date), other.unapproved(entry, date))
 }
