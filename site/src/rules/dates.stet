@@ -129,6 +129,12 @@ fn start_of_week(year: Year, month: time.Month, week: Week) -> Date {
 
 pub fn month_name(month: time.Month) -> Str { time.month_names[month - 1] }
 
+// As in "Mar".
+pub fn short_month(month: time.Month) -> Str { month_name(month).first_bytes(3) }
+
+// As in "Thu".
+pub fn short_weekday(day: Date) -> Str { weekday_of(day).label.first_bytes(3) }
+
 // As in "25 March".
 pub fn day_and_month(day: Date) -> Text { "{day.day} {month_name(day.month)}" }
 
@@ -136,9 +142,7 @@ pub fn day_and_month(day: Date) -> Text { "{day.day} {month_name(day.month)}" }
 pub fn long_date(day: Date) -> Text { "{weekday_of(day).label} {day_and_month(day)}" }
 
 // As in "Thu 25 Mar".
-pub fn short_date(day: Date) -> Text {
-  "{weekday_of(day).label.first_bytes(3)} {day.day} {month_name(day.month).first_bytes(3)}"
-}
+pub fn short_date(day: Date) -> Text { "{short_weekday(day)} {day.day} {short_month(day.month)}" }
 
 pub fn DateRule.label(self) -> Text {
   match self {

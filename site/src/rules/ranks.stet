@@ -1,6 +1,10 @@
 // The table of ranks. It starts as the Roman Rite's Table of Liturgical Days, and can be edited.
+import unicode
 
 pub type Words = Text where not it.is_blank(), "can't be blank"
+
+// What she has typed, without the spaces at its ends. It's none if that leaves nothing.
+pub fn Words.from_typed(typed: Str) -> Words? { Words.of(unicode.trim(typed)) }
 
 // How far a celebration may be carried from its own date.
 pub type Reach = Int where 1 <= it <= 365, "must be from 1 to 365 days"

@@ -1,7 +1,6 @@
 // Records who approved an override or a move by hand, and why.
 import text_search
 import time { Date }
-import unicode
 import widgets/combobox { Combobox }
 import ../rules/book { Decision }
 import ../rules/dates { long_date }
@@ -26,8 +25,8 @@ pub view ApprovalForm(entry: Entry, date: Date, request: Request, on.close) {
     }
 
     approval = Approval {
-      by: Words.of(unicode.trim(@by)) else return refuse("Say who approved it."),
-      reason: Words.of(unicode.trim(@reason)) else return refuse("Give the reason."),
+      by: Words.from_typed(@by) else return refuse("Say who approved it."),
+      reason: Words.from_typed(@reason) else return refuse("Give the reason."),
     }
 
     if request == :override and @is_standing and entry.id is :observance(id) {

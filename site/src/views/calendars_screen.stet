@@ -2,7 +2,6 @@
 import fields
 import icons { Icon }
 import time { Date }
-import unicode
 import extra/data_table { DataTable }
 import widgets/tabs
 import ../rules/book { Calendar, Seen }
@@ -107,6 +106,6 @@ view NameField(calendar: Calendar) {
 }
 
 fn rename(calendar: Calendar, typed: Str) {
-  name = Words.of(unicode.trim(typed)) else return
+  name = Words.from_typed(typed) else return
   state.change(book => if calendar == :parish { book.parish = name } else { book.diocese = name })
 }

@@ -2,7 +2,7 @@
 import fields
 import time { Date }
 import extra/data_table
-import ../rules/dates { long_date, month_name, short_date, weekday_of }
+import ../rules/dates { long_date, month_name, short_date, short_month, short_weekday, weekday_of }
 import ../rules/ordo { Placement }
 import ../state
 import ./parts { Also, Provenance, Swatch }
@@ -47,7 +47,7 @@ view MonthPicker() {
         aria-pressed={month == state.month}
         on.click={state.show_month(month)}
       >
-        {month_name(month).first_bytes(3)}
+        {short_month(month)}
       </button>
     }
   </div>
@@ -60,7 +60,7 @@ view DayLabel(date: Date) {
     aria-label={long_date(date)}
     on.click={state.show_day(date)}
   >
-    <b>{date.day}</b>" "{weekday_of(date).label.first_bytes(3)}
+    <b>{date.day}</b>" "{short_weekday(date)}
   </button>
 }
 

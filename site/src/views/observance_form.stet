@@ -1,5 +1,4 @@
 // Adds an observance, or edits the one that the form was opened on.
-import unicode
 import widgets/dialog
 import widgets/toasts
 import ../rules/book { Calendar, Observance, Outdated, Seen, UnknownRank }
@@ -30,7 +29,7 @@ pub view ObservanceForm(calendar: Calendar, opened: Seen?, on.close) {
 
   fn save() {
     observance = Observance {
-      name: Words.of(unicode.trim(@name)) else return refuse("Give it a name."),
+      name: Words.from_typed(@name) else return refuse("Give it a name."),
       calendar,
       when: read_date_rule(@when) else return refuse("Write its date as in one of the examples."),
       rank_id: @rank_id,

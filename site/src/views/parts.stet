@@ -1,7 +1,7 @@
 // Small pieces that several screens share.
 import icons { Icon }
 import time { Date }
-import ../rules/dates { Year, long_date, month_name, short_date, weekday_of }
+import ../rules/dates { Year, long_date, short_date, short_month, short_weekday }
 import ../rules/ordo { Placement }
 import ../rules/seasons { Color }
 import ../state
@@ -65,9 +65,9 @@ pub view AlsoNamed(commemorated: [Placement]) {
 // A date as a leaf from a tear-off calendar.
 pub view DateBlock(date: Date) {
   <h2 class="date-block" aria-label={long_date(date)}>
-    <small>{month_name(date.month).first_bytes(3)}</small>
+    <small>{short_month(date.month)}</small>
     <b>{date.day}</b>
-    <small>{weekday_of(date).label.first_bytes(3)}</small>
+    <small>{short_weekday(date)}</small>
   </h2>
 }
 

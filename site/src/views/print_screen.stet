@@ -2,7 +2,7 @@
 import icons { Icon }
 import storage
 import time { Date }
-import ../rules/dates { Year, long_date, month_name, short_date, weekday_of }
+import ../rules/dates { Year, long_date, month_name, short_date, short_weekday, weekday_of }
 import ../rules/ordo { Placement }
 import ../rules/printout { Day, Line, Printout }
 import ../rules/questions { Question }
@@ -90,7 +90,7 @@ view Month(first: Date, days: [Day], has_weekdays: Bool, has_years: Bool) {
         entry = day.principal.entry
         if entry.is_plain_weekday and not has_weekdays and day.commemorated.is_empty() { continue }
         <li class.sunday={weekday_of(date) == :sunday} class.parish={entry.source == :parish}>
-          <span class="day">"{weekday_of(date).label.first_bytes(3)} {date.day}"</span>
+          <span class="day">"{short_weekday(date)} {date.day}"</span>
           <Swatch color={entry.color}/>
           <span>
             <span class="name">{entry.name}</span>

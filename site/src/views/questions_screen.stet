@@ -1,5 +1,4 @@
 import icons { Icon }
-import unicode
 import ../rules/questions { Question }
 import ../rules/ranks { Words }
 import ../state
@@ -32,7 +31,7 @@ fn remove(question: Str) {
 view QuestionRow(question: Question) {
   fn answer(typed: Str) {
     (year, text) = (state.year, Words.of(question.text) else panic("a question has words"))
-    state.change(book => book.answer(year, text, Words.of(unicode.trim(typed))))
+    state.change(book => book.answer(year, text, Words.from_typed(typed)))
   }
 
   <article class="dated" class.answered={question.answer is not none}>
@@ -62,7 +61,7 @@ view NewQuestion() {
   var typed = ""
 
   fn add() {
-    (year, text) = (state.year, Words.of(unicode.trim(@typed)) else return)
+    (year, text) = (state.year, Words.from_typed(@typed) else return)
     state.change(book => book.ask(year, text))
     @typed = ""
   }

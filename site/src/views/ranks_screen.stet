@@ -1,6 +1,5 @@
 // The table of ranks and transfer rules.
 import icons { Icon }
-import unicode
 import extra/sortable { Sortable }
 import widgets/toasts
 import ../rules/ranks { Landing, Rank, Rule, Standard, Words, coverage }
@@ -48,7 +47,7 @@ fn say_name_is_taken(name: Str) {
 
 view RankFields(rank: Rank) {
   fn rename(typed: Str) {
-    update(Rank { ..rank, name: Words.of(unicode.trim(typed)) else return })
+    update(Rank { ..rank, name: Words.from_typed(typed) else return })
   }
 
   <div class="fields">
@@ -108,7 +107,7 @@ view NewRank() {
   var typed = ""
 
   fn add() {
-    name = Words.of(unicode.trim(@typed)) else return
+    name = Words.from_typed(@typed) else return
     state.change(book => book.add_rank(name)) catch _ { return say_name_is_taken(name) }
     @typed = ""
   }

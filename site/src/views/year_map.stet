@@ -1,6 +1,6 @@
 // The whole year as a wall planner, in its liturgical colors, with an arrow for each move.
 import time { Date }
-import ../rules/dates { Weekday, month_name, short_date }
+import ../rules/dates { Weekday, short_date, short_month }
 import ../rules/ordo { Placement }
 import ../rules/ranks { Standard }
 import ../state
@@ -80,7 +80,7 @@ view Axes() {
       y={row_center(month)}
       on.click={state.show_month(month)}
     >
-      {month_name(month).first_bytes(3)}
+      {short_month(month)}
     </text>
   }
 }
