@@ -3,15 +3,18 @@ import locale
 import storage
 import time { Date }
 import extra/undo { History }
-import ./rules/book { Book, Decision, Observance, Seen }
+import ./rules/book { Book, Calendar, Decision, Observance, Seen }
 import ./rules/cases
 import ./rules/commemorations
 import ./rules/dates { Year }
 import ./rules/entries { Approval, EntryId, Kind }
 import ./rules/printout { Settled }
 import ./rules/questions
+import ./rules/ranks { Rank, Words }
+import ./rules/removals { Removal }
 import ./rules/report
 import ./rules/sample
+import ./rules/spreadsheet { Sheet, all_columns }
 import ./rules/standing_refusals
 import ./rules/standing_years { Standing }
 import ./rules/year { settle_year }
@@ -72,8 +75,9 @@ pub fn show_month(month: Int) {
   if time.Month.of(month) is some(valid) { @month = valid }
 }
 
-// Every change to the book goes through here, and is one step to undo.
-pub fn change<E>(make_change: pure fn(edit Book) fails E) fails E {
+// Every change to the book goes through here, and is one step to undo. It's private, so each edit
+// that a screen can make has a function below.
+fn change<E>(make_change: pure fn(edit Book) fails E) fails E {
   before = @saved_book.change(book => {
     unchanged = copy book
     make_change(edit book)
@@ -93,9 +97,33 @@ pub fn redo() {
   if @history.redo(edit restored) { @saved_book.set(restored) }
 }
 
+pub fn restore(backup: Book) { change(book => book = copy backup) }
+
+pub fn rename(calendar: Calendar, name: Words) {
+  change(book => if calendar == :parish { book.parish = name } else { book.diocese = name })
+}
+
+pub fn replace_calendar(calendar: Calendar, sheet: Sheet, named: [Removal]) {
+  change(book => removals.replace_as_named(edit book, calendar, sheet, named))
+}
+
+pub fn empty_calendar(calendar: Calendar) {
+  change(book => book.replace_calendar(calendar, [], all_columns))
+}
+
 pub fn save_observance(seen: Seen?, observance: Observance) {
   change(book => book.save_observance(seen, observance))
 }
+
+pub fn remove_observance(seen: Seen) { change(book => book.remove_observance(seen)) }
+
+pub fn add_rank(name: Words) { change(book => book.add_rank(name)) }
+
+pub fn update_rank(rank: Rank) { change(book => book.update_rank(rank)) }
+
+pub fn move_rank(id: Int, to: Size) { change(book => book.move_rank(id, to)) }
+
+pub fn remove_rank(id: Int) { change(book => book.remove_rank(id)) }
 
 pub fn decide(decisions: [Decision]) {
   change(book => for decision in decisions { book.decide(decision) })
@@ -105,7 +133,7 @@ pub fn withdraw(entry: EntryId, date: Date, kind: Kind) {
   change(book => book.withdraw(entry, date, kind))
 }
 
-// These four start from the year on show.
+// The rest are for the year on show, or start from it.
 pub fn commemorate_every_year(id: Int) {
   from = @year
   change(book => book.decide_every_year(id, from, :commemorated))
@@ -124,4 +152,19 @@ pub fn set_skipped(which: Standing, is_skipped: Bool) {
 pub fn end_standing(which: Standing) {
   from = @year
   change(book => book.end_standing(which, from))
+}
+
+pub fn ask(question: Words) {
+  shown = @year
+  change(book => book.ask(shown, question))
+}
+
+pub fn answer(question: Words, words: Words?) {
+  shown = @year
+  change(book => book.answer(shown, question, words))
+}
+
+pub fn remove_question(question: Str) {
+  shown = @year
+  change(book => book.remove_question(shown, question))
 }

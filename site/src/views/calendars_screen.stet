@@ -106,6 +106,5 @@ view NameField(calendar: Calendar) {
 }
 
 fn rename(calendar: Calendar, typed: Str) {
-  name = Words.from_typed(typed) else return
-  state.change(book => if calendar == :parish { book.parish = name } else { book.diocese = name })
+  state.rename(calendar, Words.from_typed(typed) else return)
 }

@@ -6,7 +6,7 @@ import widgets/dialog
 import widgets/toasts
 import ../rules/book { Book, Calendar, Outdated, UnknownRank }
 import ../rules/removals { NotNamed, Removal }
-import ../rules/spreadsheet { Sheet, all_columns }
+import ../rules/spreadsheet { Sheet }
 import ../state
 
 // A spreadsheet that has been read, and is waiting for a yes or a no.
@@ -111,7 +111,7 @@ view ReplaceDialog(calendar: Calendar, found: Sheet) {
 
 fn replace_calendar(calendar: Calendar, found: Sheet, named: [Removal]) {
   @incoming = none
-  state.change(book => removals.replace_as_named(edit book, calendar, found, named)) catch error {
+  state.replace_calendar(calendar, found, named) catch error {
     refuse(match error {
       UnknownRank(_) => "One of its ranks has just been removed."
       NotNamed(_) | Outdated(_) => "The calendar has just changed, so choose the file again."
@@ -129,7 +129,7 @@ action empty_calendar(calendar: Calendar) {
     accept: "Empty",
     is_destructive: true,
   ) {
-    state.change(book => book.replace_calendar(calendar, [], all_columns))
+    state.empty_calendar(calendar)
   }
 }
 
@@ -140,7 +140,7 @@ action open_backup(file: File) {
   restored = Book.from_backup(text) else return refuse("That isn't a backup from this page.")
   detail = "It takes the place of all that's here now."
   if await dialog.confirm("Restore the backup of {restored.parish}?", detail, accept: "Restore") {
-    state.change(book => book = copy restored)
+    state.restore(restored)
   }
 }
 

@@ -48,7 +48,7 @@ pub view ObservanceForm(calendar: Calendar, opened: Seen?, on.close) {
   }
 
   fn remove(known: Seen) {
-    state.change(book => book.remove_observance(known)) catch _ { return refuse(outdated) }
+    state.remove_observance(known) catch _ { return refuse(outdated) }
     toasts.show("Removed, along with the decisions about it. Undo brings it back.")
     on.close()
   }

@@ -23,15 +23,10 @@ pub view QuestionsScreen() {
   <EarlierAnswers/>
 }
 
-fn remove(question: Str) {
-  year = state.year
-  state.change(book => book.remove_question(year, question))
-}
-
 view QuestionRow(question: Question) {
   fn answer(typed: Str) {
-    (year, text) = (state.year, Words.of(question.text) else panic("a question has words"))
-    state.change(book => book.answer(year, text, Words.from_typed(typed)))
+    asked = Words.of(question.text) else panic("a question has words")
+    state.answer(asked, Words.from_typed(typed))
   }
 
   <article class="dated" class.answered={question.answer is not none}>
@@ -50,7 +45,7 @@ view QuestionRow(question: Question) {
       />
     </div>
     if not question.is_raised() {
-      <button class="ghost small" on.click={remove(question.text)}>"Remove"</button>
+      <button class="ghost small" on.click={state.remove_question(question.text)}>"Remove"</button>
     } else if question.date is some(date) {
       <button class="ghost small" on.click={state.show_day(date)}>"Review"</button>
     }
@@ -61,8 +56,7 @@ view NewQuestion() {
   var typed = ""
 
   fn add() {
-    (year, text) = (state.year, Words.from_typed(@typed) else return)
-    state.change(book => book.ask(year, text))
+    state.ask(Words.from_typed(@typed) else return)
     @typed = ""
   }
 
@@ -101,7 +95,9 @@ view EarlierAnswers() {
           <p class="was-asked">{note.question}</p>
           if note.answer is some(answer) { <p class="answer">{answer}</p> }
         </div>
-        <button class="ghost small" on.click={remove(note.question)}>"Remove"</button>
+        <button class="ghost small" on.click={state.remove_question(note.question)}>
+          "Remove"
+        </button>
       </article>
     }
   </section>

@@ -25,7 +25,7 @@ pub view RanksScreen() {
     name={rank => rank.name}
     label="Ranks"
     by_handle_only
-    on.move={move(value.id, value.to.index)}
+    on.move={state.move_rank(value.id, value.to.index)}
   >
     view row(rank) { <RankFields rank={rank}/> }
   </Sortable>
@@ -33,12 +33,8 @@ pub view RanksScreen() {
   <Guide/>
 }
 
-fn move(id: Int, to: Size) { state.change(book => book.move_rank(id, to)) }
-
-fn remove(id: Int) { state.change(book => book.remove_rank(id)) }
-
 fn update(rank: Rank) {
-  state.change(book => book.update_rank(rank)) catch _ { say_name_is_taken(rank.name) }
+  state.update_rank(rank) catch _ { say_name_is_taken(rank.name) }
 }
 
 fn say_name_is_taken(name: Str) {
@@ -93,7 +89,11 @@ view RankFields(rank: Rank) {
       </select>
     </span>
     if state.book.can_remove_rank(rank.id) {
-      <button class="ghost icon" aria-label="Remove {rank.name}" on.click={remove(rank.id)}>
+      <button
+        class="ghost icon"
+        aria-label="Remove {rank.name}"
+        on.click={state.remove_rank(rank.id)}
+      >
         <Icon name={icons.x}/>
       </button>
     }
@@ -108,7 +108,7 @@ view NewRank() {
 
   fn add() {
     name = Words.from_typed(@typed) else return
-    state.change(book => book.add_rank(name)) catch _ { return say_name_is_taken(name) }
+    state.add_rank(name) catch _ { return say_name_is_taken(name) }
     @typed = ""
   }
 
