@@ -1,6 +1,8 @@
 // The printout from Advent to Advent, read back from the page.
 import test_tabs { BrowserTab, css, open_tab }
-import ./helpers { add_observance, go_to, open_2027, open_day, show_year }
+import ./helpers {
+  add_observance, approve, go_to, open_2027, open_day, printed, printed_with_dates, show_year,
+}
 
 with test_tabs
 
@@ -121,10 +123,8 @@ test "an override and a commemoration in Advent are printed with the next year" 
   add_observance(tab, carols, "13 December", "Local memorial")
   open_day(tab, 13, "December")
   tab.click("Override for {carols}")
-  tab.type("Approved by", "The pastor")
-  tab.type("Reason", "Parish custom")
   tab.click("Every year from this one")
-  tab.click("Record the override")
+  approve(tab, "override", by: "The pastor", reason: "Parish custom")
   tab.click("Commemorate St Lucy")
   tab.click("Close")
   go_to(tab, "print")
@@ -194,18 +194,22 @@ test "the church's year fits a phone" {
 const andrew = "St Andrew, Apostle"
 const outside = "Its date falls outside this church's year, on Sat 30 Nov 2030 and Sun 30 Nov 2031."
 
-// Each whole line under Omitted, with its date if it has one.
-fn omitted_lines(tab: BrowserTab) -> List<Text> { tab.texts(css("#omitted li")) }
+// The lines at the top of Omitted, as far as they have no date.
+fn undated(tab: BrowserTab) -> List<Text> {
+  all = printed_with_dates(tab, "omitted")
+  all[..all.find_where(it => not it.0.is_empty()) else all.size].map(it => it.1)
+}
 
 test "St Andrew is listed as omitted from a church's year that has no 30 November" {
   set_time_limit(120s)
   tab = open_ticked()
   print_year(tab, 2031)
-  expect omitted_lines(tab).size == 41 and omitted_lines(tab)[0] == "{andrew}. {outside}"
+  expect printed(tab, "omitted").size == 41 and undated(tab)[0] == "{andrew}. {outside}"
   expect sheet(tab).size == 3
   for (year, count) in [(2030, 40), (2032, 44)] {
     print_year(tab, year)
-    expect omitted_lines(tab).size == count and not tab.has_text(css("#omitted"), "falls outside")
+    expect printed(tab, "omitted").size == count
+      and not tab.has_text(css("#omitted"), "falls outside")
   }
 }
 
@@ -214,15 +218,15 @@ test "so is the parish's own solemnity, unless it's moved into that year" {
   tab = open_ticked()
   add_observance(tab, "Founders Day", "30 November", "Local solemnity")
   print_year(tab, 2031)
-  expect omitted_lines(tab).size == 42
-  expect omitted_lines(tab)[..2].sorted() == ["Founders Day. {outside}", "{andrew}. {outside}"]
+  expect printed(tab, "omitted").size == 42
+  expect undated(tab)[..2].sorted() == ["Founders Day. {outside}", "{andrew}. {outside}"]
 
   add_observance(tab, "Jubilee", "30 November", "Solemnity")
   go_to(tab, "print")
   expect dated(tab, ".month:first-child").has("Mon 2: Founders Day")
   expect dated(tab, "#moved")[0] == "Sat 30 Nov 2030: Founders Day"
-  expect omitted_lines(tab).size == 42 and not tab.has_text(css("#omitted"), "Founders Day")
-  expect omitted_lines(tab)[..2].sorted() == ["Jubilee. {outside}", "{andrew}. {outside}"]
+  expect printed(tab, "omitted").size == 42 and not tab.has_text(css("#omitted"), "Founders Day")
+  expect undated(tab)[..2].sorted() == ["Jubilee. {outside}", "{andrew}. {outside}"]
   expect sheet(tab).size == 3
 }
 
@@ -233,15 +237,15 @@ test "an observance with no date comes first, before 1970 too" {
   for (year, from_advent) in [(1969, false), (1583, false), (1969, true)] {
     print_year(tab, year)
     if from_advent { tab.click(box) }
-    expect omitted_lines(tab)[0] == "Leap Day. Its date doesn't occur this year."
+    expect undated(tab)[0] == "Leap Day. Its date doesn't occur this year."
     expect sheet(tab)[0].starts_with("Leap Day is omitted.")
     if year == 1969 and not from_advent {
-      expect omitted_lines(tab).size == 46 and sheet(tab).size == 4
+      expect printed(tab, "omitted").size == 46 and sheet(tab).size == 4
     }
   }
 
   // 1968–1969 has no 30 November either.
-  expect omitted_lines(tab)[1].starts_with("{andrew}. Its date falls outside")
+  expect undated(tab)[1].starts_with("{andrew}. Its date falls outside")
 }
 
 test "a date that's counted from Easter can miss one church's year, and come twice in the next" {

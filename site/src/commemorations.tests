@@ -1,13 +1,12 @@
 // Commemorations, read back from every screen that they show on.
 import test_tabs { BrowserTab, css }
 import ./helpers {
-  add_observance, asked_about, go_to, open_2027, open_day, printed_about, show_year, shown_on,
+  add_observance, asked_about, elizabeth, go_to, hilda, loss, open_2027, open_day, printed_about,
+  show_year, shown_on,
 }
 
 with test_tabs
 
-const hilda = "St Hilda, Patron of the School"
-const elizabeth = "St Elizabeth of Hungary"
 const outranked = "Outranked by {elizabeth} (Memorial)."
 const no_room = "There's no room to commemorate it."
 
@@ -20,10 +19,6 @@ fn commemorate(tab: BrowserTab, name: Str) {
 fn let_memorial_admit(tab: BrowserTab, places: Int) {
   go_to(tab, "ranks")
   tab.type("Commemorations that Memorial admits", "{places}")
-}
-
-fn loss(reason: Str) -> Text {
-  "{hilda} is omitted. {reason} Should it be kept in some way?"
 }
 
 test "a commemoration is shown, printed and listed, in place of an omission and its question" {
@@ -51,12 +46,12 @@ test "a commemoration is for one year, and needs room" {
   commemorate(tab, hilda)
   show_year(tab, 2028)
   expect printed_about(tab, "omitted", hilda) == [outranked]
-  expect asked_about(tab, hilda) == [loss(outranked)]
+  expect asked_about(tab, hilda) == [loss(hilda, outranked)]
 
   show_year(tab, 2027)
   let_memorial_admit(tab, 0)
   expect printed_about(tab, "omitted", hilda) == ["{outranked} {no_room}"]
-  expect asked_about(tab, hilda) == [loss("{outranked} {no_room}")]
+  expect asked_about(tab, hilda) == [loss(hilda, "{outranked} {no_room}")]
   tab.click("Undo")
   expect shown_on(tab, 17, "November") == [elizabeth, "Also: {hilda}"]
 }
@@ -71,7 +66,7 @@ test "its day shows a commemoration, until it's withdrawn" {
   tab.click("Withdraw the commemoration")
   tab.click("Close")
   expect shown_on(tab, 17, "November") == [elizabeth]
-  expect asked_about(tab, hilda) == [loss(outranked)]
+  expect asked_about(tab, hilda) == [loss(hilda, outranked)]
 }
 
 test "none is offered for an option that wasn't chosen, or on a day that admits none" {
@@ -94,7 +89,7 @@ test "the diocese's goes first, and whatever has the day sets the number" {
   commemorate(tab, hilda)
   commemorate(tab, "St Hugh")
   expect shown_on(tab, 17, "November") == [elizabeth, "Also: St Hugh"]
-  expect asked_about(tab, hilda) == [loss("{outranked} {no_room}")]
+  expect asked_about(tab, hilda) == [loss(hilda, "{outranked} {no_room}")]
   let_memorial_admit(tab, 2)
   expect shown_on(tab, 17, "November") == [elizabeth, "Also: St Hugh", "Also: {hilda}"]
 

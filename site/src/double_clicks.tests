@@ -1,10 +1,9 @@
 // A double click on a button that erases something.
 import test_tabs { BrowserTab, css, in_row, wait }
-import ./helpers { commemorate_every_year, go_to, open_2027, open_day, override, show_year }
+import ./helpers { commemorate_every_year, go_to, hilda, open_2027, open_day, override, show_year }
 
 with test_tabs
 
-const hilda = "St Hilda, Patron of the School"
 const patrick = "Commemoration of St Patrick"
 const harvest = "Override for Harvest Thanksgiving"
 

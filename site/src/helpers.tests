@@ -1,5 +1,9 @@
 import test_tabs { BrowserTab, css, open_tab, role }
 
+// In the sample, both have 17 November.
+pub const hilda = "St Hilda, Patron of the School"
+pub const elizabeth = "St Elizabeth of Hungary"
+
 // Opens one screen of the sample parish's 2027, when Easter is on 28 March.
 pub fn open_2027(screen: Str = "year") -> BrowserTab {
   tab = open_tab("/?screen=year")
@@ -10,25 +14,19 @@ pub fn open_2027(screen: Str = "year") -> BrowserTab {
 }
 
 // Fills in the form for an override or a move, and sends it.
-pub fn approve(tab: BrowserTab, request: Str) {
-  tab.type("Approved by", "Fr Okafor")
-  tab.type("Reason", "The school attends")
+pub fn approve(
+  tab: BrowserTab,
+  request: Str,
+  by: Str = "Fr Okafor",
+  reason: Str = "The school attends",
+) {
+  tab.type("Approved by", by)
+  tab.type("Reason", reason)
   tab.click("Record the {request}")
 }
 
 // Goes to a screen without a reload, so that what was done can still be undone.
 pub fn go_to(tab: BrowserTab, screen: Str) { tab.click(css("nav a[href='?screen={screen}']")) }
-
-// Records an override that gives 17 November to St Hilda.
-pub fn override_for_hilda(tab: BrowserTab) {
-  go_to(tab, "collisions")
-  tab.click("Review 17 November")
-  tab.click("Override for St Hilda, Patron of the School")
-  tab.type("Approved by", "The pastor")
-  tab.type("Reason", "School jubilee")
-  tab.click("Record the override")
-  tab.click("Close")
-}
 
 pub fn add_observance(tab: BrowserTab, name: Str, date: Str, rank: Str, to_diocese: Bool = false) {
   tab.visit("/?screen=calendars")
@@ -38,13 +36,6 @@ pub fn add_observance(tab: BrowserTab, name: Str, date: Str, rank: Str, to_dioce
   tab.type("Date", date)
   tab.type(css("dialog label:nth-of-type(3) select"), rank)
   tab.click("Save")
-}
-
-// The name of what's celebrated on a day of the year that's being planned.
-pub fn celebrated(tab: BrowserTab, day: Int, month: Str) -> Text {
-  tab.visit("/")
-  tab.click(role(:button, month))
-  tab.texts(css("tbody tr:nth-child({day}) .name")).join("")
 }
 
 pub fn choose_file(tab: BrowserTab, name: Str, bytes: [u8]) {
@@ -72,27 +63,54 @@ pub fn shown_on(tab: BrowserTab, day: Int, month: Str) -> List<Text> {
   tab.texts(css("tbody tr:nth-child({day}) .name, tbody tr:nth-child({day}) .also"))
 }
 
-// The lines of one of the printout's lists that are about this observance.
-pub fn printed_about(tab: BrowserTab, list: Str, name: Str) -> List<Text> {
-  go_to(tab, "print")
-  tab.texts(css("#{list} span:last-child"))
-    .filter_map(it => it.strip_prefix("{name}. ").map(rest => Text(rest)))
+// The same after a reload, and as one text, for a day that has no commemoration.
+pub fn celebrated(tab: BrowserTab, day: Int, month: Str) -> Text {
+  tab.visit("/")
+  shown_on(tab, day, month).join(" ")
 }
 
+// The lines of one of the printout's lists, each as its date, which may be empty, and its words.
+pub fn printed_with_dates(tab: BrowserTab, list: Str) -> List<(Text, Text)> {
+  go_to(tab, "print")
+  tab.texts(css("#{list} span")).chunks(2).map(it => (it[0], it[1]))
+}
+
+pub fn printed(tab: BrowserTab, list: Str) -> List<Text> {
+  printed_with_dates(tab, list).map(it => it.1)
+}
+
+// The reasons that one of those lists gives for this observance.
+pub fn printed_about(tab: BrowserTab, list: Str, name: Str) -> List<Text> {
+  printed(tab, list).filter_map(it => it.strip_prefix("{name}. ").map(rest => Text(rest)))
+}
+
+// Every question that names this observance.
 pub fn asked_about(tab: BrowserTab, name: Str) -> List<Text> {
   go_to(tab, "questions")
-  tab.texts(css(".question")).filter(it => {
-    it.starts_with(name) or it.starts_with("The override for {name}")
-  })
+  tab.texts(css(".question")).filter(it => it.contains(name))
 }
 
-pub fn override(tab: BrowserTab, name: Str, day: Int, month: Str, every_year: Bool = true) {
+pub fn loss(name: Str, reason: Str) -> Text {
+  "{name} is omitted. {reason} Should it be kept in some way?"
+}
+
+pub fn renewal(name: Str, others: Str) -> Text {
+  "The override for {name} wasn't approved against {others}. Should it be renewed?"
+}
+
+// Records an override, approved by the pastor.
+pub fn override(
+  tab: BrowserTab,
+  name: Str,
+  day: Int,
+  month: Str,
+  every_year: Bool = true,
+  reason: Str = "Parish custom",
+) {
   open_day(tab, day, month)
   tab.click("Override for {name}")
-  tab.type("Approved by", "The pastor")
-  tab.type("Reason", "Parish custom")
   if every_year { tab.click("Every year from this one") }
-  tab.click("Record the override")
+  approve(tab, "override", by: "The pastor", reason: reason)
   tab.click("Close")
 }
 

@@ -1,17 +1,15 @@
 // An override as the calendars change under it, read back from every screen that it shows on.
 import test_tabs { BrowserTab, css, in_row }
 import ./helpers {
-  add_observance, approve, celebrated, choose_file, go_to, open_2027, override_for_hilda,
+  add_observance, approve, asked_about, celebrated, choose_file, elizabeth, go_to, hilda, loss,
+  open_2027, override, printed, renewal,
 }
 
 with test_tabs
 
-const hilda = "St Hilda, Patron of the School"
-const elizabeth = "St Elizabeth of Hungary"
-
 fn open_with_override() -> BrowserTab {
   tab = open_2027()
-  override_for_hilda(tab)
+  override(tab, hilda, 17, "November", every_year: false, reason: "School jubilee")
   tab
 }
 
@@ -26,20 +24,6 @@ fn edit_in_diocese(tab: BrowserTab, name: Str) {
   tab.click("Edit {name}")
 }
 
-fn renewal(others: Str) -> Text {
-  "The override for {hilda} wasn't approved against {others}. Should it be renewed?"
-}
-
-fn asked_about_hilda(tab: BrowserTab) -> List<Text> {
-  go_to(tab, "questions")
-  tab.texts(css(".question")).filter(it => it.contains(hilda))
-}
-
-fn printed(tab: BrowserTab, appendix: Str) -> List<Text> {
-  go_to(tab, "print")
-  tab.texts(css("#{appendix} span:last-child"))
-}
-
 test "an override lapses when a solemnity is added to its date, and the pastor is asked" {
   tab = open_with_override()
   add_hugh(tab)
@@ -50,11 +34,9 @@ test "an override lapses when a solemnity is added to its date, and the pastor i
     "{hilda}. Outranked by St Hugh (Local solemnity).",
   ]
   expect printed(tab, "overrides").is_empty()
-  expect tab.texts(css(".questions li")).has("Wednesday 17 November. {renewal("St Hugh")}")
-  expect asked_about_hilda(tab) == [
-    renewal("St Hugh"),
-    "{hilda} is omitted. Outranked by St Hugh (Local solemnity). Should it be kept in some way?",
-  ]
+  expect tab.texts(css(".questions li")).has("Wednesday 17 November. {renewal(hilda, "St Hugh")}")
+  expect asked_about(tab, hilda)
+    == [renewal(hilda, "St Hugh"), loss(hilda, "Outranked by St Hugh (Local solemnity).")]
 }
 
 test "a lapsed override holds again when the cause goes, and can be renewed" {
@@ -63,11 +45,11 @@ test "a lapsed override holds again when the cause goes, and can be renewed" {
   edit_in_diocese(tab, "St Hugh")
   tab.click("Remove")
   expect printed(tab, "overrides") == ["{hilda}. Override approved by The pastor: “School jubilee”"]
-  expect asked_about_hilda(tab).is_empty()
+  expect asked_about(tab, hilda).is_empty()
 
   add_hugh(tab)
-  override_for_hilda(tab)
-  expect asked_about_hilda(tab).is_empty()
+  override(tab, hilda, 17, "November", every_year: false, reason: "School jubilee")
+  expect asked_about(tab, hilda).is_empty()
   expect celebrated(tab, 17, "November") == hilda and celebrated(tab, 18, "November") == "St Hugh"
 }
 
@@ -75,13 +57,13 @@ test "its day says that an override has lapsed, until it's withdrawn" {
   tab = open_with_override()
   add_hugh(tab)
   go_to(tab, "questions")
-  tab.click(in_row(renewal("St Hugh"), "Review"))
+  tab.click(in_row(renewal(hilda, "St Hugh"), "Review"))
   expect tab.texts(css("dialog .alert"))
     == ["Its override has lapsed, since it wasn't approved against St Hugh."]
   tab.click("Withdraw the override")
   expect tab.count(css("dialog .alert")) == 0
   tab.click("Close")
-  expect not asked_about_hilda(tab).has(renewal("St Hugh"))
+  expect not asked_about(tab, hilda).has(renewal(hilda, "St Hugh"))
 }
 
 test "a new rank lapses an override, but a feast that would move onto its day passes on" {
@@ -89,15 +71,13 @@ test "a new rank lapses an override, but a feast that would move onto its day pa
   edit_in_diocese(tab, elizabeth)
   tab.type(css("dialog label:nth-of-type(3) select"), "Feast")
   tab.click("Save")
-  expect asked_about_hilda(tab) == [
-    renewal(elizabeth),
-    "{hilda} is omitted. Outranked by {elizabeth} (Feast). Should it be kept in some way?",
-  ]
+  expect asked_about(tab, hilda)
+    == [renewal(hilda, elizabeth), loss(hilda, "Outranked by {elizabeth} (Feast).")]
 
   tab.click("Undo")
   add_observance(tab, "St Margaret", "16 November", "Solemnity", to_diocese: true)
   add_observance(tab, "St Hugh", "16 November", "Local solemnity", to_diocese: true)
-  expect asked_about_hilda(tab).is_empty()
+  expect asked_about(tab, hilda).is_empty()
   expect celebrated(tab, 17, "November") == hilda and celebrated(tab, 18, "November") == "St Hugh"
 }
 
@@ -108,12 +88,12 @@ test "an override that only an option has lapsed can be renewed, though its feas
   tab.type("Rule", "Optional")
   tab.click("Save")
   expect celebrated(tab, 17, "November") == hilda and printed(tab, "overrides").is_empty()
-  expect asked_about_hilda(tab) == [renewal(elizabeth)]
-  tab.click(in_row(renewal(elizabeth), "Review"))
+  expect asked_about(tab, hilda) == [renewal(hilda, elizabeth)]
+  tab.click(in_row(renewal(hilda, elizabeth), "Review"))
   tab.click("Override for {hilda}")
   approve(tab, "override")
   tab.click("Close")
-  expect asked_about_hilda(tab).is_empty() and printed(tab, "overrides").size == 1
+  expect asked_about(tab, hilda).is_empty() and printed(tab, "overrides").size == 1
 }
 
 test "a lapsed override outlasts a choice on its day, and then holds again" {
@@ -123,7 +103,7 @@ test "a lapsed override outlasts a choice on its day, and then holds again" {
   expect tab.texts(css("[aria-label$='17 November'] .option:has(.warning) b")) == [elizabeth]
   tab.click("Accept the remaining proposals")
   expect tab.is_visible("14 of 14 settled") and celebrated(tab, 17, "November") == elizabeth
-  expect asked_about_hilda(tab).has(renewal("St Hugh"))
+  expect asked_about(tab, hilda).has(renewal(hilda, "St Hugh"))
 
   edit_in_diocese(tab, "St Hugh")
   tab.click("Remove")
@@ -159,7 +139,8 @@ test "a move by hand leaves a lapsed override on record, and stands until it's w
   add_hugh(tab)
   move_hilda(tab)
   expect tab.is_visible("Withdraw the move") and tab.is_visible("Withdraw the override")
-  expect celebrated(tab, 19, "November") == hilda and asked_about_hilda(tab) == [renewal("St Hugh")]
+  expect celebrated(tab, 19, "November") == hilda
+    and asked_about(tab, hilda) == [renewal(hilda, "St Hugh")]
 
   edit_in_diocese(tab, "St Hugh")
   tab.click("Remove")
@@ -187,5 +168,5 @@ test "an override from an older page covers what's in that book, and nothing add
   add_hugh(tab)
   tab.reload()
   expect celebrated(tab, 17, "November") == "St Hugh"
-  expect asked_about_hilda(tab).has(renewal("St Hugh"))
+  expect asked_about(tab, hilda).has(renewal(hilda, "St Hugh"))
 }

@@ -1,14 +1,12 @@
 // Standing decisions, read back from the page in year after year.
 import test_tabs { BrowserTab, css, open_tab }
 import ./helpers {
-  add_observance, approve, asked_about, choose_file, commemorate_every_year, go_to, open_2027,
-  open_day, override, override_for_hilda, printed_about, show_year, shown_on,
+  add_observance, approve, asked_about, choose_file, commemorate_every_year, elizabeth, go_to,
+  hilda, loss, open_2027, open_day, override, printed_about, renewal, show_year, shown_on,
 }
 
 with test_tabs
 
-const hilda = "St Hilda, Patron of the School"
-const elizabeth = "St Elizabeth of Hungary"
 const harvest = "Harvest Thanksgiving"
 const festival = "Parish Festival"
 const approval = "approved by The pastor: “Parish custom”"
@@ -21,14 +19,6 @@ fn shown_in(tab: BrowserTab, year: Int, day: Int, month: Str) -> List<Text> {
 fn listed(tab: BrowserTab) -> List<Text> {
   go_to(tab, "questions")
   tab.texts(css(".standing p"))
-}
-
-fn loss(name: Str, reason: Str) -> Text {
-  "{name} is omitted. {reason} Should it be kept in some way?"
-}
-
-fn renewal(name: Str, others: Str) -> Text {
-  "The override for {name} wasn't approved against {others}. Should it be renewed?"
 }
 
 const sunday = "33rd Sunday of Ordinary Time"
@@ -201,12 +191,10 @@ test "an older book opens as it was, and a Sunday of Lent is only covered by its
 test "on its day, an override can be made a standing one, skipped and ended, and each undone" {
   set_time_limit(120s)
   tab = open_2027()
-  override_for_hilda(tab)
+  override(tab, hilda, 17, "November", every_year: false, reason: "School jubilee")
   open_day(tab, 17, "November")
   tab.click("Override every year…")
-  tab.type("Approved by", "The pastor")
-  tab.type("Reason", "Parish custom")
-  tab.click("Record the override")
+  approve(tab, "override", by: "The pastor", reason: "Parish custom")
   expect tab.texts(css("dialog .standing p"))
     == ["Standing override", "Every year from 2027, {approval}"]
   expect not tab.is_visible("Withdraw the override")

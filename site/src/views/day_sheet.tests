@@ -1,5 +1,5 @@
 import test_tabs { BrowserTab, css, role }
-import ../helpers { approve, open_2027, open_day, printed_about }
+import ../helpers { approve, hilda, open_2027, open_day, printed_about }
 
 with test_tabs
 
@@ -22,7 +22,7 @@ test "an override does nothing until it's recorded in full, and can be withdrawn
   tab = open_2027("collisions")
   tab.click("Review 17 November")
   before = verdicts(tab)
-  tab.click("Override for St Hilda, Patron of the School")
+  tab.click("Override for {hilda}")
   tab.click("Record the override")
   expect tab.texts(role(:alert)).has("Say who approved it.")
   tab.type("Approved by", "Fr Okafor")
@@ -31,10 +31,9 @@ test "an override does nothing until it's recorded in full, and can be withdrawn
   expect tab.is_visible("Give the reason.") and verdicts(tab) == before
 
   approve(tab, "override")
-  expect verdicts(tab)
-    == ["Stays", "St Hilda, Patron of the School", "Omitted", "St Elizabeth of Hungary"]
+  expect verdicts(tab) == ["Stays", hilda, "Omitted", "St Elizabeth of Hungary"]
   expect tab.texts(css("dialog .reason"))[1]
-    == "Set aside for St Hilda, Patron of the School, by an override approved by Fr Okafor: “The school attends”"
+    == "Set aside for {hilda}, by an override approved by Fr Okafor: “The school attends”"
   tab.click("Withdraw the override")
   expect verdicts(tab) == before
 }

@@ -1,6 +1,6 @@
 import test_tabs { BrowserTab, css, in_row, open_tab }
 import ../helpers {
-  add_observance, approve, celebrated, choose_file, go_to, open_2027, override_for_hilda, show_year,
+  add_observance, approve, celebrated, choose_file, go_to, hilda, open_2027, override, show_year,
 }
 import ../rules/sample
 import ../rules/seasons { Color }
@@ -152,13 +152,13 @@ test "with no Color column only a new observance is white, and an empty cell mea
 
 test "the question before replacing names what's ignored and what's removed" {
   tab = open_2027()
-  override_for_hilda(tab)
+  override(tab, hilda, 17, "November", every_year: false)
   go_to(tab, "calendars")
   before = tab.stored(:local, "book")
   choose_file(tab, "ours.csv", respelled)
   expect tab.texts(css("#ignored li")) == ["Notes"]
   expect tab.texts(css("#removed li")) == [
-    "St Hilda, Patron of the School (17 November), with 1 decision",
+    "{hilda} (17 November), with 1 decision",
     "Mass for Christian Unity (18 January)",
     "Anniversary of the Church's Dedication (30 March)",
     "Rogation Procession (Easter + 36)",

@@ -1,29 +1,32 @@
 import test_tabs { BrowserTab, css, in_row }
-import ../helpers { add_observance, approve, go_to, open_2027, override_for_hilda }
+import ../helpers { add_observance, approve, elizabeth, go_to, hilda, loss, open_2027, override }
 
 with test_tabs
 
 const tie = "St Boniface and The Immaculate Heart of Mary have the same rank. Which is to be kept?"
-const harvest = "Harvest Thanksgiving is omitted. Outranked by 27th Sunday of Ordinary Time (Sunday). Should it be kept in some way?"
-const hilda = "St Hilda, Patron of the School is omitted. Outranked by St Elizabeth of Hungary (Memorial). Should it be kept in some way?"
+
+const harvests_loss =
+  loss("Harvest Thanksgiving", "Outranked by 27th Sunday of Ordinary Time (Sunday).")
+
+const hildas_loss = loss(hilda, "Outranked by {elizabeth} (Memorial).")
 const count = css("[aria-current] .waiting")
 
 test "ties and the parish's losses are raised, until they're dealt with" {
   tab = open_2027("questions")
-  expect tab.texts(css(".question")) == [tie, harvest, hilda]
+  expect tab.texts(css(".question")) == [tie, harvests_loss, hildas_loss]
   tab.click(in_row(tie, "Review"))
   tab.click("St Boniface")
   tab.click("Close")
-  tab.click(in_row(hilda, "Review"))
-  tab.click("Override for St Hilda, Patron of the School")
+  tab.click(in_row(hildas_loss, "Review"))
+  tab.click("Override for {hilda}")
   approve(tab, "override")
   tab.click("Close")
-  expect tab.texts(css(".question")) == [harvest]
+  expect tab.texts(css(".question")) == [harvests_loss]
 }
 
 test "an answer closes a question, and clearing it opens the question again" {
   tab = open_2027("questions")
-  field = in_row(harvest, "The pastor's answer")
+  field = in_row(harvests_loss, "The pastor's answer")
   tab.type(field, "Bless the produce after Mass")
   tab.press("enter")
   tab.reload()
@@ -41,7 +44,7 @@ test "her own question is added once, belongs to its year, and can be removed" {
     tab.click("Add the question")
   }
 
-  expect tab.texts(css(".question")) == [tie, harvest, hilda, "Will the bishop visit?"]
+  expect tab.texts(css(".question")) == [tie, harvests_loss, hildas_loss, "Will the bishop visit?"]
   tab.click("Next year")
   expect not tab.is_visible("Will the bishop visit?")
   tab.click("Previous year")
@@ -52,7 +55,7 @@ test "her own question is added once, belongs to its year, and can be removed" {
 test "an answer that's still being typed isn't lost to the browser's Back button" {
   tab = open_2027("collisions")
   tab.click(css("nav a[href='?screen=questions']"))
-  field = in_row(harvest, "The pastor's answer")
+  field = in_row(harvests_loss, "The pastor's answer")
   tab.type(field, "Bless the produce after Mass")
   tab.back()
   expect tab.address() == "/?screen=questions"
@@ -103,7 +106,7 @@ fn make(tab: BrowserTab, change: Change) {
       go_to(tab, "cases")
       tab.click("Accept the remaining proposals")
     }
-    :override => override_for_hilda(tab)
+    :override => override(tab, hilda, 17, "November", every_year: false)
     :add_rival => add_observance(tab, "St Ebba", "5 June", "Memorial")
     :add_higher => add_observance(tab, "St Ebba", "3 October", "Solemnity")
     :rename_saint => {
@@ -152,6 +155,6 @@ test "her own question in the words of one that's raised can be reviewed, until 
   expect tab.texts(css("article button")) == ["Review", "Review", "Review"]
   tab.click(in_row(tie, "Review"))
   for button in ["St Boniface", "Close"] { tab.click(button) }
-  expect tab.texts(css(".question")) == [harvest, hilda, tie]
+  expect tab.texts(css(".question")) == [harvests_loss, hildas_loss, tie]
   expect tab.texts(css("article button")) == ["Review", "Review", "Remove"]
 }

@@ -1,5 +1,5 @@
 import test_tabs { BrowserTab, css, open_tab }
-import ../helpers { add_observance, celebrated, choose_file, open_2027 }
+import ../helpers { add_observance, celebrated, choose_file, hilda, open_2027 }
 
 with test_tabs
 
@@ -13,7 +13,7 @@ test "raising a rank changes who has the day" {
   tab.focus(css(".ranks li:nth-child(11) button"))
   for key in ["space", "up", "space"] { tab.press(key) }
   expect tab.value(css(".ranks li:nth-child(10) .name")) == "Local memorial"
-  expect celebrated(tab, 17, "November") == "St Hilda, Patron of the School"
+  expect celebrated(tab, 17, "November") == hilda
 }
 
 test "a rank's rule, reach and landing decide where a feast goes" {
