@@ -1,5 +1,5 @@
-import ./books { approval, load, parish_with, rule_on }
-import ./dates { MonthDay }
+import ./dates
+import ./fixtures { approval, fixed, load, observance_of, parish_with, rule_on }
 import ./spreadsheet { all_columns }
 
 // Each decision that still applies in 2027, by the calendar, name and date of its observance.
@@ -46,8 +46,7 @@ type Day = Int where 1 <= it <= 3
 data Row { name: Name, day: Day, rank: Standard }
 
 fn observance(row: Row, calendar: Calendar) -> Observance {
-  when = DateRule.fixed(MonthDay { month: 7, day: row.day })
-  Observance { name: row.name.name, calendar, when, rank_id: row.rank.id(), color: :white }
+  observance_of(row.name.name, fixed(7, row.day), row.rank, calendar: calendar)
 }
 
 test "a file with a rank that has gone changes nothing" {

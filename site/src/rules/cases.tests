@@ -1,7 +1,7 @@
-import ./book { Book, Calendar, Observance }
-import ./books { load, parish_with, rule_on }
-import ./dates { MonthDay, Year }
-import ./ranks { Standard }
+import ./book { Book, Calendar }
+import ./dates { Year }
+import ./fixtures { fixed, load, observance_of, parish_with, rule_on }
+import ./ranks { Rule, Standard }
 import ./sample
 import ./year { settle_year }
 
@@ -36,14 +36,10 @@ data Row { name: Name, calendar: Calendar, is_later: Bool, rank: Standard, is_op
 fn book_of(rows: [Row]) -> Book {
   var book = Book()
   for row in rows {
-    book.save_observance(none, Observance {
-      name: row.name.name,
-      calendar: row.calendar,
-      when: :fixed(MonthDay { month: 7, day: if row.is_later { 7 } else { 6 } }),
-      rank_id: row.rank.id(),
-      color: :white,
-      own_rule: some(if row.is_optional { :optional } else { :omit }),
-    })
+    when = fixed(7, if row.is_later { 7 } else { 6 })
+    rule: Rule = if row.is_optional { :optional } else { :omit }
+    saint = observance_of(row.name.name, when, row.rank, calendar: row.calendar, rule: rule)
+    book.save_observance(none, saint)
   }
 
   book

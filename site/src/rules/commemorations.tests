@@ -1,12 +1,10 @@
 import ./book { Book, Decision }
-import ./books { approval, load, parish_with, rule_on }
-import ./cases { cases }
-import ./questions { questions }
+import ./dates
+import ./fixtures { approval, load, parish_with, questions_in, rule_on }
 import ./ranks { Places, Rank, Standard }
 import ./reasons { explain }
 import ./report { omitted }
 import ./year { settle_year }
-import ./dates
 
 fn commemorate_all(edit book: Book) {
   for place in 0..book.observances.size { rule_on(edit book, place, :commemorated) }
@@ -20,10 +18,7 @@ fn commemorated(book: Book) -> List<Text> {
   of_year(settle_year(book, 2027)).map(it => it.entry.name)
 }
 
-fn asked(book: Book) -> List<Text> {
-  settled = settle_year(book, 2027)
-  questions(book, 2027, settled, cases(settled)).map(it => it.text)
-}
+fn asked(book: Book) -> List<Text> { questions_in(book).map(it => it.text) }
 
 test "places go to the highest rank, then the diocese, then by name" {
   var book = parish_with([

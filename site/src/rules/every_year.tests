@@ -2,12 +2,12 @@
 // decision into a diary for every year, and carries one out as a one-year override.
 import json
 import time { Date }
-import ./book { Book, Decision, Observance }
-import ./books { approval }
+import ./book { Book, Decision }
 import ./cases { cases }
 import ./commemorations
 import ./dates { MonthDay, Year }
-import ./entries { Entry, EntryId, Kind, Ruling }
+import ./entries { Entry, EntryId, Kind }
+import ./fixtures { approval, entry_of, observance_of, picked_id }
 import ./ordo { Fate, Ordo }
 import ./questions { questions }
 import ./ranks { Places, Rank, Rule, Standard }
@@ -62,37 +62,27 @@ fn above(entry: Entry, ordo: Ordo) -> List<Entry> {
   ordo.placements.map(it => it.entry).filter(it => it.date == entry.date and it.level < entry.level)
 }
 
-fn entry_of(id: Int, ordo: Ordo) -> Entry {
-  ordo.placements.first_where(it => it.entry.id == :observance(id))?.entry
-    else panic("it has a fate")
-}
-
 fn Office.both(edit self, make: fn(edit Book)) {
   make(edit @book)
   make(edit @plain)
 }
 
-fn Office.pick(self, pick: u8) -> Int? {
-  ids = @book.observances.keys()
-  if ids.is_empty() { none } else { ids[pick % ids.size] }
-}
-
 fn Office.save(edit self, id: Int?, saint: Saint) {
-  observance = Observance {
-    name: "Saint {9 - @book.observances.size % 10}",
+  observance = observance_of(
+    "Saint {9 - @book.observances.size % 10}",
+    :fixed(month_day(saint.day)),
+    saint.rank,
     calendar: if saint.is_diocesan { :diocese } else { :parish },
-    when: :fixed(month_day(saint.day)),
-    rank_id: saint.rank.id(),
+    rule: saint.rule,
     color: :red,
-    own_rule: saint.rule,
-  }
+  )
 
   seen = if id is some(known) { @book.look_at(known) } else { none }
   @both(book => book.save_observance(seen, observance) catch _ { panic("its rank is standard") })
 }
 
 fn Office.decision(self, pick: u8, when: When, kind: Kind) -> Decision? {
-  id = try @pick(pick)
+  id = try picked_id(@book, pick)
   date = try @book.observances.get(id)?.when.date_in(years[when])
   Decision {
     entry: :observance(id),
@@ -107,7 +97,7 @@ fn Office.decision(self, pick: u8, when: When, kind: Kind) -> Decision? {
 }
 
 fn Office.record_from(edit self, pick: u8, when: When, kind: Kind) {
-  (id, since) = (@pick(pick) else return, years[when])
+  (id, since) = (picked_id(@book, pick) else return, years[when])
   decision = @decision(pick, when, kind) else return
   @book.decide_every_year(id, since, Lasting(decision.ruling))
   @plain.decide(decision)
@@ -138,9 +128,10 @@ fn Office.amend(edit self, pick: u8, year: Year, is_skipped: Bool?) {
 fn Office.apply(edit self, step: Edit) {
   match step {
     :add(saint) => @save(none, saint)
-    :change(pick, saint) => @save(@pick(pick), saint)
+    :change(pick, saint) => @save(picked_id(@book, pick), saint)
     :remove(pick) => {
-      seen = @book.look_at(@pick(pick) else return) else panic("it was picked from the book")
+      seen =
+        @book.look_at(picked_id(@book, pick) else return) else panic("it was picked from the book")
       @both(book => book.remove_observance(seen) catch _ { panic("both books have it") })
       @diary.retain(it => it.id != seen.id)
     }

@@ -1,5 +1,5 @@
-import ./books { approval, load, parish_with, rule_from, rule_on }
 import ./dates { date }
+import ./fixtures { approval, load, parish_with, rule_from, rule_on }
 import ./report
 import ./year { settle_year }
 

@@ -1,5 +1,6 @@
 import ./dates { date }
-import ./entries { Approval, Ruling }
+import ./entries { Ruling }
+import ./fixtures { approval }
 import ./ranks { Landing, Rank, Rule }
 
 // The tests use a year of eight days and five ranks, so that nearly everything collides.
@@ -8,8 +9,6 @@ type Level = Int where 0 <= it <= 4
 type Wish = nothing | choose | override | move(Day)
 data Sketch { day: Day, level: Level, rule: Rule = :omit, wish: Wish = :nothing }
 data Row { landing: Landing = :open, reach: Day = 8 }
-
-const approval = Approval { by: "The bishop", reason: "A jubilee" }
 
 fn may(day: Int) -> Date { date(2027, 5, day) }
 

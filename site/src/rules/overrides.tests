@@ -1,14 +1,16 @@
 // Overrides under drawn edits, beside a plain record of what each was approved against.
 import json
 import time { Date }
-import ./book { Book, Decision, Observance }
-import ./books { approval, load, parish_with, rule_on }
+import ./book { Book, Decision }
 import ./cases { cases }
-import ./dates { MonthDay }
+import ./dates
 import ./entries { Entry, EntryId, Ruling }
+import ./fixtures {
+  approval, fixed, load, observance_of, parish_with, picked_id, questions_in, rule_on,
+}
 import ./ordo { Fate, Ordo }
 import ./questions { questions }
-import ./ranks { Rule, Standard }
+import ./ranks { Rule, Standard, Words }
 import ./report
 import ./year { settle_year }
 
@@ -34,11 +36,6 @@ fn july(day: Int) -> Date { dates.date(2027, 7, day) }
 
 fn entries_on(ordo: Ordo, day: Int) -> List<Entry> { ordo.claimants(july(day)).map(it => it.entry) }
 
-fn Office.pick(self, pick: u8) -> Int? {
-  ids = @book.observances.keys()
-  if ids.is_empty() { none } else { ids[pick % ids.size] }
-}
-
 fn Office.entry(self, day: Day, pick: u8) -> Entry {
   all = entries_on(settle_year(@book, 2027), day)
   all[pick % all.size]
@@ -46,22 +43,18 @@ fn Office.entry(self, day: Day, pick: u8) -> Entry {
 
 fn Office.save(edit self, id: Int?, saint: Saint) {
   seen = if id is some(known) { @book.look_at(known) } else { none }
-  @book.save_observance(seen, Observance {
-    name: "Saint {@book.observances.size}",
-    calendar: :diocese,
-    when: :fixed(MonthDay { month: 7, day: saint.day }),
-    rank_id: saint.rank.id(),
-    color: :white,
-    own_rule: saint.rule,
-  })
+  (name, when) = ("Saint {@book.observances.size}", fixed(7, saint.day))
+  observance = observance_of(Words(name), when, saint.rank, calendar: :diocese, rule: saint.rule)
+  @book.save_observance(seen, observance)
 }
 
 fn Office.apply(edit self, step: Edit) {
   match step {
     :add(saint) => @save(none, saint)
-    :change(pick, saint) => @save(@pick(pick), saint)
-    :remove(pick) =>
-      @book.remove_observance(@book.look_at(@pick(pick) else return) else panic("it's there"))
+    :change(pick, saint) => @save(picked_id(@book, pick), saint)
+    :remove(pick) => @book.remove_observance(
+      @book.look_at(picked_id(@book, pick) else return) else panic("it's there")
+    )
     :reorder(rank, to) => @book.move_rank(rank.id(), Int(to))
     :choose(day, pick) =>
       @book.decide(Decision { entry: @entry(day, pick).id, date: july(day), ruling: :chosen })
@@ -139,8 +132,7 @@ test "the others are named highest first, and a choice between equals doesn't re
     "Chad,6 July,Solemnity,",
   ])
   rule_on(edit book, each(2, 3), each(Ruling.chosen, :moved(july(8), approval)))
-  ordo = settle_year(book, 2027)
-  expect questions(book, 2027, ordo, cases(ordo)).map(it => it.text) == [
+  expect questions_in(book).map(it => it.text) == [
     "The override for Aidan wasn't approved against Chad and Ebba and Bede. Should it be renewed?",
   ]
 }

@@ -1,7 +1,6 @@
-import ./book { Observance }
-import ./books { approval, parish_with, rule_from, rule_on }
 import ./commemorations
 import ./dates { DateRule, MonthDay, date }
+import ./fixtures { approval, fixed, observance_of, parish_with, rule_from, rule_on }
 import ./ranks { Rule, Standard, Words }
 import ./report
 
@@ -120,21 +119,17 @@ fn book_of(feasts: [Feast], since: Year) -> Book {
   var drawn = Book()
   for at, feast in feasts {
     when: DateRule = match feast.when {
-      :near_advent(n) if n < 6 => :fixed(MonthDay { month: 11, day: 25 + n })
-      :near_advent(n) => :fixed(MonthDay { month: 12, day: n - 5 })
-      :leap_day => :fixed(MonthDay { month: 2, day: 29 })
+      :near_advent(n) if n < 6 => fixed(11, 25 + n)
+      :near_advent(n) => fixed(12, n - 5)
+      :leap_day => fixed(2, 29)
       :years_end => :on_or_after(:sunday, MonthDay { month: 12, day: 29 })
     }
 
-    drawn.save_observance(none, Observance {
-      name: if feast.is_namesake { "Patron" } else { "Saint {at}" },
-      calendar: :parish,
-      when,
-      rank_id: feast.rank.id(),
-      color: :red,
-      own_rule: feast.rule,
-    })
-
+    name: Words = if feast.is_namesake { "Patron" } else { "Saint {at}" }
+    drawn.save_observance(
+      none,
+      observance_of(name, when, feast.rank, rule: feast.rule, color: :red),
+    )
     match feast.decided {
       :nothing => {}
       :commemorated => rule_from(edit drawn, at, since, :commemorated)

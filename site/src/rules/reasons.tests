@@ -1,4 +1,4 @@
-import ./books { approval, parish_with, rule_on }
+import ./fixtures { approval, parish_with, rule_on }
 import ./report { omitted }
 import ./year { settle_year }
 

@@ -1,6 +1,6 @@
 import ./book { Decision }
-import ./books { empty_sheet, load, parish_with, rule_on }
 import ./dates
+import ./fixtures { empty_sheet, load, parish_with, rule_on }
 
 test "those with decisions come first, with their number over all years" {
   var book = parish_with(["Aidan,6 July,Feast,", "Bede,7 July,Feast,"])

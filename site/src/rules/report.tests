@@ -1,8 +1,8 @@
 import json
-import ./book { Book, Decision, Observance }
+import ./book { Book, Decision }
 import ./cases { cases }
 import ./dates { date }
-import ./entries { Approval }
+import ./fixtures { approval, observance_of }
 import ./questions { questions }
 import ./ranks { Landing, Rank, Rule, Standard }
 import ./reasons { explain }
@@ -19,8 +19,6 @@ type Edit =
   | override(Offset, u8)
   | move(Offset, u8, u8)
 
-const approval = Approval { by: "The bishop", reason: "A jubilee" }
-
 fn day_at(offset: Offset) -> Date {
   date(2027, 3, 28).plus_days(offset) else panic("it's in the spring")
 }
@@ -32,14 +30,10 @@ fn claimant(book: Book, offset: Offset, pick: u8) -> Entry {
 
 fn apply(edit book: Book, step: Edit) {
   match step {
-    :add(offset, rank, own_rule) => book.save_observance(none, Observance {
-      name: "Saint {book.observances.size}",
-      calendar: :parish,
-      when: :from_easter(offset),
-      rank_id: rank.id(),
-      color: :white,
-      own_rule,
-    })
+    :add(offset, rank, rule) => {
+      added = observance_of("Saint {book.observances.size}", :from_easter(offset), rank, rule: rule)
+      book.save_observance(none, added)
+    }
     :reorder(rank, to) => book.move_rank(rank.id(), Int(to))
     :set_rule(rank, rule, landing) =>
       book.update_rank(Rank { ..book.rank(rank.id()), rule, landing })

@@ -1,8 +1,6 @@
 import ./book { Book }
-import ./books { approval, load, parish_with, rule_from, rule_on }
-import ./cases { cases }
 import ./dates { date }
-import ./questions { questions }
+import ./fixtures { approval, load, parish_with, questions_in, rule_from, rule_on }
 import ./reasons { explain }
 import ./year { settle_year }
 
@@ -14,8 +12,7 @@ fn kept(book: Book, year: Year, month: Int, day: Int) -> Text {
 }
 
 fn lapses(book: Book, year: Year) -> List<Text> {
-  settled = settle_year(book, year)
-  questions(book, year, settled, cases(settled)).filter_map(it => {
+  questions_in(book, year).filter_map(it => {
     Text(
       try (try it.text.strip_prefix("The override for ")).strip_suffix(". Should it be renewed?")
     )

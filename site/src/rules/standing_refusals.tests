@@ -1,16 +1,12 @@
-import ./book { Observance }
-import ./books { approval, load, parish_with, rule_from, rule_on }
-import ./dates { MonthDay, date }
+import ./dates { date }
+import ./fixtures {
+  approval, entry_of, fixed, load, observance_of, parish_with, picked_id, rule_from, rule_on,
+}
 import ./ranks { Rule, Standard }
 
 fn is_explained(book: Book, place: Size) -> Bool {
   ordo = settle_year(book, 2027)
   yields_to_moved_feast(book, 2027, ordo, entry_of(book.observances.keys()[place], ordo))
-}
-
-fn entry_of(id: Int, ordo: Ordo) -> Entry {
-  ordo.placements.first_where(it => it.entry.id == :observance(id))?.entry
-    else panic("it has a fate")
 }
 
 // Bede moves onto Aidan's date.
@@ -52,16 +48,8 @@ data Saint { day: Day, rank: Standard, rule: Rule?, decided: Decided }
 fn book_of(saints: [Saint]) -> Book {
   var book = parish_with(rows)
   for saint in saints {
-    when = MonthDay { month: 7, day: saint.day }
-    book.save_observance(none, Observance {
-      name: "Saint",
-      calendar: :parish,
-      when: :fixed(when),
-      rank_id: saint.rank.id(),
-      color: :red,
-      own_rule: saint.rule,
-    })
-
+    added = observance_of("Saint", fixed(7, saint.day), saint.rank, rule: saint.rule, color: :red)
+    book.save_observance(none, added)
     place = book.observances.size - 1
     match saint.decided {
       :nothing => {}
@@ -80,7 +68,7 @@ test "a standing override is accepted just if something of its own date outranks
   pick: u8,
 ) {
   var book = book_of(saints)
-  id = book.observances.keys()[pick % book.observances.size]
+  id = picked_id(book, pick) else panic("it has the three rows")
   before = settle_year(book, 2027)
   own = entry_of(id, before)
   day = own.date else panic("it has a date")

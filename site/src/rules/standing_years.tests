@@ -1,7 +1,7 @@
 import json
 import ./book { Book, Decision }
-import ./books { approval, empty_sheet, load, parish_with, rule_from, rule_on }
 import ./dates { date }
+import ./fixtures { approval, empty_sheet, load, parish_with, rule_from, rule_on }
 import ./removals { removals }
 
 const rows: [Str] = ["Aidan,6 July,Feast,", "Bede,6 July,Memorial,later"]

@@ -1,18 +1,7 @@
 import ./book { Decision, UnknownRank }
-import ./dates { MonthDay, date }
-import ./entries { Approval }
-import ./ranks { Standard }
+import ./dates { date }
+import ./fixtures { approval, fixed, observance_of }
 import ./report { omitted }
-
-fn local(name: Str, month: time.Month, day: time.Day, rank: Standard) -> Observance {
-  Observance {
-    name,
-    calendar: :parish,
-    when: :fixed(MonthDay { month, day }),
-    rank_id: rank.id(),
-    color: :white,
-  }
-}
 
 fn principal(book: Book, year: Year, month: Int, day: Int) -> Text? {
   settle_year(book, year).principal(date(year, month, day))?.entry.name
@@ -25,8 +14,8 @@ test "an empty book has just the seasons" {
 
 test "a patron replaces a green Sunday, and gives way to a Sunday of Easter" {
   var book = Book()
-  book.save_observance(none, local("St Mark", 4, 25, :local_solemnity))
-  book.save_observance(none, local("St Luke", 10, 17, :local_solemnity))
+  book.save_observance(none, observance_of("St Mark", fixed(4, 25), :local_solemnity))
+  book.save_observance(none, observance_of("St Luke", fixed(10, 17), :local_solemnity))
   expect principal(book, 2027, 4, 25) == "5th Sunday of Easter"
   expect principal(book, 2027, 4, 26) == "St Mark"
   expect principal(book, 2027, 10, 17) == "St Luke"
@@ -34,15 +23,17 @@ test "a patron replaces a green Sunday, and gives way to a Sunday of Easter" {
 
 test "an override is for one date, and a later choice for that date waits until it's withdrawn" {
   var book = Book()
-  book.save_observance(none, local("St David", 3, 1, :local_memorial))
+  book.save_observance(none, observance_of("St David", fixed(3, 1), :local_memorial))
   (david, day) = (book.observances.keys()[0], date(2027, 3, 1))
-  approval = Approval { by: "The bishop", reason: "A jubilee" }
   book.decide(Decision { entry: :observance(david), date: day, ruling: :overriding(approval) })
   expect principal(book, 2027, 3, 1) == "St David"
   expect principal(book, 2029, 3, 1) == "Thursday, week 2 of Lent"
 
   var edited = copy book
-  edited.save_observance(book.look_at(david), local("St David", 3, 2, :local_memorial))
+  edited.save_observance(
+    book.look_at(david),
+    observance_of("St David", fixed(3, 2), :local_memorial),
+  )
   expect principal(edited, 2027, 3, 2) == "Tuesday, week 3 of Lent"
 
   book.decide(Decision { entry: :season(day), date: day, ruling: :chosen })
@@ -54,26 +45,26 @@ test "an override is for one date, and a later choice for that date waits until 
 
 test "an observance needs a rank that's in the table" {
   var book = Book()
-  stray = Observance { ..local("St Nobody", 1, 1, :feast), rank_id: 99 }
+  stray = Observance { ..observance_of("St Nobody", fixed(1, 1), :feast), rank_id: 99 }
   expect book.save_observance(none, stray) fails UnknownRank {}
 }
 
 test "a tie is proposed for the diocese, even if the parish's was entered first" {
   var book = Book()
-  book.save_observance(none, local("Ours", 7, 6, :memorial))
-  book.save_observance(none, Observance { ..local("Theirs", 7, 6, :memorial), calendar: :diocese })
+  book.save_observance(none, observance_of("Ours", fixed(7, 6), :memorial))
+  book.save_observance(none, observance_of("Theirs", fixed(7, 6), :memorial, calendar: :diocese))
   expect principal(book, 2027, 7, 6) == "Theirs"
 }
 
 test "a Sunday that gives way is listed as omitted, even Easter, and a weekday isn't" {
   var book = Book()
-  book.save_observance(none, local("On a Sunday", 10, 17, :local_solemnity))
-  book.save_observance(none, local("On a Monday", 10, 18, :local_solemnity))
-  book.save_observance(none, local("At Easter", 3, 28, :local_solemnity))
+  book.save_observance(none, observance_of("On a Sunday", fixed(10, 17), :local_solemnity))
+  book.save_observance(none, observance_of("On a Monday", fixed(10, 18), :local_solemnity))
+  book.save_observance(none, observance_of("At Easter", fixed(3, 28), :local_solemnity))
   book.decide(Decision {
     entry: :observance(book.observances.keys()[2]),
     date: date(2027, 3, 28),
-    ruling: :overriding(Approval { by: "The bishop", reason: "A jubilee" }),
+    ruling: :overriding(approval),
   })
 
   expect omitted(settle_year(book, 2027)).map(it => it.entry.name)
