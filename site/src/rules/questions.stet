@@ -164,7 +164,7 @@ fn tell_apart(raised: [Question]) -> List<Question> {
       worded.text = "{question.text} ({day_and_month(date)})"
     }
 
-    match all.find_where(it => it.date == worded.date and it.text == worded.text) {
+    match all.find_where(it => it.text == worded.text and it.date == worded.date) {
       some(at) => all[at].undated.extend(worded.undated)
       none => all.push(worded)
     }
