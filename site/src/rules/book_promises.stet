@@ -99,6 +99,71 @@ spec fn is_read_from(
     and (not columns.has_rule or it.own_rule == row.own_rule)
 }
 
+// Only what the file has a column for has changed.
+spec fn only_differs_in(columns: Columns, was: Observance, now: Observance) -> Bool {
+  now == Observance {
+    ..was,
+    name: now.name,
+    when: now.when,
+    rank_id: now.rank_id,
+    color: if columns.has_color { now.color } else { was.color },
+    own_rule: if columns.has_rule { now.own_rule } else { was.own_rule },
+  }
+}
+
+// The book has this celebration on this date, under this rank.
+pub spec fn Book.is_on(self, rival: Rival, date: Date) -> Bool {
+  year = Year.of(date.year) else return false
+  match rival.entry {
+    :season(day) => day == date and rival.rank_id == seasons.season_day(date, year).rank.id()
+    :observance(id) => @observances.get(id) is some(it)
+      and it.when.date_in(year) == date
+      and it.rank_id == rival.rank_id
+  }
+}
+
+// What it takes for an edit to leave a year as it was. year.stet proves that books which are alike
+// give every entry the same fate.
+pub spec fn settle_alike(one: Book, other: Book, year: Year) -> Bool {
+  identical(one.ranks, other.ranks)
+    and identical(one.observances, other.observances)
+    and identical(one.overrides_in(year), other.overrides_in(year))
+    and every date: Date {
+      every entry: EntryId {
+        date.year != year
+          or identical(
+            rulings_on(one.decisions, entry, date),
+            rulings_on(other.decisions, entry, date),
+          )
+      }
+    }
+}
+
+pub spec fn keeps_earlier_years(was: Book, now: Book, year: Year) -> Bool {
+  are_settled_alike = every earlier: Year { earlier >= year or settle_alike(was, now, earlier) }
+  are_settled_alike and every date: Date {
+    every entry: EntryId {
+      date.year >= year or now.commemorates(entry, date) == was.commemorates(entry, date)
+    }
+  }
+}
+
+spec fn only_changes_standing(which: Standing, was: Book, now: Book) -> Bool {
+  others_kept = every it in was.standing { it == which or now.standing.has(it) }
+  others_kept and identical(now, Book { ..was, standing: now.standing })
+}
+
+// Every other question and answer is still there, and the rest of the book is as it was.
+spec fn only_changes_note(year: Year, question: Str, was: Book, now: Book) -> Bool {
+  others_kept = every note in was.notes {
+    (note.year == year and note.question == question) or now.notes.has(note)
+  }
+
+  others_kept and identical(now, Book { ..was, notes: now.notes })
+}
+
+// The rest is what the steps of `replace_calendar` hand on to each other.
+
 // Each is in the book as it was seen, and no two are the same observance.
 spec fn are_current(all: [Seen?], book: Book) -> Bool {
   every i in 0..all.size {
@@ -166,66 +231,4 @@ spec fn has_saved(
     and others_kept
     and none_added
     and identical(now, Book { ..was, observances: now.observances, next_id: now.next_id })
-}
-
-spec fn only_differs_in(columns: Columns, was: Observance, now: Observance) -> Bool {
-  now == Observance {
-    ..was,
-    name: now.name,
-    when: now.when,
-    rank_id: now.rank_id,
-    color: if columns.has_color { now.color } else { was.color },
-    own_rule: if columns.has_rule { now.own_rule } else { was.own_rule },
-  }
-}
-
-// The book has this celebration on this date, under this rank.
-pub spec fn Book.is_on(self, rival: Rival, date: Date) -> Bool {
-  year = Year.of(date.year) else return false
-  match rival.entry {
-    :season(day) => day == date and rival.rank_id == seasons.season_day(date, year).rank.id()
-    :observance(id) => @observances.get(id) is some(it)
-      and it.when.date_in(year) == date
-      and it.rank_id == rival.rank_id
-  }
-}
-
-// What it takes for an edit to leave a year as it was. year.stet proves that books which are alike
-// give every entry the same fate.
-pub spec fn settle_alike(one: Book, other: Book, year: Year) -> Bool {
-  identical(one.ranks, other.ranks)
-    and identical(one.observances, other.observances)
-    and identical(one.overrides_in(year), other.overrides_in(year))
-    and every date: Date {
-      every entry: EntryId {
-        date.year != year
-          or identical(
-            rulings_on(one.decisions, entry, date),
-            rulings_on(other.decisions, entry, date),
-          )
-      }
-    }
-}
-
-pub spec fn keeps_earlier_years(was: Book, now: Book, year: Year) -> Bool {
-  are_settled_alike = every earlier: Year { earlier >= year or settle_alike(was, now, earlier) }
-  are_settled_alike and every date: Date {
-    every entry: EntryId {
-      date.year >= year or now.commemorates(entry, date) == was.commemorates(entry, date)
-    }
-  }
-}
-
-spec fn only_changes_standing(which: Standing, was: Book, now: Book) -> Bool {
-  others_kept = every it in was.standing { it == which or now.standing.has(it) }
-  others_kept and identical(now, Book { ..was, standing: now.standing })
-}
-
-// Every other question and answer is still there, and the rest of the book is as it was.
-spec fn only_changes_note(year: Year, question: Str, was: Book, now: Book) -> Bool {
-  others_kept = every note in was.notes {
-    (note.year == year and note.question == question) or now.notes.has(note)
-  }
-
-  others_kept and identical(now, Book { ..was, notes: now.notes })
 }
