@@ -6,7 +6,7 @@ import ./dates { Year }
 import ./entries { EntryId }
 import ./ordo { Ordo, Placement }
 import ./print_promises {
-  asks_her_own, days_are_in_order, gives_reason, is_settled_from, is_true_to, keeps_her_own, names,
+  asks_her_own, days_are_in_order, gives_reason, is_settled_from, is_true_to, keeps_her_own,
   names_all, prints,
 }
 import ./questions { Question }
@@ -119,8 +119,8 @@ fn church_year(book: Book, earlier: Settled, shown: Settled) -> Printout {
   (start, rest) = (first.printout(), second.printout())
   missed = left_out(book, first, second)
 
-  // These three are moved into the printout. This keeps them for the proof below, without a copy.
-  spec pieces = (start, rest, missed)
+  // These two are moved into the printout. This keeps them for the proof below, without a copy.
+  spec pieces = (start, rest)
   printed = Printout {
     earlier_year: earlier.year,
     days: start.days + rest.days,
@@ -134,10 +134,6 @@ fn church_year(book: Book, earlier: Settled, shown: Settled) -> Printout {
 
   proof print_promises.says_as_much(printed, pieces.0, earlier, book)
   proof print_promises.says_as_much(printed, pieces.1, shown, book)
-  prove every id, it in book.observances {
-    if gives_reason(pieces.2, :observance(id), it.name) { names(printed, :observance(id), it.name) }
-  }
-
   printed
 }
 

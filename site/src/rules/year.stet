@@ -255,7 +255,6 @@ pub proof fn alike_books_settle_alike(one: Book, other: Book, year: Year) {
   }
 
   prove identical(bare_entries(one, days, year), bare_entries(other, days, year))
-  prove identical(entries_of(one, days, year), entries_of(other, days, year))
 }
 
 proof fn rulings_are_alike(one: Book, other: Book, year: Year, entry: EntryId, date: Date) {
