@@ -135,6 +135,7 @@ test "a move by hand replaces an override that holds" {
 }
 
 test "a move by hand leaves a lapsed override on record, and stands until it's withdrawn" {
+  set_time_limit(120s)
   tab = open_with_movable_hilda()
   add_hugh(tab)
   move_hilda(tab)

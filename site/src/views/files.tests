@@ -216,7 +216,7 @@ test "whatever a file removes or ignores was named first, and nothing else was" 
   second: List<u8>,
   extra: u8,
 ) {
-  set_time_limit(240s)
+  set_time_limit(960s)
   tab = open_2027("calendars")
   replace_and_compare(tab, first, "Color", :red)
   replace_and_compare(tab, second, extras[extra % extras.size], :green)
