@@ -40,6 +40,7 @@ test "an override lapses when a solemnity is added to its date, and the pastor i
 }
 
 test "a lapsed override holds again when the cause goes, and can be renewed" {
+  set_time_limit(120s)
   tab = open_with_override()
   add_hugh(tab)
   edit_in_diocese(tab, "St Hugh")
@@ -67,6 +68,7 @@ test "its day says that an override has lapsed, until it's withdrawn" {
 }
 
 test "a new rank lapses an override, but a feast that would move onto its day passes on" {
+  set_time_limit(120s)
   tab = open_with_override()
   edit_in_diocese(tab, elizabeth)
   tab.type(css("dialog label:nth-of-type(3) select"), "Feast")

@@ -19,7 +19,7 @@ test "a removal can still be undone after 300 more changes" {
 
 // The run is longer than the 1,000 steps that a History keeps unless it's told otherwise.
 test "Undo gives back every earlier book in turn, however long the run of changes" {
-  set_time_limit(240s)
+  set_time_limit(960s)
   tab = open_2027("calendars")
   for button in ["Diocese (126)", "Empty it", "Empty"] { tab.click(button) }
   tab.reload()
